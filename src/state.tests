@@ -1,0 +1,21 @@
+// These tests break each rule in `State.rules` on purpose. The routes never do, so nothing else
+// would notice if a rule were weakened or removed.
+
+fn note_by(author: Str, title: Title) -> Note { Note { author, author_name: author, title } }
+
+// Returns whether the rules let `user_id` make this edit, starting from a State in which Ann has
+// one note.
+fn is_allowed(user_id: Str, make_edit: fn(edit State)) -> Bool {
+  var before = State {}
+  before.notes.insert("n1", note_by("ann", "Plan"))
+  var after = copy before, tx = saved_state.fake_tx(user_id, Moment.epoch())
+  make_edit(edit after)
+  saved_state.run_rules(before, after, edit tx)
+  tx.broken_rule is none
+}
+
+test "only its author changes a note" {
+  expect is_allowed("ann", state => state.notes.put("n1", note_by("ann", "PLAN")))
+  expect not is_allowed("bo", state => state.notes.put("n1", note_by("ann", "PLAN")))
+  expect not is_allowed(each("ann", "bo"), state => state.notes.put("n1", note_by("bo", "Plan")))
+}

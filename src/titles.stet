@@ -1,0 +1,15 @@
+// What a note may be called, and when two titles are the same.
+import unicode
+
+// A title can't hold the characters that end a link, so that every note can be linked to.
+pub type Title = Text
+  where is_title(it), "must be 1 to 200 characters on one line, without [, ] or #"
+
+fn is_title(text: Str) -> Bool {
+  text.char_count() <= 200
+    and not unicode.trim(text).is_empty()
+    and not text.chars.any(c => c is '[' | ']' | '#' or c.is_unsafe_to_print())
+}
+
+expect is_title("Q3: what now? (AC/DC)") and is_title("é".repeat(200))
+expect not is_title(each("", " ", "\u{a0}", "a#b", "[a", "a]", "a\nb", "a".repeat(201)))
