@@ -10,23 +10,46 @@ pub data Note {
   title: Title,
 }
 
+pub data NoteIndexes { title: store.Index<Text> }
+
+pub NoteIndexes is store.Indexes<Text, Note> {
+  fn add_keys(edit self, _id: Text, note: Note) { @title.add(titles.key(note.title)) }
+}
+
+// A title that a note has, or once had.
+pub data Naming { note: Text, title: Title }
+pub data NamingIndexes { note: store.Index<Text> }
+
+pub NamingIndexes is store.Indexes<Text, Naming> {
+  fn add_keys(edit self, _key: Text, naming: Naming) { @note.add(naming.note) }
+}
+
 pub type State {
-  pub notes: store.Table<Text, Note> = store.Table(),  // by id
+  // By id.
+  pub notes: store.Table<Text, Note, store.InMemory, NoteIndexes> = store.Table(),
+  // By `titles.key`.
+  pub titles: store.Table<Text, Naming, store.InMemory, NamingIndexes> = store.Table(),
 }
 
 pub State is store.Tables
 
 pub const database = saved_state.Database<State>.new()
 
+// Returns the id of the note that has, or once had, the title with this key.
+pub fn State.resolve(self, title_key: Str) -> Text? { @titles.get(title_key)?.note }
+
 pub State is saved_state.Stored {
   keeps_members = true
 
   // This runs after every change, whichever route made it. If a rule is broken, nothing is saved.
   fn rules(before: State, after: State, edit tx: Tx) {
-    State { notes } = after  // A new table won't compile until it's listed here.
+    State { notes, titles: namings } = after  // A new table won't compile until it's listed here.
 
     only_own_notes = notes.all_old_rows(before.notes, note => note.author == tx.user_id)
       and notes.all_new_values(before.notes, note => note.author, id => id == tx.user_id)
     tx.guard_rule("only its author changes a note", only_own_notes)
+
+    titles_stay = namings.all_old_rows(before.titles, naming => not notes.has(naming.note))
+    tx.guard_rule("a title leads to its note for as long as the note exists", titles_stay)
   }
 }

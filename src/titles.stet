@@ -13,3 +13,9 @@ fn is_title(text: Str) -> Bool {
 
 expect is_title("Q3: what now? (AC/DC)") and is_title("é".repeat(200))
 expect not is_title(each("", " ", "\u{a0}", "a#b", "[a", "a]", "a\nb", "a".repeat(201)))
+
+// Two titles are the same if they differ only in case, in spacing, or in how accents were typed.
+pub fn key(title: Str) -> Text { unicode.name_key(unicode.words(title).join(" ")) }
+
+expect key(" Big \u{a0} PLAN ") == "big plan"
+expect key("Caf\u{e9}") == key("cafe\u{301}") and key("caf\u{e9}") != key("cafe")

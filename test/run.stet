@@ -21,13 +21,16 @@ fn start() -> exec.Child {
 
 fn main() {
   url = settings.url("URL") else panic("URL isn't set")
-  var api = web.Client { site: web.site(url) }
-  server = start()
+  var api = web.Client { site: web.site(url) }, server = start()
   login = Login { name: "ann", password: "a long password" }
   token = api.post_json<Joined>("/join", json.encode(login)).token
   api.auth = web.bearer_from_secret(copy token, url)
   note = api.post_json<Note>("/notes", json.encode(Draft { title: "Plan" }))
-  if note.title != "Plan" { panic("the note wasn't made") }
+
+  // The note is really on the disk.
+  _ = exec.stop(server, :kill, 0s)
+  server = start()
+  if api.get_json<Note>("/notes/{note.id}") != note { panic("the note is lost") }
 
   // On Windows, :term is a kill.
   stopped = exec.stop(server, :term, 10s)

@@ -1,0 +1,25 @@
+// Helpers for the tests that run the real server on a simulated network, disk and clock.
+import json
+import server/scenarios { Reply, TestClient, anonymous, as_user }
+
+pub fn sign_up(name: Str) -> TestClient {
+  as_user(name).with_login(anonymous().post("/join", "name={name}&password={name}+password", :form))
+}
+
+pub fn log_in(name: Str) -> TestClient {
+  as_user(name)
+    .with_login(anonymous().post("/login", "name={name}&password={name}+password", :form))
+}
+
+pub fn try_create(author: TestClient, title: Str) -> Reply {
+  author.post("/notes", json.object().put("title", title).finish())
+}
+
+// Returns the new note's path.
+pub fn create(author: TestClient, title: Str) -> Text {
+  "/notes/{try_create(author, title).text_at("id")}"
+}
+
+pub fn rename(author: TestClient, note: Str, title: Str) -> Int {
+  author.put("{note}/title", json.object().put("title", title).finish()).status()
+}
