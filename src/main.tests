@@ -2,8 +2,9 @@
 import tasks
 import server/access_test { Customer }
 import server/request_search
-import server/scenarios { anonymous }
-import ./team { create, log_in, rename, sign_up, try_create }
+import server/scenarios { Reply, anonymous }
+import server/two_worlds
+import ./team { create, log_in, rename, sign_up, try_create, write }
 
 fn with_server(scenario: fn()) { scenarios.run(main, scenario) }
 
@@ -59,10 +60,84 @@ test "when two members want the same title at once, one gets it" with scenarios 
   })
 }
 
+fn paragraph_names(note: Reply) -> Text {
+  List.filled_by(note.int_at("paragraphs.size"), i => note.text_at("paragraphs.{i}.name")).join(" ")
+}
+
+test "an author adds, edits, moves and removes paragraphs, and nobody else can" with scenarios {
+  with_server(() => {
+    (ann, bo) = (sign_up("ann"), sign_up("bo"))
+    new = `{"title":"Plan","paragraphs":[{"name":"a","text":"One.","private":false}]}`
+    plan = "/notes/{ann.post("/notes", new).text_at("id")}"
+    for name in ["b", "c", "a"] { write(ann, plan, name, "Now {name}.") }
+    expect paragraph_names(bo.get(plan)) == "a b c"
+    expect bo.get("{plan}/paragraphs/a").text_at("source") == "Now a."
+
+    moved = `{"text":"Moved.","private":false,"before":"a"}`
+    expect ann.put("{plan}/paragraphs/c", moved).status() == 204
+    expect ann.delete("{plan}/paragraphs/b").status() == 204
+    expect ann.delete("{plan}/paragraphs/b").status() == 404
+    expect bo.put("{plan}/paragraphs/c", moved).status() == 403
+    expect bo.delete("{plan}/paragraphs/c").status() == 403
+    expect paragraph_names(bo.get(plan)) == "c a"
+  })
+}
+
+test "a paragraph needs a usable name and place, and has to say if it's private" with scenarios {
+  with_server(() => {
+    ann = sign_up("ann")
+    plan = create(ann, "Plan")
+    for (name, body, field) in [
+      ("No!", `{"text":"x","private":false}`, "name"),
+      ("a", `{"text":"x"}`, "private"),
+      ("a", `{"text":"","private":false}`, "text"),
+      ("a", `{"text":"x","private":false,"before":"b"}`, "before"),
+    ] {
+      expect ann.put("{plan}/paragraphs/{name}", body).text_at("field") == field
+    }
+
+    twice = `{"name":"a","text":"x","private":false}`
+    repeated = ann.post("/notes", "\{\"title\":\"Menu\",\"paragraphs\":[{twice},{twice}]}")
+    expect repeated.text_at("error") == "repeated_name"
+  })
+}
+
+test "only its author reads a private paragraph" with scenarios {
+  with_server(() => {
+    (ann, bo) = (sign_up("ann"), sign_up("bo"))
+    plan = create(ann, "Plan")
+    write(ann, plan, "doubt", "It won't work.", is_private: true)
+    expect ann.get(plan).text_at("paragraphs.0.source") == "It won't work."
+    expect bo.get(plan).int_at("paragraphs.size") == 0
+    expect bo.get("{plan}/paragraphs/doubt").status() == 404
+  })
+}
+
+// This runs in two worlds, and Ann writes her private paragraph in only one. Then Bo and a guest
+// try every route, and the test fails if they're sent anything different.
+test "nobody else can tell that Ann has a private paragraph" with scenarios {
+  two_worlds.run(with_server, worlds => {
+    (ann, bo) = (sign_up("ann"), sign_up("bo"))
+    (plan, reply) = (create(ann, "Plan"), create(bo, "Reply"))
+    write(ann, plan, "goal", "Ship.")
+    write(bo, reply, "quote", "Hm.")
+    _ = worlds.secretly(
+      owner: ann,
+      outsiders: [bo, anonymous()],
+      () => ann.put("{plan}/paragraphs/doubt", `{"text":"It won't work.","private":true}`),
+    )
+    worlds.also_get(["{plan}/paragraphs/doubt"])
+  })
+}
+
 // The tests that use this find each route by themselves.
 fn set_up_customer(name: Str) -> Customer {
   (owner, spare) = (sign_up(name), log_in(name))
-  _ = rename(owner, create(owner, "{name} plan"), "{name} roadmap")
+  plan = create(owner, "{name} plan")
+  write(owner, plan, "goal", "{name} ships.")
+  write(owner, plan, "doubt", "{name} doubts it.", is_private: true)
+  _ = owner.put("{plan}/paragraphs/first", `{"text":"Hi.","private":false,"before":"goal"}`)
+  _ = rename(owner, plan, "{name} roadmap")
   _ = owner.get("/lookup?title={name}+plan")
   Customer { people: [owner], leavers: [(spare, spare.new_request("POST", "/logout", ""))] }
 }
@@ -74,6 +149,7 @@ test "no route lets a guest in, or lets one member change another's data" with s
   access_test.run(with_server, set_up_customer, [
     :shared("GET /notes"),
     :shared("GET /notes/:id"),
+    :shared("GET /notes/:id/paragraphs/:name"),
     :shared("GET /lookup"),
   ])
 }

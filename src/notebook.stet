@@ -1,13 +1,27 @@
 // The changes that a member can make to the notebook. One that fails may have made some of its
 // edits, which the store then discards.
 import error
+import json
 import server/saved_state { Tx }
-import ./state { Naming, Note, State }
-import ./titles { Title }
+import ./paragraphs { Paragraph, ParagraphText }
+import ./state { Address, max_paragraphs_per_note, Naming, Note, State }
+import ./titles { ParagraphName, Title }
 
-pub fn create_note(edit state: State, tx: Tx, id: Str, author_name: Str, title: Title) {
-  state.notes.insert(id, Note { author: tx.user_id, author_name, title })
-  add_title(edit state, id, title)
+// `private` has no default, so that nothing is shared by leaving it out.
+pub data Draft { name: ParagraphName, text: ParagraphText, private: Bool }
+pub data NewNote { title: Title, paragraphs: List<Draft> = [] }
+pub NewNote is json.Json
+
+pub fn create_note(edit state: State, tx: Tx, id: Str, author_name: Str, new: NewNote) {
+  order: List<Text> = new.paragraphs.map(draft => draft.name)
+  check_room(order)
+  if Set.of(order).size < order.size {
+    fail error.bad_request("Two paragraphs have the same name.", code: "repeated_name")
+  }
+
+  state.notes.insert(id, Note { author: tx.user_id, author_name, title: new.title, order })
+  add_title(edit state, id, new.title)
+  for draft in new.paragraphs { save_paragraph(edit state, tx, id, draft) }
 }
 
 // The note keeps its old title too, so no link has to be rewritten.
@@ -16,6 +30,44 @@ pub fn rename_note(edit state: State, tx: Tx, id: Str, title: Title) {
   note.title = title
   state.notes.put(id, note)
   add_title(edit state, id, title)
+}
+
+// Adds or replaces a paragraph. It goes in front of the one named `before`. Without that, a new one
+// goes last, and an old one stays where it is.
+pub fn put_paragraph(edit state: State, tx: Tx, id: Str, draft: Draft, before: Text?) {
+  var note = own_note(state, tx, id)
+  if before is some(next) {
+    note.order.retain(name => name != draft.name)
+    at = error.check_field("before", note.order.find(next), "must name another of its paragraphs")
+    note.order.insert(at, draft.name)
+  } else {
+    note.order.push_unique(draft.name)
+  }
+
+  check_room(note.order)
+  state.notes.put(id, note)
+  save_paragraph(edit state, tx, id, draft)
+}
+
+pub fn remove_paragraph(edit state: State, tx: Tx, address: Address) {
+  var note = own_note(state, tx, address.note)
+  _ = note.order.remove(error.found(note.order.find(address.paragraph)))
+  state.notes.put(address.note, note)
+  state.paragraphs.remove(address)
+}
+
+fn save_paragraph(edit state: State, tx: Tx, id: Str, draft: Draft) {
+  address = Address { note: id, paragraph: draft.name }
+  state.paragraphs.put(address, Paragraph(tx.user_id, draft.private, draft.text))
+}
+
+fn check_room(order: [Text]) {
+  if order.size > max_paragraphs_per_note {
+    fail error.conflict(
+      "A note has at most {max_paragraphs_per_note} paragraphs.",
+      code: "too_many",
+    )
+  }
 }
 
 fn own_note(state: State, tx: Tx, id: Str) -> Note {

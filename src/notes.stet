@@ -4,18 +4,25 @@ import error
 import json { Json }
 import server/http { Created, Reply, Request, Response, SignedIn }
 import server/verbs { Verbs }
-import ./notebook
+import ./access
+import ./notebook { Draft, NewNote }
 import ./pages { Wanted }
-import ./state { database }
-import ./titles { Title }
-import ./views { NoteView, Summary }
+import ./paragraphs { ParagraphText }
+import ./state { Address, database }
+import ./titles { ParagraphName, Title }
+import ./views { NoteView, ParagraphView, Summary }
 
 pub fn add_routes(edit router: http.Router<Text>) {
   router.read("GET /notes", list)
   router.read("GET /notes/:id", show)
   router.read("GET /lookup", look_up)
-  router.write("POST /notes", create)
+  router.read("GET /notes/:id/paragraphs/:name", show_paragraph)
+
+  // The longest note fits, even if JSON spells each of its bytes in six.
+  router.with(http.Options { max_body: 10 << 20 }, group => group.write("POST /notes", create))
   router.write("PUT /notes/:id/title", rename)
+  router.write("PUT /notes/:id/paragraphs/:name", put_paragraph)
+  router.write("DELETE /notes/:id/paragraphs/:name", remove_paragraph)
 }
 
 data NoteList { notes: List<Summary>, next: Text? }
@@ -29,26 +36,32 @@ fn list(_: SignedIn<Text>, request: Request, wanted: Wanted) -> NoteList {
   })
 }
 
-fn show(_: SignedIn<Text>, request: Request, id: Str) -> NoteView {
-  database.read(request, state => views.note(state, id))
+fn show(caller: SignedIn<Text>, request: Request, id: Str) -> NoteView {
+  database.read(request, state => views.note(state, access.viewer_for(caller), id))
 }
 
 data Lookup is http.Query { title: Title }
 
-fn look_up(_: SignedIn<Text>, request: Request, lookup: Lookup) -> NoteView {
+fn look_up(caller: SignedIn<Text>, request: Request, lookup: Lookup) -> NoteView {
   database.read(request, state => {
-    views.note(state, error.found(state.resolve(titles.key(lookup.title))))
+    id = error.found(state.resolve(titles.key(lookup.title)))
+    views.note(state, access.viewer_for(caller), id)
   })
 }
 
-data NewNote is Json { title: Title }
+fn show_paragraph(caller: SignedIn<Text>, request: Request, id: Str, name: Str) -> ParagraphView {
+  address = Address { note: id, paragraph: name }
+  database.read(request, state => {
+    error.found(views.paragraph(state, access.viewer_for(caller), address))
+  })
+}
 
 fn create(caller: SignedIn<Text>, request: Request, new: NewNote) -> Response {
   // An id from `tx.new_id` has a counter, which would tell others about private changes.
   id = codec.hex(Random.bytes(16))
   database.write(request, caller, (state, tx) => {
     member = tx.members.get(tx.user_id) else panic("a caller is a member")
-    notebook.create_note(edit state, tx, id, member.name, new.title)
+    notebook.create_note(edit state, tx, id, member.name, new)
     Created(Summary { id, title: new.title, author: member.name }).respond()
   })
 }
@@ -58,6 +71,31 @@ data NewTitle is Json { title: Title }
 fn rename(caller: SignedIn<Text>, request: Request, id: Str, new: NewTitle) -> Response {
   database.write(request, caller, (state, tx) => {
     notebook.rename_note(edit state, tx, id, new.title)
+    http.empty(204)
+  })
+}
+
+data Edit is Json { text: ParagraphText, private: Bool, before: Text? = none }
+
+fn put_paragraph(
+  caller: SignedIn<Text>,
+  request: Request,
+  id: Str,
+  name: Str,
+  new: Edit,
+) -> Response {
+  valid_name =
+    error.check_field("name", ParagraphName.of(name), "must be 1 to 60 of a to z, 0 to 9, - and _")
+  draft = Draft { name: valid_name, text: new.text, private: new.private }
+  database.write(request, caller, (state, tx) => {
+    notebook.put_paragraph(edit state, tx, id, draft, new.before)
+    http.empty(204)
+  })
+}
+
+fn remove_paragraph(caller: SignedIn<Text>, request: Request, id: Str, name: Str) -> Response {
+  database.write(request, caller, (state, tx) => {
+    notebook.remove_paragraph(edit state, tx, Address { note: id, paragraph: name })
     http.empty(204)
   })
 }

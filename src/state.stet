@@ -2,12 +2,16 @@
 // synced to a log on disk before its response is sent.
 import server/saved_state { Tx }
 import server/store
+import ./paragraphs { Paragraph }
 import ./titles { Title }
+
+pub const max_paragraphs_per_note = 200
 
 pub data Note {
   author: Text,  // a member's id
   author_name: Text,
   title: Title,
+  order: List<Text> = [],  // the names of its paragraphs, including the private ones
 }
 
 pub data NoteIndexes { title: store.Index<Text> }
@@ -24,11 +28,16 @@ pub NamingIndexes is store.Indexes<Text, Naming> {
   fn add_keys(edit self, _key: Text, naming: Naming) { @note.add(naming.note) }
 }
 
+// A note's id, and the name of a paragraph in it.
+pub data Address { note: Text, paragraph: Text }
+pub Address is Ordered
+
 pub type State {
   // By id.
   pub notes: store.Table<Text, Note, store.InMemory, NoteIndexes> = store.Table(),
   // By `titles.key`.
   pub titles: store.Table<Text, Naming, store.InMemory, NamingIndexes> = store.Table(),
+  pub paragraphs: store.Table<Address, Paragraph> = store.Table(),
 }
 
 pub State is store.Tables
@@ -43,11 +52,19 @@ pub State is saved_state.Stored {
 
   // This runs after every change, whichever route made it. If a rule is broken, nothing is saved.
   fn rules(before: State, after: State, edit tx: Tx) {
-    State { notes, titles: namings } = after  // A new table won't compile until it's listed here.
+    // A new table won't compile until it's listed here.
+    State { notes, titles: namings, paragraphs: texts } = after
 
     only_own_notes = notes.all_old_rows(before.notes, note => note.author == tx.user_id)
       and notes.all_new_values(before.notes, note => note.author, id => id == tx.user_id)
     tx.guard_rule("only its author changes a note", only_own_notes)
+
+    only_own_paragraphs = texts.all_changes(before.paragraphs, (address, _, paragraph) => {
+      note = notes.get(address.note) else before.notes.get(address.note)
+      note?.author == tx.user_id and (paragraph is none or paragraph?.author == tx.user_id)
+    })
+
+    tx.guard_rule("only a note's author changes its paragraphs", only_own_paragraphs)
 
     titles_stay = namings.all_old_rows(before.titles, naming => not notes.has(naming.note))
     tx.guard_rule("a title leads to its note for as long as the note exists", titles_stay)

@@ -28,3 +28,11 @@ test "a title leads to its note for as long as the note exists" {
     state.titles.put("plan", Naming { note: "n2", title: "Plan" })
   })
 }
+
+test "only a note's author changes its paragraphs" {
+  goal = Address { note: "n1", paragraph: "goal" }
+  (by_ann, by_bo) = (Paragraph("ann", false, "Ship."), Paragraph("bo", false, "Ship."))
+  expect is_allowed("ann", state => state.paragraphs.put(goal, by_ann))
+  expect not is_allowed("bo", state => state.paragraphs.put(goal, by_ann))
+  expect not is_allowed(each("ann", "bo"), state => state.paragraphs.put(goal, by_bo))
+}

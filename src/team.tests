@@ -23,3 +23,9 @@ pub fn create(author: TestClient, title: Str) -> Text {
 pub fn rename(author: TestClient, note: Str, title: Str) -> Int {
   author.put("{note}/title", json.object().put("title", title).finish()).status()
 }
+
+// Adds or replaces a paragraph.
+pub fn write(author: TestClient, note: Str, name: Str, text: Str, is_private: Bool = false) {
+  body = json.object().put("text", text).put("private", is_private).finish()
+  expect author.put("{note}/paragraphs/{name}", body).status() == 204
+}

@@ -1,17 +1,27 @@
 // Notes as they're sent to a reader.
 import error
 import json { Json }
-import ./state { Note, State }
+import ./access { Viewer }
+import ./state { Address, Note, State }
 import ./titles
 
 pub data Summary is Json { id: Text, title: Text, author: Text }
-pub data NoteView is Json { id: Text, title: Text, old_titles: List<Text>, author: Text }
+
+pub data NoteView is Json {
+  id: Text,
+  title: Text,
+  old_titles: List<Text>,
+  author: Text,
+  paragraphs: List<ParagraphView>,
+}
+
+pub data ParagraphView is Json { name: Text, private: Bool, source: Text }
 
 pub fn summary(id: Str, note: Note) -> Summary {
   Summary { id, title: note.title, author: note.author_name }
 }
 
-pub fn note(state: State, id: Str) -> NoteView {
+pub fn note(state: State, viewer: Viewer, id: Str) -> NoteView {
   stored = error.found(state.notes.get(id))
   current = titles.key(stored.title)
   var old_titles = List<Text>()
@@ -19,5 +29,14 @@ pub fn note(state: State, id: Str) -> NoteView {
     if row.key() != current { old_titles.push(row.value().title) }
   }
 
-  NoteView { id, title: stored.title, old_titles, author: stored.author_name }
+  paragraphs =
+    stored.order.filter_map(name => paragraph(state, viewer, Address { note: id, paragraph: name }))
+  NoteView { id, title: stored.title, old_titles, author: stored.author_name, paragraphs }
+}
+
+// Returns none if the paragraph doesn't exist, or the viewer may not read it.
+pub fn paragraph(state: State, viewer: Viewer, address: Address) -> ParagraphView? {
+  stored = try state.paragraphs.get(address)
+  source = try stored.text_for(viewer)
+  ParagraphView { name: address.paragraph, private: stored.is_private, source }
 }

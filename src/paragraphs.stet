@@ -1,0 +1,25 @@
+// A paragraph, and who may read it. Its text is private to this module, so keep the module small.
+import server/store
+import ./access { Viewer }
+
+pub type ParagraphText = Text where 1 <= it.size <= 8_000
+
+pub type Paragraph {
+  pub readonly author: Text,  // a member's id
+  pub readonly is_private: Bool,
+  text: ParagraphText,
+}
+
+pub Paragraph is store.Row, Equal
+
+pub fn Paragraph.new(author: Str, is_private: Bool, text: ParagraphText) -> Paragraph {
+  Paragraph { author, is_private, text }
+}
+
+// Returns the text as its author wrote it, or none if the viewer may not read it.
+pub fn Paragraph.text_for(self, viewer: Viewer) -> Str? {
+  claim (result is none) == (@is_private and @author != viewer.id)
+  claim if result is some(text) { text == @text }
+
+  if not @is_private or @author == viewer.id { @text } else { none }
+}
