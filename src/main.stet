@@ -11,10 +11,12 @@ import server/saved_state
 import ./accounts
 import ./notes
 import ./state { database }
+import ./waiting
 
 fn add_routes(edit router: http.Router<Text>) {
   accounts.add_routes(edit router)
   notes.add_routes(edit router)
+  waiting.add_routes(edit router)
   router.health("/healthz", () => true)
 }
 

@@ -113,6 +113,47 @@ test "only its author reads a private paragraph" with scenarios {
   })
 }
 
+test "a link waits for its note, connects when it's made, and survives a rename" with scenarios {
+  with_server(() => {
+    (ann, bo) = (sign_up("ann"), sign_up("bo"))
+    reply = create(bo, "Reply")
+    write(bo, reply, "a", "See [[plan]][[Plan#goal]]")
+    expect bo.get(reply).json_at("paragraphs.0.parts.0") == `{"type":"text","text":"See "}`
+    expect bo.get(reply).text_at("paragraphs.0.parts.1.status") == "waiting"
+
+    plan = create(ann, "Plan")
+    expect bo.get(reply).text_at("paragraphs.0.parts.2.status") == "unavailable"
+    write(ann, plan, "goal", "Ship.")
+    expect rename(ann, plan, "Roadmap") == 204
+    seen = bo.get(reply)
+    for part in ["paragraphs.0.parts.1", "paragraphs.0.parts.2"] {
+      expect seen.text_at("{part}.status") == "connected"
+      expect seen.text_at("{part}.note.title") == "Roadmap"
+    }
+  })
+}
+
+test "the waiting titles are listed, apart from those in others' private paragraphs"
+    with scenarios {
+  with_server(() => {
+    (ann, bo) = (sign_up("ann"), sign_up("bo"))
+    reply = create(bo, "Reply")
+    write(bo, reply, "a", "[[Plan & Co]] [[plan & co#x]] [[Reply]] [[Plan & Co 2]]")
+    write(bo, reply, "b", "[[Plan & Co]] [[Quitting]]", is_private: true)
+    expect bo.get("/waiting").int_at("waiting.size") == 3
+    expect bo.get("/waiting").int_at("waiting.0.count") == 2
+
+    first = ann.get("/waiting?limit=1")
+    expect first.text_at("waiting.0.title") == "Plan & Co" and first.int_at("waiting.0.count") == 1
+    expect first.text_at("waiting.0.sources.0.note.title") == "Reply"
+    last = ann.get("/waiting?limit=1&from={first.text_at("next")}")
+    expect last.text_at("waiting.0.title") == "Plan & Co 2" and last.json_at("next") == "null"
+
+    _ = create(ann, "Plan & Co")
+    expect ann.get("/waiting").int_at("waiting.size") == 1
+  })
+}
+
 // This runs in two worlds, and Ann writes her private paragraph in only one. Then Bo and a guest
 // try every route, and the test fails if they're sent anything different.
 test "nobody else can tell that Ann has a private paragraph" with scenarios {
@@ -120,11 +161,11 @@ test "nobody else can tell that Ann has a private paragraph" with scenarios {
     (ann, bo) = (sign_up("ann"), sign_up("bo"))
     (plan, reply) = (create(ann, "Plan"), create(bo, "Reply"))
     write(ann, plan, "goal", "Ship.")
-    write(bo, reply, "quote", "Hm.")
+    write(bo, reply, "quote", "[[Plan#doubt]] [[Later]]")
     _ = worlds.secretly(
       owner: ann,
       outsiders: [bo, anonymous()],
-      () => ann.put("{plan}/paragraphs/doubt", `{"text":"It won't work.","private":true}`),
+      () => ann.put("{plan}/paragraphs/doubt", `{"text":"[[Later]] [[Quit]]","private":true}`),
     )
     worlds.also_get(["{plan}/paragraphs/doubt"])
   })
@@ -134,9 +175,9 @@ test "nobody else can tell that Ann has a private paragraph" with scenarios {
 fn set_up_customer(name: Str) -> Customer {
   (owner, spare) = (sign_up(name), log_in(name))
   plan = create(owner, "{name} plan")
-  write(owner, plan, "goal", "{name} ships.")
+  write(owner, plan, "goal", "{name} ships [[{name} later]].")
   write(owner, plan, "doubt", "{name} doubts it.", is_private: true)
-  _ = owner.put("{plan}/paragraphs/first", `{"text":"Hi.","private":false,"before":"goal"}`)
+  _ = owner.put("{plan}/paragraphs/first", `{"text":"Hi.","private":false,"before":"doubt"}`)
   _ = rename(owner, plan, "{name} roadmap")
   _ = owner.get("/lookup?title={name}+plan")
   Customer { people: [owner], leavers: [(spare, spare.new_request("POST", "/logout", ""))] }
@@ -151,6 +192,7 @@ test "no route lets a guest in, or lets one member change another's data" with s
     :shared("GET /notes/:id"),
     :shared("GET /notes/:id/paragraphs/:name"),
     :shared("GET /lookup"),
+    :shared("GET /waiting"),
   ])
 }
 

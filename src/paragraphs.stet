@@ -1,6 +1,7 @@
 // A paragraph, and who may read it. Its text is private to this module, so keep the module small.
 import server/store
 import ./access { Viewer }
+import ./markup { Reference }
 
 pub type ParagraphText = Text where 1 <= it.size <= 8_000
 
@@ -23,3 +24,6 @@ pub fn Paragraph.text_for(self, viewer: Viewer) -> Str? {
 
   if not @is_private or @author == viewer.id { @text } else { none }
 }
+
+// This doesn't ask who's reading, so package.stet keeps it from the code that builds replies.
+pub fn Paragraph.references(self) -> List<Reference> { markup.references(@text) }

@@ -2,6 +2,7 @@
 // synced to a log on disk before its response is sent.
 import server/saved_state { Tx }
 import server/store
+import ./access { Viewer }
 import ./paragraphs { Paragraph }
 import ./titles { Title }
 
@@ -32,12 +33,23 @@ pub NamingIndexes is store.Indexes<Text, Naming> {
 pub data Address { note: Text, paragraph: Text }
 pub Address is Ordered
 
+// References are found by title and not by note, so one that's waiting is kept like any other.
+pub data ParagraphIndexes {
+  mentions: store.Index<Text>,  // the key of each title that it links to or embeds from
+}
+
+pub ParagraphIndexes is store.Indexes<Address, Paragraph> {
+  fn add_keys(edit self, _address: Address, paragraph: Paragraph) {
+    for reference in paragraph.references() { @mentions.add(reference.title_key) }
+  }
+}
+
 pub type State {
   // By id.
   pub notes: store.Table<Text, Note, store.InMemory, NoteIndexes> = store.Table(),
   // By `titles.key`.
   pub titles: store.Table<Text, Naming, store.InMemory, NamingIndexes> = store.Table(),
-  pub paragraphs: store.Table<Address, Paragraph> = store.Table(),
+  pub paragraphs: store.Table<Address, Paragraph, store.InMemory, ParagraphIndexes> = store.Table(),
 }
 
 pub State is store.Tables
@@ -46,6 +58,12 @@ pub const database = saved_state.Database<State>.new()
 
 // Returns the id of the note that has, or once had, the title with this key.
 pub fn State.resolve(self, title_key: Str) -> Text? { @titles.get(title_key)?.note }
+
+// Returns none if the paragraph doesn't exist, or the viewer may not read it.
+pub fn State.text_for(self, viewer: Viewer, address: Address) -> Text? {
+  paragraph = try @paragraphs.get(address)
+  try paragraph.text_for(viewer)
+}
 
 pub State is saved_state.Stored {
   keeps_members = true

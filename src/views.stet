@@ -2,6 +2,7 @@
 import error
 import json { Json }
 import ./access { Viewer }
+import ./expansion { Part }
 import ./state { Address, Note, State }
 import ./titles
 
@@ -15,10 +16,23 @@ pub data NoteView is Json {
   paragraphs: List<ParagraphView>,
 }
 
-pub data ParagraphView is Json { name: Text, private: Bool, source: Text }
+pub data ParagraphView is Json { name: Text, private: Bool, source: Text, parts: List<Part> }
+
+// Where a paragraph is.
+pub data Place { note: Summary, paragraph: Text }
 
 pub fn summary(id: Str, note: Note) -> Summary {
   Summary { id, title: note.title, author: note.author_name }
+}
+
+// The note has to exist.
+pub fn summary_of(state: State, id: Str) -> Summary {
+  summary(id, state.notes.get(id) else panic("a title or a paragraph belongs to a note"))
+}
+
+// The paragraph's note has to exist.
+pub fn place(state: State, address: Address) -> Place {
+  Place { note: summary_of(state, address.note), paragraph: address.paragraph }
 }
 
 pub fn note(state: State, viewer: Viewer, id: Str) -> NoteView {
@@ -38,5 +52,6 @@ pub fn note(state: State, viewer: Viewer, id: Str) -> NoteView {
 pub fn paragraph(state: State, viewer: Viewer, address: Address) -> ParagraphView? {
   stored = try state.paragraphs.get(address)
   source = try stored.text_for(viewer)
-  ParagraphView { name: address.paragraph, private: stored.is_private, source }
+  parts = try expansion.expand(state, viewer, address)
+  ParagraphView { name: address.paragraph, private: stored.is_private, source, parts }
 }
