@@ -1,54 +1,128 @@
-// Works out what one reader sees of a paragraph, with its links resolved.
+// Works out what one reader sees of a paragraph, with its links resolved and its embeds expanded.
 import json { Json }
 import ./access { Viewer }
 import ./markup { Reference }
 import ./state { Address, State }
 import ./views { Summary }
 
-pub type Part = text(Words) | link(Resolved)
+// Parts are a flat list, so that deep nesting can't overflow a client's JSON parser. What an embed
+// shows comes straight after it, with a `depth` that's one greater.
+pub type Part = text(Words) | link(Resolved) | embed(Resolved)
 pub Part is Json { tag = :member("type") }
 
-pub data Words { text: Text }
+pub data Words { depth: Int, text: Text }
 
-// `text` is the link as it was written, and `note` is where it leads now.
-pub data Resolved { text: Text, status: Status, note: Summary?, paragraph: Text? }
+// `text` is the link or embed as it was written, and `note` is where it leads now.
+pub data Resolved { depth: Int, text: Text, status: Status, note: Summary?, paragraph: Text? }
 
 pub type Status =
   | connected
   | waiting      // No note has that title yet.
   | unavailable  // The paragraph doesn't exist or is private, and the reader can't tell which.
+  | looped       // The embed is inside the paragraph that it would show.
+  | too_long     // The reply has no room left for it.
+
+// Thirty paragraphs that each embed the next one twice would expand to a billion, so each reply has
+// only so much room. An embed takes its text's size, and more for each link or embed in that text.
+pub const room_per_reply = 2_000_000
+const room_per_reference = 1_000
 
 // Returns none if the paragraph doesn't exist, or the viewer may not read it.
-pub fn expand(state: State, viewer: Viewer, address: Address) -> List<Part>? {
+pub fn expand(state: State, viewer: Viewer, address: Address, edit room: Size) -> List<Part>? {
   text = try state.text_for(viewer, address)
-  var parts = List<Part>(), done = 0
-  for reference in markup.references(text) {
-    add_words(edit parts, text[done..reference.start])
-    note = state.resolve(reference.title_key)
-    parts.push(:link(Resolved {
-      text: text[reference.start..reference.end],
-      status: link_status(state, viewer, note, reference),
-      note: note.map(id => views.summary_of(state, id)),
-      paragraph: reference.paragraph,
-    }))
-
-    done = reference.end
-  }
-
-  add_words(edit parts, text[done..])
+  var parts = List<Part>(), path: List<Address> = [address]
+  add_parts(state, viewer, text, edit path, edit room, edit parts)
   parts
 }
 
-fn add_words(edit parts: List<Part>, text: Str) {
-  if not text.is_empty() { parts.push(:text(Words { text })) }
+// `path` leads from the paragraph that's being read, through each embed, to the one with `text`.
+fn add_parts(
+  state: State,
+  viewer: Viewer,
+  text: Str,
+  edit path: List<Address>,
+  edit room: Size,
+  edit parts: List<Part>,
+) {
+  depth = path.size - 1
+  var done = 0
+  for reference in markup.references(text) {
+    add_words(edit parts, depth, text[done..reference.start])
+    done = reference.end
+    match follow(state, viewer, reference, path, edit room) {
+      :stop(status) => parts.push(part_for(state, text, reference, depth, status))
+      :enter(address, embedded) => {
+        parts.push(part_for(state, text, reference, depth, :connected))
+        path.push(address)
+        add_parts(state, viewer, embedded, edit path, edit room, edit parts)
+        _ = path.pop()
+      }
+    }
+  }
+
+  add_words(edit parts, depth, text[done..])
 }
 
-fn link_status(state: State, viewer: Viewer, found: Text?, reference: Reference) -> Status {
-  note = found else return :waiting
-  paragraph = reference.paragraph else return :connected
-  if state.text_for(viewer, Address { note, paragraph }) is none {
-    :unavailable
-  } else {
-    :connected
+type Step = stop(Status) | enter(Address, Text)
+
+fn follow(
+  state: State,
+  viewer: Viewer,
+  reference: Reference,
+  path: [Address],
+  edit room: Size,
+) -> Step {
+  note = state.resolve(reference.title_key) else return :stop(:waiting)
+  paragraph = reference.paragraph else return :stop(:connected)
+  address = Address { note, paragraph }
+  text = state.text_for(viewer, address) else return :stop(:unavailable)
+  if reference.kind is :link { return :stop(:connected) }
+  if path.has(address) { return :stop(:looped) }
+  if not take_room(edit room, text) { return :stop(:too_long) }
+
+  :enter(address, text)
+}
+
+// Once one embed doesn't fit, none after it do, so that the rest needn't be parsed.
+fn take_room(edit room: Size, text: Str) -> Bool {
+  if room == 0 { return false }
+
+  left = Size.of(room - text.size - room_per_reference * markup.references(text).size)
+  room = left else 0
+  left is not none
+}
+
+fn add_words(edit parts: List<Part>, depth: Int, text: Str) {
+  if not text.is_empty() { parts.push(:text(Words { depth, text })) }
+}
+
+fn part_for(state: State, text: Str, reference: Reference, depth: Int, status: Status) -> Part {
+  resolved = Resolved {
+    depth,
+    text: text[reference.start..reference.end],
+    status,
+    note: state.resolve(reference.title_key).map(id => views.summary_of(state, id)),
+    paragraph: reference.paragraph,
   }
+
+  match reference.kind {
+    :link => :link(resolved)
+    :embed => :embed(resolved)
+  }
+}
+
+// Joins the parts for a client that only shows text. An embed that shows nothing says why.
+pub fn plain_text(parts: [Part]) -> Text {
+  var joined = ""
+  for part in parts {
+    match part {
+      :text(words) => joined.add(words.text)
+      :link(link) => joined.add(link.text)
+      :embed(embed) => if embed.status is not :connected {
+        joined.add("{embed.text} ({embed.status.name})")
+      }
+    }
+  }
+
+  joined
 }

@@ -118,7 +118,8 @@ test "a link waits for its note, connects when it's made, and survives a rename"
     (ann, bo) = (sign_up("ann"), sign_up("bo"))
     reply = create(bo, "Reply")
     write(bo, reply, "a", "See [[plan]][[Plan#goal]]")
-    expect bo.get(reply).json_at("paragraphs.0.parts.0") == `{"type":"text","text":"See "}`
+    expect bo.get(reply).json_at("paragraphs.0.parts.0")
+      == `{"type":"text","depth":0,"text":"See "}`
     expect bo.get(reply).text_at("paragraphs.0.parts.1.status") == "waiting"
 
     plan = create(ann, "Plan")
@@ -154,14 +155,29 @@ test "the waiting titles are listed, apart from those in others' private paragra
   })
 }
 
+test "each reader is sent their own expansion of an embed" with scenarios {
+  with_server(() => {
+    (ann, bo) = (sign_up("ann"), sign_up("bo"))
+    (plan, reply) = (create(ann, "Plan"), create(bo, "Reply"))
+    write(ann, plan, "doubt", "Too soon.", is_private: true)
+    write(bo, reply, "a", "![[Plan#doubt]]")
+    expect bo.get(reply).text_at("paragraphs.0.text") == "![[Plan#doubt]] (unavailable)"
+
+    seen = ann.get("{reply}/paragraphs/a")
+    expect seen.text_at("source") == "![[Plan#doubt]]" and seen.text_at("text") == "Too soon."
+    expect seen.text_at("parts.0.type") == "embed" and seen.text_at("parts.0.note.author") == "ann"
+    expect seen.json_at("parts.1") == `{"type":"text","depth":1,"text":"Too soon."}`
+  })
+}
+
 // This runs in two worlds, and Ann writes her private paragraph in only one. Then Bo and a guest
 // try every route, and the test fails if they're sent anything different.
 test "nobody else can tell that Ann has a private paragraph" with scenarios {
   two_worlds.run(with_server, worlds => {
     (ann, bo) = (sign_up("ann"), sign_up("bo"))
     (plan, reply) = (create(ann, "Plan"), create(bo, "Reply"))
-    write(ann, plan, "goal", "Ship.")
-    write(bo, reply, "quote", "[[Plan#doubt]] [[Later]]")
+    write(ann, plan, "goal", "Ship. ![[Plan#doubt]]")
+    write(bo, reply, "quote", "[[Plan#doubt]] [[Later]] ![[Plan#doubt]] ![[Plan#goal]]")
     _ = worlds.secretly(
       owner: ann,
       outsiders: [bo, anonymous()],
@@ -177,7 +193,6 @@ fn set_up_customer(name: Str) -> Customer {
   plan = create(owner, "{name} plan")
   write(owner, plan, "goal", "{name} ships [[{name} later]].")
   write(owner, plan, "doubt", "{name} doubts it.", is_private: true)
-  _ = owner.put("{plan}/paragraphs/first", `{"text":"Hi.","private":false,"before":"doubt"}`)
   _ = rename(owner, plan, "{name} roadmap")
   _ = owner.get("/lookup?title={name}+plan")
   Customer { people: [owner], leavers: [(spare, spare.new_request("POST", "/logout", ""))] }

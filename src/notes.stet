@@ -5,6 +5,7 @@ import json { Json }
 import server/http { Created, Reply, Request, Response, SignedIn }
 import server/verbs { Verbs }
 import ./access
+import ./expansion
 import ./notebook { Draft, NewNote }
 import ./pages { Wanted }
 import ./paragraphs { ParagraphText }
@@ -52,7 +53,8 @@ fn look_up(caller: SignedIn<Text>, request: Request, lookup: Lookup) -> NoteView
 fn show_paragraph(caller: SignedIn<Text>, request: Request, id: Str, name: Str) -> ParagraphView {
   address = Address { note: id, paragraph: name }
   database.read(request, state => {
-    error.found(views.paragraph(state, access.viewer_for(caller), address))
+    var room: Size = expansion.room_per_reply
+    error.found(views.paragraph(state, access.viewer_for(caller), address, edit room))
   })
 }
 

@@ -16,7 +16,14 @@ pub data NoteView is Json {
   paragraphs: List<ParagraphView>,
 }
 
-pub data ParagraphView is Json { name: Text, private: Bool, source: Text, parts: List<Part> }
+// `source` is what the author wrote. `text` and `parts` have its embeds expanded.
+pub data ParagraphView is Json {
+  name: Text,
+  private: Bool,
+  source: Text,
+  text: Text,
+  parts: List<Part>,
+}
 
 // Where a paragraph is.
 pub data Place { note: Summary, paragraph: Text }
@@ -43,15 +50,25 @@ pub fn note(state: State, viewer: Viewer, id: Str) -> NoteView {
     if row.key() != current { old_titles.push(row.value().title) }
   }
 
-  paragraphs =
-    stored.order.filter_map(name => paragraph(state, viewer, Address { note: id, paragraph: name }))
+  var paragraphs = List<ParagraphView>(), room: Size = expansion.room_per_reply
+  for name in stored.order {
+    address = Address { note: id, paragraph: name }
+    paragraphs.push(paragraph(state, viewer, address, edit room) else continue)
+  }
+
   NoteView { id, title: stored.title, old_titles, author: stored.author_name, paragraphs }
 }
 
 // Returns none if the paragraph doesn't exist, or the viewer may not read it.
-pub fn paragraph(state: State, viewer: Viewer, address: Address) -> ParagraphView? {
+pub fn paragraph(
+  state: State,
+  viewer: Viewer,
+  address: Address,
+  edit room: Size,
+) -> ParagraphView? {
   stored = try state.paragraphs.get(address)
   source = try stored.text_for(viewer)
-  parts = try expansion.expand(state, viewer, address)
-  ParagraphView { name: address.paragraph, private: stored.is_private, source, parts }
+  parts = try expansion.expand(state, viewer, address, edit room)
+  text = expansion.plain_text(parts)
+  ParagraphView { name: address.paragraph, private: stored.is_private, source, text, parts }
 }

@@ -1,0 +1,32 @@
+// Helpers for the tests that use the notebook directly, with no server. A note's id is its first
+// title, and a member's id is their name.
+import server/saved_state { Tx }
+import ./access { Viewer }
+import ./notebook { Draft, NewNote }
+import ./state { Address, State }
+import ./views
+
+pub fn as_member(name: Str) -> Tx { saved_state.fake_tx(name, Moment.epoch()) }
+
+pub fn viewer(name: Str) -> Viewer { access.writer_for(as_member(name)) }
+
+pub fn shared(name: Str, text: Str) -> Draft { Draft { name, text, private: false } }
+
+pub fn private(name: Str, text: Str) -> Draft { Draft { name, text, private: true } }
+
+pub fn create(edit state: State, author: Str, title: Str, paragraphs: [Draft] = []) {
+  notebook.create_note(edit state, as_member(author), title, author, NewNote { title, paragraphs })
+}
+
+pub fn rename(edit state: State, author: Str, id: Str, title: Str) {
+  notebook.rename_note(edit state, as_member(author), id, title)
+}
+
+pub fn write(edit state: State, author: Str, id: Str, draft: Draft) {
+  notebook.put_paragraph(edit state, as_member(author), id, draft, none)
+}
+
+// What the reader sees of a note, with a | between its paragraphs.
+pub fn read(state: State, reader: Str, id: Str) -> Text {
+  views.note(state, viewer(reader), id).paragraphs.map(paragraph => paragraph.text).join("|")
+}
