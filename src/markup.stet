@@ -7,6 +7,7 @@
 // Anything else is plain text. So is the ! in ![[Title]], as only a paragraph can be embedded.
 import json
 import unicode
+import extra/ucd/breaks
 import ./titles { ParagraphName, Title }
 
 pub type Kind = link | embed
@@ -59,4 +60,28 @@ fn reference_at(text: Str, open: Size) -> Reference? {
     start: if is_embed { open - 1 } else { open },
     end: open + size + 4,
   }
+}
+
+// Returns the sentence that holds `reference`, which has to be one of the text's.
+pub fn sentence_around(text: Str, reference: Reference) -> Str {
+  var start = 0
+  for sentence in breaks.sentences(without_references(text)) {
+    end = start + sentence.size
+    if reference.start < end { return unicode.trim(text[start..end]) }
+    start = end
+  }
+
+  panic("a reference is inside its text")
+}
+
+// Puts a word of the same size in place of each reference, so that a title's punctuation doesn't
+// end a sentence. The word has a capital, so that it can begin one.
+fn without_references(text: Str) -> Text {
+  var masked = ""
+  for reference in references(text) {
+    masked.add(text[masked.size..reference.start])
+    masked.add("X".pad_end(reference.end - reference.start, 'x'))
+  }
+
+  masked + text[masked.size..]
 }
