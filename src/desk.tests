@@ -2,6 +2,7 @@
 // title, and a member's id is their name.
 import server/saved_state { Tx }
 import ./access { Viewer }
+import ./inbox { NoticeView }
 import ./notebook { Draft, NewNote }
 import ./state { Address, State }
 import ./views
@@ -29,4 +30,20 @@ pub fn write(edit state: State, author: Str, id: Str, draft: Draft) {
 // What the reader sees of a note, with a | between its paragraphs.
 pub fn read(state: State, reader: Str, id: Str) -> Text {
   views.note(state, viewer(reader), id).paragraphs.map(paragraph => paragraph.text).join("|")
+}
+
+// A line for each of the member's notices, with the oldest first.
+pub fn inbox_of(state: State, member: Str) -> List<Text> {
+  notices = inbox.view(state, viewer(member), inbox.Wanted { limit: 200 }).notices
+  notices.reversed().map(notice => "{notice.number} {described(notice)}")
+}
+
+fn described(notice: NoticeView) -> Text {
+  match notice.event {
+    :linked(it) | :embedded(it) => {
+      verb = if notice.event is :linked(_) { "linked" } else { "embedded" }
+      target = it.note.title + (it.paragraph.map(name => "#{name}") else "")
+      "{it.from.note.title}#{it.from.paragraph} {verb} {target}: {it.sentence}"
+    }
+  }
 }

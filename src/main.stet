@@ -9,6 +9,7 @@ import server/http
 import server/members
 import server/saved_state
 import ./accounts
+import ./inbox
 import ./notes
 import ./state { database }
 import ./waiting
@@ -16,6 +17,7 @@ import ./waiting
 fn add_routes(edit router: http.Router<Text>) {
   accounts.add_routes(edit router)
   notes.add_routes(edit router)
+  inbox.add_routes(edit router)
   waiting.add_routes(edit router)
   router.health("/healthz", () => true)
 }

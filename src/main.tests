@@ -170,6 +170,46 @@ test "each reader is sent their own expansion of an embed" with scenarios {
   })
 }
 
+test "an inbox lists the newest notice first, and can be marked as read" with scenarios {
+  with_server(() => {
+    (ann, bo) = (sign_up("ann"), sign_up("bo"))
+    (_, reply) = (create(ann, "Plan"), create(bo, "Reply"))
+    for name in ["a", "b", "c"] {
+      write(bo, reply, name, "Hi. See [[Plan]], part {name}. Bye.")
+    }
+
+    first = ann.get("/inbox?limit=2")
+    expect first.int_at("unread") == 3 and first.text_at("notices.0.event.type") == "linked"
+    expect first.text_at("notices.0.event.sentence") == "See [[Plan]], part c."
+    expect first.text_at("notices.0.event.from.note.author") == "bo"
+    expect ann.get("/inbox?from={first.text_at("next")}").int_at("notices.0.number") == 1
+
+    expect ann.post("/inbox/read", `{"through":4}`).status() == 400
+    expect ann.post("/inbox/read", `{"through":2}`).status() == 204
+    expect ann.post("/inbox/read", `{"through":1}`).status() == 204
+    expect ann.get("/inbox").json_at("notices.1.read") == "true"
+    unread = ann.get("/inbox?unread=true")
+    expect unread.int_at("notices.size") == 1 and unread.int_at("unread") == 1
+
+    expect bo.delete("{reply}/paragraphs/c").status() == 204
+    expect ann.get("/inbox").int_at("unread") == 0
+  })
+}
+
+test "a link that's written as its note is made and renamed is announced once" with scenarios {
+  with_server(() => {
+    (ann, bo) = (sign_up("ann"), sign_up("bo"))
+    reply = create(bo, "Reply")
+    _ = simulate(only: [], () => tasks.map_index(2, i => {
+      if i == 0 { _ = rename(ann, create(ann, "Plan"), "Roadmap") }
+      if i == 1 { write(bo, reply, "a", "[[Plan]] [[Roadmap]]") }
+    }))
+
+    expect ann.get("/inbox").int_at("notices.size") == 1
+    expect ann.get("/inbox").int_at("notices.0.number") == 1
+  })
+}
+
 // This runs in two worlds, and Ann writes her private paragraph in only one. Then Bo and a guest
 // try every route, and the test fails if they're sent anything different.
 test "nobody else can tell that Ann has a private paragraph" with scenarios {
@@ -181,7 +221,10 @@ test "nobody else can tell that Ann has a private paragraph" with scenarios {
     _ = worlds.secretly(
       owner: ann,
       outsiders: [bo, anonymous()],
-      () => ann.put("{plan}/paragraphs/doubt", `{"text":"[[Later]] [[Quit]]","private":true}`),
+      () => ann.put(
+        "{plan}/paragraphs/doubt",
+        `{"text":"[[Later]] [[Quit]] ![[Reply#quote]]","private":true}`,
+      ),
     )
     worlds.also_get(["{plan}/paragraphs/doubt"])
   })
@@ -195,7 +238,10 @@ fn set_up_customer(name: Str) -> Customer {
   write(owner, plan, "doubt", "{name} doubts it.", is_private: true)
   _ = rename(owner, plan, "{name} roadmap")
   _ = owner.get("/lookup?title={name}+plan")
-  Customer { people: [owner], leavers: [(spare, spare.new_request("POST", "/logout", ""))] }
+  friend = sign_up("{name}-friend")
+  write(friend, create(friend, "{name} reply"), "quote", "{name}: ![[{name} plan#goal]]")
+  _ = owner.post("/inbox/read", `{"through":1}`)
+  Customer { people: [owner, friend], leavers: [(spare, spare.new_request("POST", "/logout", ""))] }
 }
 
 test "no route lets a guest in, or lets one member change another's data" with scenarios {

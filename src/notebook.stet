@@ -3,6 +3,7 @@
 import error
 import json
 import server/saved_state { Tx }
+import ./mentions
 import ./paragraphs { Paragraph, ParagraphText }
 import ./state { Address, max_paragraphs_per_note, Naming, Note, State }
 import ./titles { ParagraphName, Title }
@@ -20,7 +21,7 @@ pub fn create_note(edit state: State, tx: Tx, id: Str, author_name: Str, new: Ne
   }
 
   state.notes.insert(id, Note { author: tx.user_id, author_name, title: new.title, order })
-  add_title(edit state, id, new.title)
+  add_title(edit state, tx, id, new.title)
   for draft in new.paragraphs { save_paragraph(edit state, tx, id, draft) }
 }
 
@@ -29,7 +30,7 @@ pub fn rename_note(edit state: State, tx: Tx, id: Str, title: Title) {
   var note = own_note(state, tx, id)
   note.title = title
   state.notes.put(id, note)
-  add_title(edit state, id, title)
+  add_title(edit state, tx, id, title)
 }
 
 // Adds or replaces a paragraph. It goes in front of the one named `before`. Without that, a new one
@@ -54,11 +55,13 @@ pub fn remove_paragraph(edit state: State, tx: Tx, address: Address) {
   _ = note.order.remove(error.found(note.order.find(address.paragraph)))
   state.notes.put(address.note, note)
   state.paragraphs.remove(address)
+  mentions.update(edit state, tx.now, address)
 }
 
 fn save_paragraph(edit state: State, tx: Tx, id: Str, draft: Draft) {
   address = Address { note: id, paragraph: draft.name }
   state.paragraphs.put(address, Paragraph(tx.user_id, draft.private, draft.text))
+  mentions.update(edit state, tx.now, address)
 }
 
 fn check_room(order: [Text]) {
@@ -79,7 +82,7 @@ fn own_note(state: State, tx: Tx, id: Str) -> Note {
   note
 }
 
-fn add_title(edit state: State, id: Str, title: Title) {
+fn add_title(edit state: State, tx: Tx, id: Str, title: Title) {
   key = titles.key(title)
   if state.titles.get(key) is some(naming) {
     if naming.note == id { return }
@@ -87,4 +90,5 @@ fn add_title(edit state: State, id: Str, title: Title) {
   }
 
   state.titles.insert(key, Naming { note: id, title })
+  mentions.update_titles(edit state, tx.now, [key])
 }

@@ -25,5 +25,12 @@ pub fn Paragraph.text_for(self, viewer: Viewer) -> Str? {
   if not @is_private or @author == viewer.id { @text } else { none }
 }
 
+// Returns the text if the whole team may read it.
+pub fn Paragraph.shared_text(self) -> Str? {
+  claim (result is none) == @is_private
+
+  if @is_private { none } else { @text }
+}
+
 // This doesn't ask who's reading, so package.stet keeps it from the code that builds replies.
 pub fn Paragraph.references(self) -> List<Reference> { markup.references(@text) }

@@ -3,6 +3,7 @@
 import server/saved_state { Tx }
 import server/store
 import ./access { Viewer }
+import ./notices { Inbox, Notice, NoticeIndexes, NoticeKey }
 import ./paragraphs { Paragraph }
 import ./titles { Title }
 
@@ -50,6 +51,9 @@ pub type State {
   // By `titles.key`.
   pub titles: store.Table<Text, Naming, store.InMemory, NamingIndexes> = store.Table(),
   pub paragraphs: store.Table<Address, Paragraph, store.InMemory, ParagraphIndexes> = store.Table(),
+  pub notices: store.Table<NoticeKey, Notice, store.InMemory, NoticeIndexes> = store.Table(),
+  // By member.
+  pub inboxes: store.Table<Text, Inbox> = store.Table(),
 }
 
 pub State is store.Tables
@@ -65,13 +69,22 @@ pub fn State.text_for(self, viewer: Viewer, address: Address) -> Text? {
   try paragraph.text_for(viewer)
 }
 
+pub fn State.inbox(self, member: Str) -> Inbox { @inboxes.get(member) else Inbox {} }
+
+pub fn State.deliver(edit self, member: Str, take notice: Notice) {
+  var inbox = @inbox(member)
+  inbox.latest += 1
+  @notices.insert((member, inbox.latest), notice)
+  @inboxes.put(member, inbox)
+}
+
 pub State is saved_state.Stored {
   keeps_members = true
 
   // This runs after every change, whichever route made it. If a rule is broken, nothing is saved.
   fn rules(before: State, after: State, edit tx: Tx) {
     // A new table won't compile until it's listed here.
-    State { notes, titles: namings, paragraphs: texts } = after
+    State { notes, titles: namings, paragraphs: texts, notices: _, inboxes: _ } = after
 
     only_own_notes = notes.all_old_rows(before.notes, note => note.author == tx.user_id)
       and notes.all_new_values(before.notes, note => note.author, id => id == tx.user_id)
