@@ -38,12 +38,22 @@ pub fn inbox_of(state: State, member: Str) -> List<Text> {
   notices.reversed().map(notice => "{notice.number} {described(notice)}")
 }
 
+// The same for just the changes to what they've embedded, without the numbers.
+pub fn changes_for(state: State, member: Str) -> List<Text> {
+  notices = inbox.view(state, viewer(member), inbox.Wanted { limit: 200 }).notices
+  notices.reversed().filter(notice => notice.event is :changed(_)).map(notice => described(notice))
+}
+
 fn described(notice: NoticeView) -> Text {
   match notice.event {
     :linked(it) | :embedded(it) => {
       verb = if notice.event is :linked(_) { "linked" } else { "embedded" }
       target = it.note.title + (it.paragraph.map(name => "#{name}") else "")
       "{it.from.note.title}#{it.from.paragraph} {verb} {target}: {it.sentence}"
+    }
+    :changed(it) => {
+      via = it.via.map(place => "{place.note.title}#{place.paragraph}") else "nothing"
+      "{it.note.title}#{it.paragraph} {it.how.name} in {via}: {it.source else ""}"
     }
   }
 }

@@ -5,7 +5,7 @@ import server/http { Request, Response, SignedIn }
 import server/verbs { Verbs }
 import ./access { Viewer }
 import ./markup
-import ./notices { Mention }
+import ./notices { Change, How, Mention }
 import ./pages { PageSize }
 import ./state { database, State }
 import ./views { Place, Summary }
@@ -20,11 +20,15 @@ InboxView is Json { writes_null = true }
 
 pub data NoticeView { number: Int, at: Moment, read: Bool, event: EventView }
 
-pub type EventView = linked(MentionView) | embedded(MentionView)
+pub type EventView = linked(MentionView) | embedded(MentionView) | changed(ChangeView)
 EventView is Json { tag = :member("type") }
 
 // `note` and `paragraph` are the reader's, and `sentence` is from the paragraph at `from`.
 pub data MentionView { note: Summary, paragraph: Text?, from: Place, sentence: Text }
+
+// `source` is the paragraph's text now, if the reader may still see it. `via` is the reader's own
+// paragraph that embedded it, if that still exists.
+pub data ChangeView { note: Summary, paragraph: Text, how: How, source: Text?, via: Place? }
 
 pub data Wanted { from: Text = "", limit: PageSize = 50, unread: Bool = false }
 Wanted is http.Query
@@ -42,6 +46,7 @@ pub fn view(state: State, viewer: Viewer, wanted: Wanted) -> InboxView {
   page = rows.page(wanted.from, wanted.limit, ((_, number), notice) => {
     event = match notice.event {
       :mention(mention) => mention_view(state, viewer, mention)
+      :change(change) => :changed(change_view(state, viewer, change))
     }
 
     NoticeView { number, at: notice.at, read: number <= read_through, event }
@@ -69,6 +74,18 @@ fn mention_view(state: State, viewer: Viewer, mention: Mention) -> EventView {
   match mention.kind {
     :link => :linked(shown)
     :embed => :embedded(shown)
+  }
+}
+
+fn change_view(state: State, viewer: Viewer, change: Change) -> ChangeView {
+  Change { target, title, author_name, how, via } = change
+  current_title = state.notes.read(target.note, note => note.title)
+  ChangeView {
+    note: Summary { id: target.note, title: current_title else title, author: author_name },
+    paragraph: target.paragraph,
+    how,
+    source: state.text_for(viewer, target),
+    via: if state.paragraphs.has(via) { views.place(state, via) } else { none },
   }
 }
 

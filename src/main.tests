@@ -210,6 +210,25 @@ test "a link that's written as its note is made and renamed is announced once" w
   })
 }
 
+test "an inbox shows a change to an embedded paragraph, but not once that's private"
+    with scenarios {
+  with_server(() => {
+    (ann, bo) = (sign_up("ann"), sign_up("bo"))
+    (plan, reply) = (create(ann, "Plan"), create(bo, "Reply"))
+    write(ann, plan, "goal", "Ship in May.")
+    write(bo, reply, "a", "![[Plan#goal]]")
+    write(ann, plan, "goal", "Ship in June.")
+    seen = bo.get("/inbox")
+    expect seen.text_at("notices.0.event.type") == "changed"
+    expect seen.text_at("notices.0.event.how") == "edited"
+    expect seen.text_at("notices.0.event.source") == "Ship in June."
+
+    expect bo.delete("{reply}/paragraphs/a").status() == 204
+    write(ann, plan, "goal", "Ship in June.", is_private: true)
+    expect not bo.get("/inbox").contains("Ship")
+  })
+}
+
 // This runs in two worlds, and Ann writes her private paragraph in only one. Then Bo and a guest
 // try every route, and the test fails if they're sent anything different.
 test "nobody else can tell that Ann has a private paragraph" with scenarios {

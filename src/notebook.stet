@@ -3,7 +3,9 @@
 import error
 import json
 import server/saved_state { Tx }
+import ./embedders
 import ./mentions
+import ./notices
 import ./paragraphs { Paragraph, ParagraphText }
 import ./state { Address, max_paragraphs_per_note, Naming, Note, State }
 import ./titles { ParagraphName, Title }
@@ -21,8 +23,13 @@ pub fn create_note(edit state: State, tx: Tx, id: Str, author_name: Str, new: Ne
   }
 
   state.notes.insert(id, Note { author: tx.user_id, author_name, title: new.title, order })
+  for draft in new.paragraphs {
+    address = Address { note: id, paragraph: draft.name }
+    state.paragraphs.insert(address, Paragraph(tx.user_id, draft.private, draft.text))
+    mentions.update(edit state, tx.now, address)
+  }
+
   add_title(edit state, tx, id, new.title)
-  for draft in new.paragraphs { save_paragraph(edit state, tx, id, draft) }
 }
 
 // The note keeps its old title too, so no link has to be rewritten.
@@ -47,21 +54,35 @@ pub fn put_paragraph(edit state: State, tx: Tx, id: Str, draft: Draft, before: T
 
   check_room(note.order)
   state.notes.put(id, note)
-  save_paragraph(edit state, tx, id, draft)
+  address = Address { note: id, paragraph: draft.name }
+  set_paragraph(edit state, tx, address, Paragraph(tx.user_id, draft.private, draft.text))
 }
 
 pub fn remove_paragraph(edit state: State, tx: Tx, address: Address) {
   var note = own_note(state, tx, address.note)
   _ = note.order.remove(error.found(note.order.find(address.paragraph)))
   state.notes.put(address.note, note)
-  state.paragraphs.remove(address)
-  mentions.update(edit state, tx.now, address)
+  set_paragraph(edit state, tx, address, none)
 }
 
-fn save_paragraph(edit state: State, tx: Tx, id: Str, draft: Draft) {
-  address = Address { note: id, paragraph: draft.name }
-  state.paragraphs.put(address, Paragraph(tx.user_id, draft.private, draft.text))
+// Saves or removes a paragraph, and tells whoever that concerns.
+fn set_paragraph(edit state: State, tx: Tx, address: Address, new: Paragraph?) {
+  before = state.shared_text(address)
+  match new {
+    some(paragraph) => state.paragraphs.put(address, paragraph)
+    none => state.paragraphs.remove(address)
+  }
+
   mentions.update(edit state, tx.now, address)
+  if notices.how_changed(before, state.shared_text(address)) is some(how) {
+    keys = state.title_keys(address.note)
+    embedders.announce(edit state, tx, address.note, keys, [address.paragraph], how)
+  }
+}
+
+fn shared_names(state: State, id: Str) -> List<Text> {
+  note = state.notes.get(id) else panic("the note exists")
+  note.order.filter(name => state.shared_text(Address { note: id, paragraph: name }) is not none)
 }
 
 fn check_room(order: [Text]) {
@@ -82,6 +103,7 @@ fn own_note(state: State, tx: Tx, id: Str) -> Note {
   note
 }
 
+// A title that's new connects whatever was waiting for it.
 fn add_title(edit state: State, tx: Tx, id: Str, title: Title) {
   key = titles.key(title)
   if state.titles.get(key) is some(naming) {
@@ -91,4 +113,5 @@ fn add_title(edit state: State, tx: Tx, id: Str, title: Title) {
 
   state.titles.insert(key, Naming { note: id, title })
   mentions.update_titles(edit state, tx.now, [key])
+  embedders.announce(edit state, tx, id, [key], shared_names(state, id), :appeared)
 }

@@ -36,12 +36,18 @@ pub Address is Ordered
 
 // References are found by title and not by note, so one that's waiting is kept like any other.
 pub data ParagraphIndexes {
-  mentions: store.Index<Text>,  // the key of each title that it links to or embeds from
+  mentions: store.Index<Text>,        // the key of each title that it links to or embeds from
+  embeds: store.Index<(Text, Text)>,  // the title's key and the paragraph's name, for each embed
 }
 
 pub ParagraphIndexes is store.Indexes<Address, Paragraph> {
   fn add_keys(edit self, _address: Address, paragraph: Paragraph) {
-    for reference in paragraph.references() { @mentions.add(reference.title_key) }
+    for reference in paragraph.references() {
+      @mentions.add(reference.title_key)
+      if reference.kind is :embed and reference.paragraph is some(name) {
+        @embeds.add((reference.title_key, name))
+      }
+    }
   }
 }
 
@@ -63,10 +69,21 @@ pub const database = saved_state.Database<State>.new()
 // Returns the id of the note that has, or once had, the title with this key.
 pub fn State.resolve(self, title_key: Str) -> Text? { @titles.get(title_key)?.note }
 
+// The keys of all the titles that a note has had.
+pub fn State.title_keys(self, id: Str) -> List<Text> {
+  @titles.all_with_key(it => it.note, id).keys()
+}
+
 // Returns none if the paragraph doesn't exist, or the viewer may not read it.
 pub fn State.text_for(self, viewer: Viewer, address: Address) -> Text? {
   paragraph = try @paragraphs.get(address)
   try paragraph.text_for(viewer)
+}
+
+// Returns none if the paragraph doesn't exist, or is private.
+pub fn State.shared_text(self, address: Address) -> Text? {
+  paragraph = try @paragraphs.get(address)
+  try paragraph.shared_text()
 }
 
 pub fn State.inbox(self, member: Str) -> Inbox { @inboxes.get(member) else Inbox {} }

@@ -1,0 +1,89 @@
+// Tells members when a paragraph that they've embedded changes, even if they only embedded it by
+// way of other paragraphs.
+import server/saved_state { Tx }
+import ./notices { Change, How, Notice }
+import ./state { Address, State }
+
+// Announces a change to these shared paragraphs of a note, to whoever embeds them under one of
+// these titles. A new notice replaces a member's earlier one about the same paragraph.
+pub fn announce(edit state: State, tx: Tx, id: Str, title_keys: [Text], names: [Text], how: How) {
+  note = state.notes.get(id) else panic("a change is announced while its note exists")
+  var graph = Graph {}
+  direct = graph.embedders_by_name(state, title_keys)
+  for name in names {
+    target = Address { note: id, paragraph: name }
+    for member, via in graph.audience(state, direct.get(name) else continue) {
+      if member == tx.user_id { continue }
+
+      if state.notices.find(it => it.changed, (member, id, name)) is some((earlier, _)) {
+        state.notices.remove(earlier)
+      }
+
+      change = Change { target, title: note.title, author_name: note.author_name, how, via }
+      state.deliver(member, Notice { at: tx.now, event: :change(change) })
+    }
+  }
+}
+
+// As much of who embeds what as has been needed so far. Making or deleting a note takes a walk for
+// each of its paragraphs while other writers wait, so those share what they read from the tables.
+type Graph {
+  nodes: List<Node> = [],
+  positions: Map<Address, Position> = Map(),
+  notes: Map<Text, EmbeddersByName> = Map(),
+}
+
+type Position = Int  // in `nodes`
+type EmbeddersByName = Map<Text, List<Position>>
+type Node { address: Address, author: Text, is_private: Bool, embedders: List<Position>? = none }
+
+// Returns each member who sees the change, with the nearest paragraph of theirs that shows it.
+fn Graph.audience(edit self, state: State, direct: [Position]) -> Map<Text, Address> {
+  var audience = Map<Text, Address>(), queue = copy direct, seen = List<Bool>(), done = 0
+  while done < queue.size {
+    at = queue[done]
+    done += 1
+    seen.grow_to(@nodes.size, false)
+    if seen[at] { continue }
+
+    seen[at] = true
+    if not audience.has(@nodes[at].author) { audience[@nodes[at].author] = @nodes[at].address }
+
+    // Nothing shows through a private paragraph except to its author, who is already counted.
+    if not @nodes[at].is_private { queue.extend(@embedders_of(state, at)) }
+  }
+
+  audience
+}
+
+fn Graph.embedders_of(edit self, state: State, at: Position) -> List<Position> {
+  if @nodes[at].embedders is some(known) { return known }
+
+  Address { note, paragraph } = copy @nodes[at].address
+  if not @notes.has(note) {
+    by_name = @embedders_by_name(state, state.title_keys(note))
+    @notes[note] = by_name
+  }
+
+  found: List<Position> = @notes.get(note)?.get(paragraph) else []
+  @nodes[at].embedders = found
+  found
+}
+
+// Finds the paragraphs that embed from these titles, by the name of the paragraph that they embed.
+fn Graph.embedders_by_name(edit self, state: State, title_keys: [Text]) -> EmbeddersByName {
+  var found = Map<Text, List<Position>>()
+  for key in title_keys {
+    for row in state.paragraphs.all_by(it => it.embeds).under(key) {
+      address = row.key()
+      position = @positions.get_or_insert(address, @nodes.size)
+      if position == @nodes.size {
+        @nodes.push(row.read(it => Node { address, author: it.author, is_private: it.is_private }))
+      }
+
+      found.get_or_insert(row.walk_key().1, []).push(position)
+    }
+  }
+
+  found
+}

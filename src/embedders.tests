@@ -1,0 +1,62 @@
+import ./desk { as_member, changes_for, create, private, rename, shared, write }
+import ./notebook
+
+// Cy embeds Bo, who embeds Ann.
+fn chain() -> State {
+  var state = State {}
+  create(edit state, "ann", "A", [shared("p", "one"), shared("other", "x")])
+  create(edit state, "bo", "B", [shared("p", "![[A#p]] [[A#other]]")])
+  create(edit state, "cy", "C", [shared("p", "![[B#p]]")])
+  state
+}
+
+test "a change reaches everyone who embeds it at any depth, and replaces the one before" {
+  var state = chain()
+  rename(edit state, "ann", "A", "Z")
+  for text in ["two", "three"] { write(edit state, "ann", "A", shared("p", text)) }
+  expect changes_for(state, "bo") == ["Z#p edited in B#p: three"]
+  expect changes_for(state, "cy") == ["Z#p edited in C#p: three"]
+}
+
+test "a rename, the same text again, or an edit to what's only linked, tells nobody" {
+  var state = chain()
+  rename(edit state, "ann", "A", "Z")
+  write(edit state, "ann", "A", shared("p", "one"))
+  write(edit state, "ann", "A", shared("other", "y"))
+  expect changes_for(state, each("bo", "cy")).is_empty()
+}
+
+test "a paragraph that's made private looks deleted, and its later edits are silent" {
+  var hidden = chain(), deleted = chain()
+  for text in ["one", "secret"] { write(edit hidden, "ann", "A", private("p", text)) }
+  notebook.remove_paragraph(edit deleted, as_member("ann"), Address { note: "A", paragraph: "p" })
+  expect changes_for(hidden, "cy") == ["A#p vanished in C#p: "]
+  expect hidden.notices.all().to_list() == deleted.notices.all().to_list()
+
+  write(edit hidden, "ann", "A", shared("p", "back"))
+  expect changes_for(hidden, "cy") == ["A#p appeared in C#p: back"]
+}
+
+test "a change reaches the author of a private paragraph, and goes no further" {
+  var state = chain()
+  write(edit state, "bo", "B", private("p", "![[A#p]]"))
+  write(edit state, "ann", "A", shared("p", "two"))
+  expect changes_for(state, "bo") == ["A#p edited in B#p: two"]
+  expect changes_for(state, "cy") == ["B#p vanished in C#p: "]
+}
+
+test "a change goes round a loop once, and isn't announced to whoever made it" {
+  var state = chain()
+  write(edit state, "ann", "A", shared("p", "![[C#p]]"))
+  expect changes_for(state, "ann").is_empty()
+  expect changes_for(state, "cy") == ["A#p edited in C#p: ![[C#p]]"]
+}
+
+test "a waiting embed is announced when it connects to a shared paragraph" {
+  var state = chain()
+  create(edit state, "di", "D", [shared("p", "![[New#p]] ![[New#hidden]] ![[Z#p]]")])
+  create(edit state, "ann", "New", [shared("p", "hello"), private("hidden", "secret")])
+  rename(edit state, "ann", "A", "Z")
+  expect changes_for(state, "di") == ["New#p appeared in D#p: hello", "Z#p appeared in D#p: one"]
+  expect changes_for(state, "bo").is_empty()
+}
