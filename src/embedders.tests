@@ -60,3 +60,14 @@ test "a waiting embed is announced when it connects to a shared paragraph" {
   expect changes_for(state, "di") == ["New#p appeared in D#p: hello", "Z#p appeared in D#p: one"]
   expect changes_for(state, "bo").is_empty()
 }
+
+test "deleting a note tells those who embedded its shared paragraphs, and leaves nothing behind" {
+  var state = chain()
+  write(edit state, "ann", "A", private("hidden", "[[B]]"))
+  create(edit state, "di", "D", [shared("p", "![[A#hidden]]")])
+  rename(edit state, "ann", "A", "Z")
+  notebook.remove_note(edit state, as_member("ann"), "A")
+  expect changes_for(state, "cy") == ["Z#p vanished in C#p: "]
+  expect changes_for(state, "di").is_empty()
+  expect state.paragraphs.size() == 3 and state.titles.size() == 3 and state.notes.size() == 3
+}

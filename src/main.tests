@@ -229,6 +229,24 @@ test "an inbox shows a change to an embedded paragraph, but not once that's priv
   })
 }
 
+test "links to a deleted note wait again, and its own links are withdrawn" with scenarios {
+  with_server(() => {
+    (ann, bo) = (sign_up("ann"), sign_up("bo"))
+    (plan, reply) = (create(ann, "Plan"), create(bo, "Reply"))
+    write(ann, plan, "a", "[[Reply]]")
+    write(bo, reply, "a", "[[Plan]]")
+    expect rename(ann, plan, "Roadmap") == 204
+    expect bo.delete(plan).status() == 403 and ann.delete(plan).status() == 204
+    expect ann.get(plan).status() == 404 and ann.delete(plan).status() == 404
+    expect [ann, bo].all(member => member.get("/inbox").int_at("notices.size") == 0)
+    expect bo.get(reply).text_at("paragraphs.0.parts.0.status") == "waiting"
+
+    _ = create(ann, "Plan")
+    expect bo.get(reply).text_at("paragraphs.0.parts.0.status") == "connected"
+    expect ann.get("/inbox").int_at("unread") == 1
+  })
+}
+
 // This runs in two worlds, and Ann writes her private paragraph in only one. Then Bo and a guest
 // try every route, and the test fails if they're sent anything different.
 test "nobody else can tell that Ann has a private paragraph" with scenarios {

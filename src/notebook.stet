@@ -40,6 +40,22 @@ pub fn rename_note(edit state: State, tx: Tx, id: Str, title: Title) {
   add_title(edit state, tx, id, title)
 }
 
+// The note's titles are freed, and the links to it go back to waiting.
+pub fn remove_note(edit state: State, tx: Tx, id: Str) {
+  note = own_note(state, tx, id)
+  keys = state.title_keys(id)
+  embedders.announce(edit state, tx, id, keys, shared_names(state, id), :vanished)
+  for name in note.order {
+    address = Address { note: id, paragraph: name }
+    state.paragraphs.remove(address)
+    mentions.update(edit state, tx.now, address)
+  }
+
+  for key in keys { state.titles.remove(key) }
+  state.notes.remove(id)
+  mentions.update_titles(edit state, tx.now, keys)
+}
+
 // Adds or replaces a paragraph. It goes in front of the one named `before`. Without that, a new one
 // goes last, and an old one stays where it is.
 pub fn put_paragraph(edit state: State, tx: Tx, id: Str, draft: Draft, before: Text?) {

@@ -21,6 +21,7 @@ pub fn add_routes(edit router: http.Router<Text>) {
 
   // The longest note fits, even if JSON spells each of its bytes in six.
   router.with(http.Options { max_body: 10 << 20 }, group => group.write("POST /notes", create))
+  router.write("DELETE /notes/:id", remove)
   router.write("PUT /notes/:id/title", rename)
   router.write("PUT /notes/:id/paragraphs/:name", put_paragraph)
   router.write("DELETE /notes/:id/paragraphs/:name", remove_paragraph)
@@ -65,6 +66,13 @@ fn create(caller: SignedIn<Text>, request: Request, new: NewNote) -> Response {
     member = tx.members.get(tx.user_id) else panic("a caller is a member")
     notebook.create_note(edit state, tx, id, member.name, new)
     Created(Summary { id, title: new.title, author: member.name }).respond()
+  })
+}
+
+fn remove(caller: SignedIn<Text>, request: Request, id: Str) -> Response {
+  database.write(request, caller, (state, tx) => {
+    notebook.remove_note(edit state, tx, id)
+    http.empty(204)
   })
 }
 
