@@ -25,6 +25,9 @@ pub data Reference {
 
 const brackets = ascii_set("[]")
 
+// The longest title and paragraph name fit in this many bytes, with room for stray spaces.
+const max_reference_size = 1_000
+
 // Returns them in order. None of them overlap.
 pub fn references(text: Str) -> List<Reference> {
   var found = List<Reference>(), from = 0
@@ -44,7 +47,7 @@ pub fn references(text: Str) -> List<Reference> {
 fn reference_at(text: Str, open: Size) -> Reference? {
   rest = text[open + 2..]
   size = try rest.find_in(brackets)
-  if not rest[size..].starts_with("]]") { return none }
+  if size > max_reference_size or not rest[size..].starts_with("]]") { return none }
 
   (written_title, written_name) = rest[..size].cut('#')
   title = try Title.of(unicode.words(written_title).join(" "))

@@ -13,6 +13,8 @@ test "what isn't a whole reference is plain text" {
   expect references(text).is_empty()
 }
 
+expect described("![[{"𝄞".repeat(200)}#{"a".repeat(60)}]]").size == 1
+
 test "any title can be linked to" (title: Title) {
   expect described("[[{title}]]") == ["link {titles.key(title)}#"]
 }

@@ -7,7 +7,8 @@ import ./embedders
 import ./mentions
 import ./notices
 import ./paragraphs { Paragraph, ParagraphText }
-import ./state { Address, max_paragraphs_per_note, Naming, Note, State }
+import ./quotas
+import ./state { Address, Naming, Note, State }
 import ./titles { ParagraphName, Title }
 
 // `private` has no default, so that nothing is shared by leaving it out.
@@ -17,7 +18,7 @@ pub NewNote is json.Json
 
 pub fn create_note(edit state: State, tx: Tx, id: Str, author_name: Str, new: NewNote) {
   order: List<Text> = new.paragraphs.map(draft => draft.name)
-  check_room(order)
+  quotas.check_note(order.size)
   if Set.of(order).size < order.size {
     fail error.bad_request("Two paragraphs have the same name.", code: "repeated_name")
   }
@@ -26,6 +27,7 @@ pub fn create_note(edit state: State, tx: Tx, id: Str, author_name: Str, new: Ne
   for draft in new.paragraphs {
     address = Address { note: id, paragraph: draft.name }
     state.paragraphs.insert(address, Paragraph(tx.user_id, draft.private, draft.text))
+    quotas.check_member(state, tx.user_id)
     mentions.update(edit state, tx.now, address)
   }
 
@@ -68,7 +70,7 @@ pub fn put_paragraph(edit state: State, tx: Tx, id: Str, draft: Draft, before: T
     note.order.push_unique(draft.name)
   }
 
-  check_room(note.order)
+  quotas.check_note(note.order.size)
   state.notes.put(id, note)
   address = Address { note: id, paragraph: draft.name }
   set_paragraph(edit state, tx, address, Paragraph(tx.user_id, draft.private, draft.text))
@@ -89,6 +91,7 @@ fn set_paragraph(edit state: State, tx: Tx, address: Address, new: Paragraph?) {
     none => state.paragraphs.remove(address)
   }
 
+  quotas.check_member(state, tx.user_id)
   mentions.update(edit state, tx.now, address)
   if notices.how_changed(before, state.shared_text(address)) is some(how) {
     keys = state.title_keys(address.note)
@@ -99,15 +102,6 @@ fn set_paragraph(edit state: State, tx: Tx, address: Address, new: Paragraph?) {
 fn shared_names(state: State, id: Str) -> List<Text> {
   note = state.notes.get(id) else panic("the note exists")
   note.order.filter(name => state.shared_text(Address { note: id, paragraph: name }) is not none)
-}
-
-fn check_room(order: [Text]) {
-  if order.size > max_paragraphs_per_note {
-    fail error.conflict(
-      "A note has at most {max_paragraphs_per_note} paragraphs.",
-      code: "too_many",
-    )
-  }
 }
 
 fn own_note(state: State, tx: Tx, id: Str) -> Note {
@@ -127,7 +121,8 @@ fn add_title(edit state: State, tx: Tx, id: Str, title: Title) {
     fail error.conflict("Another note has that title, or used to.", code: "title_taken")
   }
 
-  state.titles.insert(key, Naming { note: id, title })
+  state.titles.insert(key, Naming { note: id, author: tx.user_id, title })
+  quotas.check_member(state, tx.user_id)
   mentions.update_titles(edit state, tx.now, [key])
   embedders.announce(edit state, tx, id, [key], shared_names(state, id), :appeared)
 }

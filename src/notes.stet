@@ -19,12 +19,15 @@ pub fn add_routes(edit router: http.Router<Text>) {
   router.read("GET /lookup", look_up)
   router.read("GET /notes/:id/paragraphs/:name", show_paragraph)
 
-  // The longest note fits, even if JSON spells each of its bytes in six.
-  router.with(http.Options { max_body: 10 << 20 }, group => group.write("POST /notes", create))
-  router.write("DELETE /notes/:id", remove)
-  router.write("PUT /notes/:id/title", rename)
-  router.write("PUT /notes/:id/paragraphs/:name", put_paragraph)
-  router.write("DELETE /notes/:id/paragraphs/:name", remove_paragraph)
+  // A write announces itself in the same change, which takes longer the more paragraphs it affects.
+  router.with(http.Options { cpu: 5s }, writes => {
+    // The longest note fits, even if JSON spells each of its bytes in six.
+    writes.with(http.Options { max_body: 10 << 20 }, group => group.write("POST /notes", create))
+    writes.write("DELETE /notes/:id", remove)
+    writes.write("PUT /notes/:id/title", rename)
+    writes.write("PUT /notes/:id/paragraphs/:name", put_paragraph)
+    writes.write("DELETE /notes/:id/paragraphs/:name", remove_paragraph)
+  })
 }
 
 data NoteList { notes: List<Summary>, next: Text? }

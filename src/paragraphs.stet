@@ -34,3 +34,6 @@ pub fn Paragraph.shared_text(self) -> Str? {
 
 // This doesn't ask who's reading, so package.stet keeps it from the code that builds replies.
 pub fn Paragraph.references(self) -> List<Reference> { markup.references(@text) }
+
+// Counts each [[, since one that isn't a reference takes as long to parse as one that is.
+pub fn Paragraph.weight(self) -> Size { @text.count("[[") }

@@ -7,8 +7,6 @@ import ./notices { Inbox, Notice, NoticeIndexes, NoticeKey }
 import ./paragraphs { Paragraph }
 import ./titles { Title }
 
-pub const max_paragraphs_per_note = 200
-
 pub data Note {
   author: Text,  // a member's id
   author_name: Text,
@@ -23,11 +21,14 @@ pub NoteIndexes is store.Indexes<Text, Note> {
 }
 
 // A title that a note has, or once had.
-pub data Naming { note: Text, title: Title }
-pub data NamingIndexes { note: store.Index<Text> }
+pub data Naming { note: Text, author: Text, title: Title }
+pub data NamingIndexes { note: store.Index<Text>, author: store.Index<Text> }
 
 pub NamingIndexes is store.Indexes<Text, Naming> {
-  fn add_keys(edit self, _key: Text, naming: Naming) { @note.add(naming.note) }
+  fn add_keys(edit self, _key: Text, naming: Naming) {
+    @note.add(naming.note)
+    @author.add(naming.author)
+  }
 }
 
 // A note's id, and the name of a paragraph in it.
@@ -36,12 +37,14 @@ pub Address is Ordered
 
 // References are found by title and not by note, so one that's waiting is kept like any other.
 pub data ParagraphIndexes {
+  author: store.Index<Text>,          // with its weight as the amount
   mentions: store.Index<Text>,        // the key of each title that it links to or embeds from
   embeds: store.Index<(Text, Text)>,  // the title's key and the paragraph's name, for each embed
 }
 
 pub ParagraphIndexes is store.Indexes<Address, Paragraph> {
   fn add_keys(edit self, _address: Address, paragraph: Paragraph) {
+    @author.add_amount(paragraph.author, paragraph.weight())
     for reference in paragraph.references() {
       @mentions.add(reference.title_key)
       if reference.kind is :embed and reference.paragraph is some(name) {

@@ -8,7 +8,7 @@ fn note_by(author: Str, title: Title) -> Note { Note { author, author_name: auth
 fn is_allowed(user_id: Str, make_edit: fn(edit State)) -> Bool {
   var before = State {}
   before.notes.insert("n1", note_by("ann", "Plan"))
-  before.titles.insert("plan", Naming { note: "n1", title: "Plan" })
+  before.titles.insert("plan", Naming { note: "n1", author: "ann", title: "Plan" })
   var after = copy before, tx = saved_state.fake_tx(user_id, Moment.epoch())
   make_edit(edit after)
   saved_state.run_rules(before, after, edit tx)
@@ -22,10 +22,15 @@ test "only its author changes a note" {
 }
 
 test "a title leads to its note for as long as the note exists" {
-  expect is_allowed("ann", state => state.titles.put("aim", Naming { note: "n1", title: "Aim" }))
+  expect is_allowed("ann", state => state.titles.put("aim", Naming {
+    note: "n1",
+    author: "ann",
+    title: "Aim",
+  }))
+
   expect not is_allowed("ann", state => state.titles.remove("plan"))
   expect not is_allowed("bo", state => {
-    state.titles.put("plan", Naming { note: "n2", title: "Plan" })
+    state.titles.put("plan", Naming { note: "n2", author: "bo", title: "Plan" })
   })
 }
 
