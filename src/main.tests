@@ -2,7 +2,7 @@
 import tasks
 import server/access_test { Customer }
 import server/request_search
-import server/scenarios { Reply, anonymous }
+import server/scenarios { Reply, TestClient, anonymous, power_loss, start }
 import server/two_worlds
 import ./team { create, log_in, rename, sign_up, try_create, write }
 
@@ -264,6 +264,32 @@ test "nobody else can tell that Ann has a private paragraph" with scenarios {
       ),
     )
     worlds.also_get(["{plan}/paragraphs/doubt"])
+  })
+}
+
+fn create_plan_once(author: TestClient) -> Reply {
+  new = `{"title":"Plan","paragraphs":[{"name":"goal","text":"Ship.","private":false}]}`
+  author.with_header("idempotency-key", "plan").post("/notes", new)
+}
+
+// This runs many times, each with a crash, a power loss, a full disk or a failed sync.
+test "whatever fails, a note and its notices are saved together, and only once" with scenarios {
+  with_server(() => {
+    (ann, bo) = (sign_up("ann"), sign_up("bo"))
+    write(bo, create(bo, "Reply"), "a", "![[Plan#goal]]")
+    reply = simulate(() => create_plan_once(ann))
+
+    is_saved = bo.get("/lookup?title=Plan").status() == 200
+    if reply.end is :status(201) { expect is_saved }
+    for member in [ann, bo] {
+      expect member.get("/inbox").int_at("unread") == if is_saved { 1 } else { 0 }
+    }
+
+    // A client that got no reply can't tell if its note was saved, so it tries again.
+    expect create_plan_once(ann).status() == 201
+    power_loss()
+    start([])
+    for member in [ann, bo] { expect member.get("/inbox").int_at("notices.0.number") == 1 }
   })
 }
 
