@@ -2,7 +2,8 @@
 
 ## Open questions
 - **Who is in the team?** The spec doesn't say how people become members. One server is one team's
-  notebook, and whoever can reach it may sign up. Nobody can leave or be removed yet.
+  notebook. Whoever knows its `JOIN_CODE` may sign up, or anyone if it has none. Nobody can leave or
+  be removed yet.
 - **Who may edit a shared note?** Only its author. Everyone else responds by linking and embedding.
 - **Who may see a private paragraph?** Only its author, who also sees it through embeds. Titles are
   never private, since anyone can link to one.

@@ -1,6 +1,11 @@
 // Signing up, logging in and logging out.
+import error
+import settings
+import sha256
+import server/account
 import server/http { Anyone, NoLimit, Request, Response, SignedIn }
 import server/members
+import server/rate
 import server/verbs { Verbs }
 import ./state { database }
 
@@ -14,11 +19,25 @@ pub fn add_routes(edit router: http.Router<Text>) {
   })
 }
 
-// server/members limits these two itself.
-fn join(_: Anyone<NoLimit>, request: Request) -> Response {
+// With a code, only those who send it may join. Without one, anyone who can reach the server may.
+pub data Team { join_code: settings.Secret? }
+
+// This slows down anyone who is guessing at the code.
+type Joins {}
+Joins is http.Limit { rate = rate.Rate { name: "joins", n: 600, per: 1h } }
+
+fn join(_: Anyone<Joins>, request: Request) -> Response {
+  team = settings.Given<Team>.get()
+  if team.join_code is some(code) {
+    if not sha256.constant_time_eq(account.text_in(request, "code"), code.expose()) {
+      fail error.forbidden("That isn't the team's code.", code: "wrong_code")
+    }
+  }
+
   members.sign_up_by_name(request, database)
 }
 
+// server/members limits this itself.
 fn log_in(_: Anyone<NoLimit>, request: Request) -> Response {
   members.log_in_by_name(request, database)
 }

@@ -18,6 +18,17 @@ test "a member creates a note, and a guest can't" with scenarios {
   })
 }
 
+test "if the team has a code, only those who know it can join" with scenarios {
+  scenarios.run(main, settings: ["JOIN_CODE=open sesame"], () => {
+    for (code, status) in [("", 400), (`,"code":"open"`, 403), (`,"code":"open sesame"`, 200)] {
+      body = `{"name":"ann","password":"ann password"` + code + "}"
+      expect anonymous().post("/join", body).status() == status
+    }
+
+    expect log_in("ann").get("/notes").status() == 200
+  })
+}
+
 test "a note is found by each title that it has had, and no other note can take one"
     with scenarios {
   with_server(() => {
