@@ -44,6 +44,20 @@ fn add_parts(
   edit room: Size,
   edit parts: List<Part>,
 ) {
+  // At any depth, what's shown is a paragraph that the viewer may read, and so is each one above
+  // it.
+  proved require path.size > 0 and state.has_text(path[path.size - 1], text)
+  proved require every address in path { state.may_read(viewer, address) }
+
+  // No paragraph is shown inside itself.
+  proved require every i in 0..path.size {
+    every j in 0..i { path[j] != path[i] }
+  }
+
+  claim path == old path and room <= old room
+  claim terminates
+  decreases room
+
   depth = path.size - 1
   var done = 0
   for reference in markup.references(text) {
@@ -54,6 +68,8 @@ fn add_parts(
       :enter(address, embedded) => {
         parts.push(part_for(state, text, reference, depth, :connected))
         path.push(address)
+
+        // allow(deep-input): each level takes room for a reference, so there are about 2,000 at most.
         add_parts(state, viewer, embedded, edit path, edit room, edit parts)
         _ = path.pop()
       }
@@ -65,6 +81,11 @@ fn add_parts(
 
 type Step = stop(Status) | enter(Address, Text)
 
+spec fn target_of(state: State, reference: Reference) -> Address? {
+  naming = try state.titles.row(reference.title_key)
+  Address { note: naming.note, paragraph: try reference.paragraph }
+}
+
 fn follow(
   state: State,
   viewer: Viewer,
@@ -72,6 +93,23 @@ fn follow(
   path: [Address],
   edit room: Size,
 ) -> Step {
+  spec target = target_of(state, reference)
+  spec is_readable_embed =
+    reference.kind is :embed and target is some(it) and state.may_read(viewer, it)
+  spec is_repeat = target is some(it) and path.has(it)
+
+  // A reference waits only while no note has its title.
+  claim (result is :stop(:waiting)) == (state.titles.row(reference.title_key) is none)
+
+  // A private paragraph gets the same mark as a missing one.
+  claim (result is :stop(:unavailable)) == (target is some(it) and not state.may_read(viewer, it))
+
+  // An embed is marked as a loop at the first repeat. Otherwise it's shown, if there's room.
+  claim (result is :stop(:looped)) == (is_readable_embed and is_repeat)
+  claim (result is :enter(_, _) | :stop(:too_long)) == (is_readable_embed and not is_repeat)
+  claim if result is :enter(address, text) { target == address and state.has_text(address, text) }
+  claim if result is :enter(_, _) { room < old room } else { room <= old room }
+
   note = state.resolve(reference.title_key) else return :stop(:waiting)
   paragraph = reference.paragraph else return :stop(:connected)
   address = Address { note, paragraph }

@@ -37,6 +37,9 @@ pub fn update_titles(edit state: State, now: Moment, keys: [Text]) {
 
 // Returns a shared paragraph's mentions of other members' notes, each with that member's id.
 fn made_by(state: State, source: Address) -> Map<Mention, Text> {
+  // A private paragraph's links are announced to nobody.
+  claim if state.paragraphs.row(source) is some(it) and it.is_private { result.is_empty() }
+
   var found = Map<Mention, Text>()
   paragraph = state.paragraphs.get(source) else return found
   for reference in markup.references(paragraph.shared_text() else return found) {

@@ -17,6 +17,9 @@ pub data NewNote { title: Title, paragraphs: List<Draft> = [] }
 pub NewNote is json.Json
 
 pub fn create_note(edit state: State, tx: Tx, id: Str, author_name: Str, new: NewNote) {
+  // Every link to this title now leads here.
+  claim if succeeds { state.titles.row(titles.key(new.title))?.note == id }
+
   order: List<Text> = new.paragraphs.map(draft => draft.name)
   quotas.check_note(order.size)
   if Set.of(order).size < order.size {
@@ -36,6 +39,13 @@ pub fn create_note(edit state: State, tx: Tx, id: Str, author_name: Str, new: Ne
 
 // The note keeps its old title too, so no link has to be rewritten.
 pub fn rename_note(edit state: State, tx: Tx, id: Str, title: Title) {
+  claim if succeeds { state.titles.row(titles.key(title))?.note == id }
+
+  // Whatever a link says, if it led to a note then it still leads there.
+  claim every key: Text {
+    if (old state).titles.row(key) is some(naming) { state.titles.row(key)?.note == naming.note }
+  }
+
   var note = own_note(state, tx, id)
   note.title = title
   state.notes.put(id, note)

@@ -17,6 +17,8 @@ pub fn Paragraph.new(author: Str, is_private: Bool, text: ParagraphText) -> Para
   Paragraph { author, is_private, text }
 }
 
+pub spec fn Paragraph.has_text(self, text: Str) -> Bool { @text == text }
+
 // Returns the text as its author wrote it, or none if the viewer may not read it.
 pub fn Paragraph.text_for(self, viewer: Viewer) -> Str? {
   claim (result is none) == (@is_private and @author != viewer.id)

@@ -77,8 +77,19 @@ pub fn State.title_keys(self, id: Str) -> List<Text> {
   @titles.all_with_key(it => it.note, id).keys()
 }
 
+pub spec fn State.may_read(self, viewer: Viewer, address: Address) -> Bool {
+  @paragraphs.row(address) is some(it) and (not it.is_private or it.author == viewer.id)
+}
+
+pub spec fn State.has_text(self, address: Address, text: Str) -> Bool {
+  @paragraphs.row(address) is some(it) and it.has_text(text)
+}
+
 // Returns none if the paragraph doesn't exist, or the viewer may not read it.
 pub fn State.text_for(self, viewer: Viewer, address: Address) -> Text? {
+  claim (result is not none) == @may_read(viewer, address)
+  claim if result is some(text) { @has_text(address, text) }
+
   paragraph = try @paragraphs.get(address)
   try paragraph.text_for(viewer)
 }
