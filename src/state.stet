@@ -119,16 +119,21 @@ pub State is saved_state.Stored {
 
     only_own_notes = notes.all_old_rows(before.notes, note => note.author == tx.user_id)
       and notes.all_new_values(before.notes, note => note.author, id => id == tx.user_id)
-    tx.guard_rule("only its author changes a note", only_own_notes)
+    kept_only_own_notes = tx.keeps_rule("only its author changes a note", only_own_notes)
+    proved require kept_only_own_notes
 
     only_own_paragraphs = texts.all_changes(before.paragraphs, (address, _, paragraph) => {
       note = notes.get(address.note) else before.notes.get(address.note)
       note?.author == tx.user_id and (paragraph is none or paragraph?.author == tx.user_id)
     })
 
-    tx.guard_rule("only a note's author changes its paragraphs", only_own_paragraphs)
+    kept_only_own_paragraphs =
+      tx.keeps_rule("only a note's author changes its paragraphs", only_own_paragraphs)
+    proved require kept_only_own_paragraphs
 
     titles_stay = namings.all_old_rows(before.titles, naming => not notes.has(naming.note))
-    tx.guard_rule("a title leads to its note for as long as the note exists", titles_stay)
+    kept_titles_stay =
+      tx.keeps_rule("a title leads to its note for as long as the note exists", titles_stay)
+    proved require kept_titles_stay
   }
 }
