@@ -9,7 +9,7 @@ import ./views
 
 pub fn as_member(name: Str) -> Tx { saved_state.fake_tx(name, Moment.epoch()) }
 
-pub fn viewer(name: Str) -> Viewer { access.writer_for(as_member(name)) }
+pub fn viewer(name: Str) -> Viewer { access.viewer_named(name) }
 
 pub fn shared(name: Str, text: Str) -> Draft { Draft { name, text, private: false } }
 
