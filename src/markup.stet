@@ -7,7 +7,7 @@
 // Anything else is plain text. So is the ! in ![[Title]], as only a paragraph can be embedded.
 import json
 import unicode
-import extra/ucd/breaks
+import ./sentences
 import ./titles { ParagraphName, Title }
 
 pub type Kind = link | embed
@@ -68,8 +68,7 @@ fn reference_at(text: Str, open: Size) -> Reference? {
 // Returns the sentence that holds `reference`, which has to be one of the text's.
 pub fn sentence_around(text: Str, reference: Reference) -> Str {
   var start = 0
-  for sentence in breaks.sentences(without_references(text)) {
-    end = start + sentence.size
+  for end in sentences.ends(without_references(text)) {
     if reference.start < end { return unicode.trim(text[start..end]) }
     start = end
   }
@@ -77,13 +76,12 @@ pub fn sentence_around(text: Str, reference: Reference) -> Str {
   panic("a reference is inside its text")
 }
 
-// Puts a word of the same size in place of each reference, so that a title's punctuation doesn't
-// end a sentence. The word has a capital, so that it can begin one.
+// Puts a word of the same size in place of each reference, so that a title can't end a sentence.
 fn without_references(text: Str) -> Text {
   var masked = ""
   for reference in references(text) {
     masked.add(text[masked.size..reference.start])
-    masked.add("X".pad_end(reference.end - reference.start, 'x'))
+    masked.add("x".repeat(reference.end - reference.start))
   }
 
   masked + text[masked.size..]

@@ -44,14 +44,14 @@ test "references are in order, and each reads the same on its own" (tokens: List
   }
 }
 
-fn sentences(text: Str) -> List<Text> { references(text).map(it => copy sentence_around(text, it)) }
+fn around(text: Str) -> List<Text> { references(text).map(it => copy sentence_around(text, it)) }
 
-expect sentences("First. I doubt [[Plan]] works! Last.") == ["I doubt [[Plan]] works!"]
-expect sentences("Done. [[A]] is next. ![[B#c]]") == ["[[A]] is next.", "![[B#c]]"]
-expect sentences("Read [[Why? Dr. No.]] today. Then rest.") == ["Read [[Why? Dr. No.]] today."]
-expect sentences("Hi. It's 2.5 times [[A]], e.g. in May.") == ["It's 2.5 times [[A]], e.g. in May."]
-expect sentences("- milk\n- see [[Big\nplan]]\n- tea") == ["- see [[Big\nplan]]"]
-expect sentences("はい。[[計画]]を見て。またね。") == ["[[計画]]を見て。"]
+expect around("First. I doubt [[Plan]] works! Last.") == ["I doubt [[Plan]] works!"]
+expect around("Done. [[A]] is next. ![[B#c]]") == ["[[A]] is next.", "![[B#c]]"]
+expect around("Read [[Why? Dr. No.]] today. Then rest.") == ["Read [[Why? Dr. No.]] today."]
+expect around("Hi. It's 2.5 times [[A]], e.g. in May.") == ["It's 2.5 times [[A]], e.g. in May."]
+expect around("- milk\n- see [[Big\nplan]]\n- tea") == ["- see [[Big\nplan]]"]
+expect around("はい。[[計画]]を見て。またね。") == ["[[計画]]を見て。"]
 
 test "a reference's sentence holds all of it" (before: Text, title: Title, after: Text) {
   text = "{before}[[{title}]]{after}"
