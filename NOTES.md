@@ -19,3 +19,31 @@
 5. I'm told once of each link to my note or embed of my paragraph, and I'm told when anything that
    I've embedded changes.
 6. Nobody but me changes my note.
+
+## Other rules
+- A title has 1 to 200 characters on one line, without `[`, `]` or `#`. Titles match whatever their
+  case or spacing, and however their accents were typed.
+- A paragraph's name has 1 to 60 of `a-z`, `0-9`, `-` and `_`, and can't be changed. Its text has 1
+  to 8,000 bytes.
+- Brackets that don't hold a valid title and name, or hold over 1,000 bytes, are plain text. So is
+  the `!` in `![[Title]]`. There's no way to escape a link.
+- Renaming a note to a title that links are waiting for connects them, as creating it would.
+- Deleting a note frees all its titles. Links to it wait again, and connect to whichever note takes
+  the title next.
+- Nobody is told of their own links or changes, or of a link in a private paragraph until it's shared.
+- One paragraph's links to the same note or paragraph make one notice, whichever titles they use. An
+  embed makes another. The author is told even if the paragraph that's named is missing or private.
+- A link's notice shows its sentence as it is now. It's withdrawn when the link is removed or made
+  private, and a link that comes back is new.
+- A sentence ends at a line break, at `。`, `！` or `？`, or at `.`, `!` or `?` before a space, except
+  in a title or a common abbreviation such as "e.g.".
+- A member has embedded whatever shows in their own notes, at any depth. They keep only the latest
+  notice about each such paragraph. One that's made private has `vanished`, like one that's deleted.
+- Notices don't expire.
+- A reply expands up to 2 MB of embedded text, in which each further link or embed counts as 1 KB.
+  The embeds after that are `too_long`, and each paragraph can still be read on its own.
+- `GET /waiting` shows the first 10 paragraphs that wait for each title, and counts them all.
+- A note has at most 200 paragraphs. A member has at most 10,000 titles (old ones too), 50,000
+  paragraphs and 20,000 links and embeds, for which each `[[` counts. Past that, a write gets 409.
+- A write and its notices are one change. So one that affects hundreds of thousands of links, which
+  takes many members' full quotas, may be refused as too large, and then nothing is saved.

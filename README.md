@@ -1,3 +1,103 @@
 # Someone Linked Your Note
 
-An HTTP service for a team's shared notes. SPEC.md says what it's for.
+An HTTP service for a team's shared notes. It tells authors when others link to or embed their
+paragraphs, and tells the embedders when those paragraphs change.
+
+A note has a title and named paragraphs, each shared with the team or private to its author. In a
+paragraph's text:
+
+| Write | To |
+|-|-|
+| `[[Title]]` | link to a note, by its title or an old one. The note needn't exist yet |
+| `[[Title#name]]` | link to one of its paragraphs |
+| `![[Title#name]]` | embed that paragraph, live, along with whatever it embeds |
+
+## Running it
+
+    stet build
+    tmp/main
+
+It listens on `HOST` (127.0.0.1) and `PORT` (8080), and keeps its data in the folder `DATA` (data).
+Before others can reach it, set `HOSTS` to its names, and `JOIN_CODE` to a secret that new members
+have to send as `code`. In another shell:
+
+```sh
+join() {
+  curl -s 127.0.0.1:8080/join --json "{\"name\":\"$1\",\"password\":\"a long password\"}" |
+    sed 's/.*"token":"\([^"]*\)".*/\1/'
+}
+as() { token=$1; route=$2; shift 2; curl -s "127.0.0.1:8080$route" -H "Authorization: Bearer $token" "$@"; echo; }
+ann=$(join ann); bo=$(join bo)
+
+as $bo /notes --json '{"title":"Reply","paragraphs":[
+  {"name":"quote","text":"Hello. I doubt [[Plan]] will work. It says: ![[Plan#goal]]","private":false}]}'
+as $ann /notes --json '{"title":"Plan","paragraphs":[
+  {"name":"goal","text":"Ship in May.","private":false}]}'
+
+as $ann /inbox               # Bo's link, with "I doubt [[Plan]] will work.", and his embed
+as $bo /inbox                # the paragraph that he embedded has appeared
+as $bo '/lookup?title=reply' # "… It says: Ship in May."
+```
+
+## Routes
+Bodies are JSON, and a `?` marks what's optional. All but the first two routes and `GET /healthz`
+need `Authorization: Bearer TOKEN`.
+
+| Route | Takes | Does |
+|-|-|-|
+| `POST /join` | `name`, `password`, `code?` | signs up, and returns a `token` |
+| `POST /login` | `name`, `password` | returns a `token` |
+| `POST /logout` | | ends the session |
+| `POST /notes` | `title`, `paragraphs?` of `name`, `text`, `private` | creates a note, and returns its `id` |
+| `GET /notes` | | lists the notes by title |
+| `GET /notes/:id` | | shows a note, expanded for you |
+| `GET /lookup?title=…` | | the same, by any title that it has had |
+| `PUT /notes/:id/title` | `title` | renames it |
+| `DELETE /notes/:id` | | deletes it |
+| `GET /notes/:id/paragraphs/:name` | | shows one paragraph |
+| `PUT /notes/:id/paragraphs/:name` | `text`, `private`, `before?` | adds or replaces it, in front of the one named `before` |
+| `DELETE /notes/:id/paragraphs/:name` | | deletes it |
+| `GET /waiting` | | lists the titles that are linked to and that no note has |
+| `GET /inbox` | | lists your notices, newest first. `?unread=true` leaves out the rest |
+| `POST /inbox/read` | `through` | marks your notices as read, up to that `number` |
+
+A list takes `?limit=` (up to 200), and `?from=` with the `next` of the page before. An error looks
+like `{"error":"title_taken","message":"…"}`.
+
+**A paragraph** comes with its `source` as written, its `text` with embeds expanded, and the same as
+a flat list of `parts`. A part's `type` is `text`, `link` or `embed`, and what an embed shows follows
+it at the next `depth`. A link or an embed has the `note` that it leads to now, and a `status`:
+
+| Status | Meaning |
+|-|-|
+| `connected` | It leads to its note or paragraph |
+| `waiting` | No note has that title yet |
+| `unavailable` | The paragraph is missing, or is someone else's private one |
+| `looped` | The embed is inside the paragraph that it would show |
+| `too_long` | The reply has no more room for embeds |
+
+**A notice's** `event` is about a `note` and perhaps a `paragraph`. If its `type` is `linked` or
+`embedded`, it says where `from`, and has the `sentence`. If it's `changed`, it says `how`
+(`appeared`, `edited` or `vanished`) and `via` which paragraph of yours, and has the new `source`.
+
+## What's proved
+These take the store library's word for how its tables work.
+- A paragraph's text is given out for a reader only if it's shared or theirs. At every depth of
+  embedding, only such paragraphs are expanded, and a private one gets the same status as a missing
+  one.
+- No paragraph is expanded inside itself. An embed gets the status `looped` exactly when it repeats
+  one above it, and expansion always ends.
+- After a rename, every title that led to a note still leads to it. No route can take a title away
+  from a note that exists.
+- A link is `waiting` only while no note has its title, and a new note has the title it was given.
+- No route lets a member change someone else's note or its paragraphs. This and the rule about
+  taking titles are also checked on every write.
+
+## What's only tested
+- Finding links and sentences in text, matching titles, and putting replies together.
+- Who is told of what, including that a rename announces nothing again. Notes and inboxes are
+  compared with a plain model over random steps.
+- That no reply, count or inbox gives away that a private paragraph exists. The same scene is run
+  with and without one.
+- Signing in, writes at the same time, and that a change and its notices survive a crash together.
+- The quotas, and each route with the most work that one member can give it (test/largest.py).
