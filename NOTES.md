@@ -1,14 +1,7 @@
 # Notes
 
 ## Open questions
-- **Who is in the team?** The spec doesn't say how people become members. One server is one team's
-  notebook. Whoever knows its `JOIN_CODE` may sign up, or anyone if it has none. Nobody can leave or
-  be removed yet.
-- **Who may edit a shared note?** Only its author. Everyone else responds by linking and embedding.
-- **Who may see a private paragraph?** Only its author, who also sees it through embeds. Titles are
-  never private, since anyone can link to one.
-- **May an old title be used again?** Not while its note exists, since that would redirect the links
-  that use it.
+None.
 
 ## Rules that must always hold
 1. Nobody but me sees my private paragraph, or can tell it from one that doesn't exist: not in my
@@ -19,8 +12,14 @@
 5. I'm told once of each link to my note or embed of my paragraph, and I'm told when anything that
    I've embedded changes.
 6. Nobody but me changes my note.
+7. One server is one team, whose members all see its shared paragraphs.
+8. My note's old titles stay reserved for as long as it exists.
 
 ## Other rules
+- Whoever knows the server's `JOIN_CODE` may sign up, or anyone if it has none. Nobody can leave or
+  be removed.
+- An author sees their own private paragraph through embeds too. Titles are never private, since
+  anyone can link to one.
 - A title has 1 to 200 characters on one line, without `[`, `]` or `#`. Titles match whatever their
   case or spacing, and however their accents were typed.
 - A paragraph's name has 1 to 60 of `a-z`, `0-9`, `-` and `_`, and can't be changed. Its text has 1
