@@ -207,6 +207,23 @@ test "an inbox lists the newest notice first, and can be marked as read" with sc
   })
 }
 
+test "a notice keeps its number and stays read, however its sentence changes" with scenarios {
+  with_server(() => {
+    (ann, bo) = (sign_up("ann"), sign_up("bo"))
+    (_, reply) = (create(ann, "Plan"), create(bo, "Reply"))
+    write(bo, reply, "a", "are in [[Plan]] now.")
+    expect ann.post("/inbox/read", `{"through":1}`).status() == 204
+
+    write(bo, reply, "a", "Hello. Costs, staff, etc. are in [[Plan]] now. Thanks.")
+    power_loss()
+    start([])
+    seen = ann.get("/inbox")
+    expect seen.int_at("notices.size") == 1 and seen.int_at("unread") == 0
+    expect seen.int_at("notices.0.number") == 1 and seen.json_at("notices.0.read") == "true"
+    expect seen.text_at("notices.0.event.sentence") == "Costs, staff, etc. are in [[Plan]] now."
+  })
+}
+
 test "a link that's written as its note is made and renamed is announced once" with scenarios {
   with_server(() => {
     (ann, bo) = (sign_up("ann"), sign_up("bo"))

@@ -57,3 +57,29 @@ test "a link is announced only while it's in a shared paragraph" {
   write(edit state, "bo", "Reply", each(private("a", "[[Plan]]"), shared("a", "No link.")))
   expect inbox_of(state, "ann").is_empty()
 }
+
+// What Ann's inbox shows as the sentence, once Bo has shared this text.
+fn sentence_shown(text: Str) -> Text {
+  var state = with_plan()
+  write(edit state, "bo", "Reply", shared("a", text))
+  [notice] = inbox_of(state, "ann") else panic("the text has one mention")
+  notice.cut_text(": ").1 else panic("a mention has a sentence")
+}
+
+test "a full stop before a lower-case word or a digit doesn't cut a notice's sentence" {
+  met = "We met on Jan. 5 to go over [[Plan]] with the U.S. team."
+  expect sentence_shown("{met} Next week we decide.") == met
+  costs = "Costs, staff, etc. are in [[Plan]] now."
+  expect sentence_shown("Hello. {costs} Thanks.") == costs
+  pens = "Bring pens, etc. (see ![[Plan#goal]]) at 5 p.m. on Monday."
+  expect sentence_shown("Hi. {pens} Thanks.") == pens
+  expect sentence_shown("Is it late? it broke. see [[Plan]]. thanks")
+    == "it broke. see [[Plan]]. thanks"
+  expect sentence_shown("Да. См. также [[Plan]]. Спасибо.") == "См. также [[Plan]]."
+}
+
+test "a full stop before a link, a line break or a capital ends a notice's sentence" {
+  expect sentence_shown("That is done. [[plan]] is next, says Dr. Lee. Good.")
+    == "[[plan]] is next, says Dr. Lee."
+  expect sentence_shown("Pens, etc.\nsee [[Plan]] on the U.S. Navy.") == "see [[Plan]] on the U.S."
+}
