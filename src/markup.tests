@@ -53,9 +53,115 @@ expect around("Hi. It's 2.5 times [[A]], e.g. in May.") == ["It's 2.5 times [[A]
 expect around("- milk\n- see [[Big\nplan]]\n- tea") == ["- see [[Big\nplan]]"]
 expect around("はい。[[計画]]を見て。またね。") == ["[[計画]]を見て。"]
 
-test "a reference's sentence holds all of it" (before: Text, title: Title, after: Text) {
+test "a reference's sentence is one piece of its text, and holds all of it" (
+  before: Text,
+  title: Title,
+  after: Text,
+) {
   text = "{before}[[{title}]]{after}"
   for it in references(text) {
-    expect sentence_around(text, it).contains(text[it.start..it.end])
+    sentence = sentence_around(text, it)
+    expect text.contains(sentence) and sentence.contains(text[it.start..it.end])
   }
 }
+
+// The parts of a word, each marked by hand with what README.md says of it. So the tests below know
+// where a text's sentences end without parsing it.
+table Opening | text: Str {
+  nothing     | ""
+  quote       | "\""
+  bracket     | "("
+  several     | "(“‘"
+}
+
+// A small stem begins with a lower-case letter or 0 to 9. A known one is a listed abbreviation.
+table Stem     | text: Str           | is_small: Bool | is_known: Bool | is_reference: Bool {
+  lower        | "etc"               | true           | false          | false
+  accented     | "éd"                | true           | false          | false
+  cyrillic     | "см"                | true           | false          | false
+  digit        | "5"                 | true           | false          | false
+  for_example  | "e.g"               | true           | true           | false
+  doctor       | "Dr"                | false          | true           | false
+  initials     | "U.S"               | false          | false          | false
+  greek        | "Ωμ"                | false          | false          | false
+  caseless     | "計画"              | false          | false          | false
+  arabic_digit | "٥"                 | false          | false          | false
+  circled      | "ⓐ"                 | false          | false          | false
+  bracketed    | "[sic]"             | false          | false          | false
+  link         | "[[plan]]"          | false          | false          | true
+  long_link    | "[[5. Why? a.\nb]]" | false          | false          | true
+  embed        | "![[plan#goal]]"    | false          | false          | true
+}
+
+table Ending  | text: Str | is_full_stop: Bool | always_ends: Bool {
+  nothing     | ""        | false              | false
+  comma       | ".,"      | false              | false
+  stop        | "."       | true               | false
+  quoted_stop | ".”)"     | true               | false
+  question    | ".?"      | false              | true
+  exclamation | "!\""     | false              | true
+  wide_stop   | "。"      | false              | true
+}
+
+table Gap     | text: Str   | breaks_line: Bool {
+  space       | " "         | false
+  spaces      | "\u{a0}\t " | false
+  line        | "\n"        | true
+  padded_line | " \r\n "    | true
+}
+
+data Word { opening: Opening = :nothing, stem: Stem, ending: Ending = :nothing, gap: Gap = :space }
+
+fn Word.written(self) -> Text { "{@opening.text}{@stem.text}{@ending.text}{@gap.text}" }
+
+fn Word.ends_sentence_before(self, next: Word) -> Bool {
+  if @gap.breaks_line or @ending.always_ends { return true }
+  @ending.is_full_stop and not @stem.is_known and not next.stem.is_small
+}
+
+fn expect_whole_sentences(words: [Word]) {
+  var expected = List<Text>(), start = 0
+  for i, word in words {
+    if words.get(i + 1) is some(next) and not word.ends_sentence_before(next) { continue }
+
+    sentence = words[start..i + 1]
+    written = sentence.map(it => it.written()).join("")
+    for it in sentence {
+      if it.stem.is_reference { expected.push(unicode.trim(written)) }
+    }
+
+    start = i + 1
+  }
+
+  expect around(words.map(it => it.written()).join("")) == expected
+}
+
+test "each reference is shown with its whole sentence, and no more" (words: List<Word>) {
+  expect_whole_sentences(words)
+}
+
+test "whether a sentence ends between two words, for each way that they can meet" {
+  link = Word { stem: :link }
+  (stem, ending, gap) = (each(Stem.initials, :doctor, :link), each(Ending.all), each(Gap.all))
+  for opening in Opening.all {
+    for next in Stem.all {
+      expect_whole_sentences([link, Word { stem, ending, gap }, Word { opening, stem: next }, link])
+    }
+  }
+}
+
+test "any language's quotation marks may open the word after a full stop" {
+  ranges = unicode.property_ranges("Quotation_Mark") else panic("Unicode has that property")
+  for range in ranges.chunks(2) {
+    for code in range[0]..=range[1] {
+      mark = Char.of(u32(code)) else panic("a quotation mark is a character")
+      expect around("Etc. {mark}in [[A]]") == ["Etc. {mark}in [[A]]"]
+      expect around("Etc. {mark}In [[A]]") == ["{mark}In [[A]]"]
+    }
+  }
+}
+
+expect around("Etc. （in [[A]]）") == ["Etc. （in [[A]]）"]
+
+// A mark that stands alone is a word of its own, and doesn't open the next.
+expect around("Etc. « in [[A]] »") == ["« in [[A]] »"]
