@@ -14,6 +14,10 @@ None.
 6. Nobody but me changes my note.
 7. One server is one team, whose members all see its shared paragraphs.
 8. My note's old titles stay reserved for as long as it exists.
+9. The sentence in a notice is one unbroken piece of the linking paragraph as it was written, and
+   holds the whole link or embed.
+10. A change to how sentences are found announces nothing again. A notice that I already have keeps
+    its number, and stays read if I've read it.
 
 ## Other rules
 - Whoever knows the server's `JOIN_CODE` may sign up, or anyone if it has none. Nobody can leave or
@@ -34,8 +38,9 @@ None.
   embed makes another. The author is told even if the paragraph that's named is missing or private.
 - A link's notice shows its sentence as it is now. It's withdrawn when the link is removed or made
   private, and a link that comes back is new.
-- A sentence ends at a line break, at `。`, `！` or `？`, or at `.`, `!` or `?` before a space, except
-  in a title or a common abbreviation such as "e.g.".
+- In finding sentences, a line break is a line feed, and a word is whatever lies between spaces. So
+  a quotation mark or a bracket with a space after it doesn't open the next word, and a full stop
+  before it ends the sentence.
 - A member has embedded whatever shows in their own notes, at any depth. They keep only the latest
   notice about each such paragraph. One that's made private has `vanished`, like one that's deleted.
 - Notices don't expire.

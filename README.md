@@ -80,6 +80,21 @@ it at the next `depth`. A link or an embed has the `note` that it leads to now, 
 `embedded`, it says where `from`, and has the `sentence`. If it's `changed`, it says `how`
 (`appeared`, `edited` or `vanished`) and `via` which paragraph of yours, and has the new `source`.
 
+## Where a sentence ends
+A notice's `sentence` is one unbroken piece of the linking paragraph as it was written, and holds
+the whole link or embed. A sentence ends at a line break, at `。`, `！` or `？`, or at `.`, `!` or `?`
+before a space, even with `)` or an English quotation mark in between. There are three exceptions:
+- A full stop doesn't end one when the next word on its line begins with a lower-case letter, of any
+  alphabet, or a digit from 0 to 9, as in `Jan. 5` or `etc. (see below)`. The quotation marks and
+  round brackets that open that word are skipped. A word that begins with a link or an embed doesn't
+  count as lower-case, however its title is written.
+- These abbreviations don't end one, whatever their case: `cf.`, `Dr.`, `e.g.`, `i.e.`, `Mr.`,
+  `Mrs.`, `Ms.` and `vs.`
+- Nothing inside a link or an embed ends one.
+
+The rule has limits. Any other abbreviation before a capital still ends a sentence, as in
+`the U.S. Navy`, and sentences that begin in lower case or with a digit run together.
+
 ## What's proved
 These take the store library's word for how its tables work.
 - A paragraph's text is given out for a reader only if it's shared or theirs. At every depth of
@@ -94,7 +109,9 @@ These take the store library's word for how its tables work.
   taking titles are also checked on every write.
 
 ## What's only tested
-- Finding links and sentences in text, matching titles, and putting replies together.
+- Finding links in text, matching titles, and putting replies together.
+- Where a sentence ends, and that it's one piece of its paragraph and holds the whole link. Sentences
+  are compared with those of random paragraphs whose ends are known.
 - Who is told of what, including that a rename announces nothing again. Notes and inboxes are
   compared with a plain model over random steps.
 - That no reply, count or inbox gives away that a private paragraph exists. The same scene is run

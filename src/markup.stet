@@ -77,11 +77,12 @@ pub fn sentence_around(text: Str, reference: Reference) -> Str {
 }
 
 // Puts a word of the same size in place of each reference, so that a title can't end a sentence.
+// The word is in capitals, so that a full stop before a reference still ends one.
 fn without_references(text: Str) -> Text {
   var masked = ""
   for reference in references(text) {
     masked.add(text[masked.size..reference.start])
-    masked.add("x".repeat(reference.end - reference.start))
+    masked.add("X".repeat(reference.end - reference.start))
   }
 
   masked + text[masked.size..]
