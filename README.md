@@ -61,8 +61,9 @@ need `Authorization: Bearer TOKEN`.
 | `GET /inbox` | | lists your notices, newest first. `?unread=true` leaves out the rest |
 | `POST /inbox/read` | `through` | marks your notices as read, up to that `number` |
 
-A list takes `?limit=` (up to 200), and `?from=` with the `next` of the page before. An error looks
-like `{"error":"title_taken","message":"…"}`.
+A list takes `?limit=` (up to 200), and `?from=` with the `next` of the page before. A page of large
+items may end early, so go on until `next` is null. An error looks like
+`{"error":"title_taken","message":"…"}`.
 
 **A paragraph** comes with its `source` as written, its `text` with embeds expanded, and the same as
 a flat list of `parts`. A part's `type` is `text`, `link` or `embed`, and what an embed shows follows
@@ -110,8 +111,8 @@ These take the store library's word for how its tables work.
 
 ## What's only tested
 - Finding links in text, matching titles, and putting replies together.
-- Where a sentence ends, and that it's one piece of its paragraph and holds the whole link. Sentences
-  are compared with those of random paragraphs whose ends are known.
+- Where a sentence ends, and that it's one piece of its paragraph and holds the whole link.
+  Sentences are compared with those of random paragraphs whose ends are known.
 - Who is told of what, including that a rename announces nothing again. Notes and inboxes are
   compared with a plain model over random steps.
 - That no reply, count or inbox gives away that a private paragraph exists. The same scene is run

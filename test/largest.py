@@ -79,6 +79,21 @@ def slowest_paragraphs():
     timed("delete their note", lambda: ann.call("DELETE", note))
 
 
+def longest_sentences():
+    """Each full stop looks ahead to the next word, past any spaces and quotation marks."""
+    ann, bo = Member("long-linked"), Member("long-linker")
+    fillers = ["a. " * 2_663 + "a ", "a." + " " * 7_987 + "a ", "a. " + "(" * 7_986 + "a "]
+    texts = [fillers[i % 3] + "[[Long]]." for i in range(200)]
+    ann.create("Long", ["x"])
+    bo.create("Long sentences", texts)
+    inbox = timed("read the longest sentences", lambda: ann.call("GET", "/inbox?limit=200"))
+    notices = inbox["notices"]
+    while inbox["next"]:  # A page of large notices ends before its limit.
+        inbox = ann.call("GET", f"/inbox?limit=200&from={inbox['next']}")
+        notices += inbox["notices"]
+    assert sorted(notice["event"]["sentence"] for notice in notices) == sorted(texts)
+
+
 def densest_links():
     ann, bo = Member("dense-linked"), Member("dense-linker")
     texts = ["".join(f"[[D#{i}]]" for i in range(800))] * 25
@@ -132,6 +147,7 @@ CASES = [
     longest_note,
     most_waiting_links,
     slowest_paragraphs,
+    longest_sentences,
     densest_links,
     deepest_embeds,
     most_paragraphs,
