@@ -1,6 +1,9 @@
 // A slow, plain model of the notebook. It's written from SPEC.md and NOTES.md, and calls none of
-// the notebook's code. It looks forward from each reader, where the notebook looks back from a
-// change.
+// the notebook's code, though it builds the same replies. It looks forward from each reader, where
+// the notebook looks back from a change.
+import ./expansion { Part, Resolved, Status, Words }
+import ./views { NoteView, ParagraphView, Place, Summary }
+import ./waiting { Waiting }
 
 // There are few of each, so that steps often meet.
 pub type Member = ann | bo | cy
@@ -21,6 +24,14 @@ fn Piece.written(self) -> Text {
   }
 }
 
+fn Piece.target(self) -> (Word, Slot?)? {
+  match self {
+    :words => none
+    :link(word) => (word, none)
+    :link_to(word, slot) | :embed(word, slot) => (word, slot)
+  }
+}
+
 pub fn Body.written(self) -> Text { "<{@pieces.map(piece => piece.written()).join("")}>" }
 
 pub fn Model.find(self, word: Word) -> Note? {
@@ -33,7 +44,7 @@ fn Note.body_for(self, reader: Member, slot: Slot) -> Body? {
 }
 
 // What the reader sees of a paragraph. Each embed that they come across is added to `met`.
-pub fn Model.render(
+fn Model.render(
   self,
   reader: Member,
   note: Note,
@@ -60,6 +71,89 @@ pub fn Model.render(
   }
 
   text + ">"
+}
+
+fn Note.summary(self) -> Summary {
+  Summary { id: @id, title: @titles[@titles.size - 1].name, author: @author.name }
+}
+
+fn Note.place(self, slot: Slot) -> Place { Place { note: @summary(), paragraph: slot.name } }
+
+fn Model.status(self, reader: Member, piece: Piece, path: [(Text, Slot)]) -> Status {
+  (word, wanted) = piece.target() else panic("only a link or an embed has a status")
+  note = @find(word) else return :waiting
+  slot = wanted else return :connected
+  if note.body_for(reader, slot) is none { return :unavailable }
+  if piece is :embed(_, _) and path.has((note.id, slot)) { :looped } else { :connected }
+}
+
+// The parts of a paragraph that the reader may read, inside the paragraphs in `path`.
+fn Model.parts(self, reader: Member, note: Note, slot: Slot, path: [(Text, Slot)]) -> List<Part> {
+  (depth, inside) = (path.size, path + [(copy note.id, slot)])
+  var parts = List<Part>(), text = "<"
+  for piece in note.bodies[slot].pieces {
+    (word, wanted) = piece.target() else {
+      text += piece.written()
+      continue
+    }
+
+    if not text.is_empty() {
+      parts.push(:text(Words { depth, text: replace(edit text, "") }))
+    }
+
+    resolved = Resolved {
+      depth,
+      text: piece.written(),
+      status: @status(reader, piece, inside),
+      note: @find(word)?.summary(),
+      paragraph: wanted.map(it => copy it.name),
+    }
+
+    parts.push(if piece is :embed(_, _) { :embed(resolved) } else { :link(resolved) })
+    if piece is :embed(_, next) and resolved.status is :connected and @find(word) is some(target) {
+      parts += @parts(reader, target, next, inside)
+    }
+  }
+
+  parts + [:text(Words { depth, text: text + ">" })]
+}
+
+pub fn Model.note_view(self, reader: Member, note: Note) -> NoteView {
+  var paragraphs = List<ParagraphView>(), met = Set<(Word, Slot)>()
+  for slot, body in note.bodies {
+    text = @render(reader, note, slot, [], edit met) else continue
+    paragraphs.push(ParagraphView {
+      name: slot.name,
+      private: body.is_private,
+      source: body.written(),
+      text,
+      parts: @parts(reader, note, slot, []),
+    })
+  }
+
+  Summary { id, title, author } = note.summary()
+  old_words = Word.all.filter(word => note.titles.has(word) and word.name != title)
+  old_titles: List<Text> = old_words.map(word => copy word.name).sorted()
+  NoteView { id, title, old_titles, author, paragraphs }
+}
+
+pub fn Model.waiting_for(self, reader: Member) -> List<Waiting> {
+  var waiting = List<Waiting>()
+  for word in Word.all.filter(it => @find(it) is none) {
+    var sources = List<Place>()
+    for note in @notes.sorted_by(it => it.id) {
+      for slot in Slot.all {
+        body = note.body_for(reader, slot) else continue
+        if body.pieces.any(piece => piece.target()?.0 == word) { sources.push(note.place(slot)) }
+      }
+    }
+
+    if not sources.is_empty() {
+      waiting.push(Waiting { title: word.name, count: sources.size, sources })
+    }
+  }
+
+  waiting.sorted_by(it => it.title)
 }
 
 // A line for each link or embed of the member's notes, in others' shared paragraphs.

@@ -3,7 +3,9 @@ import sim
 import ./desk { as_member, viewer }
 import ./inbox
 import ./model { Body, Member, Model, Piece, Slot, Word }
+import ./pages
 import ./views
+import ./waiting { Waiting }
 
 // A step on an existing note finds it by one of its titles, and is taken by its author.
 type Step =
@@ -108,13 +110,19 @@ fn take_step(edit state: State, edit plain: Model, step: Step, new_id: Str) -> M
 fn expect_same_notes(state: State, plain: Model, member: Member) {
   expect state.notes.size() == plain.notes.size
   for note in plain.notes {
-    seen = views.note(state, viewer(member.name), note.id)
-    expect seen.title == note.titles[note.titles.size - 1].name
-    for slot in Slot.all {
-      var met = Set<(Word, Slot)>()
-      text = seen.paragraphs.first_where(it => it.name == slot.name)?.text
-      expect text == plain.render(member, note, slot, [], edit met)
-    }
+    expect views.note(state, viewer(member.name), note.id) == plain.note_view(member, note)
+  }
+
+  expect all_waiting(state, member) == plain.waiting_for(member)
+}
+
+// Reads the list in small pages, so that its cursor is tested too.
+fn all_waiting(state: State, member: Member) -> List<Waiting> {
+  var listed = List<Waiting>(), from = ""
+  loop {
+    page = waiting.view(state, viewer(member.name), pages.Wanted { from, limit: 2 })
+    listed += page.waiting
+    from = page.next else return listed
   }
 }
 

@@ -13,29 +13,30 @@ const max_sources = 10
 pub fn add_routes(edit router: http.Router<Text>) { router.read("GET /waiting", list) }
 
 // `count` is how many paragraphs are waiting for the title, and `sources` has the first few.
-data Waiting { title: Text, count: Int, sources: List<Place> }
-data WaitingList { waiting: List<Waiting>, next: Text? }
+pub data Waiting { title: Text, count: Int, sources: List<Place> }
+pub data WaitingList { waiting: List<Waiting>, next: Text? }
 WaitingList is Json { writes_null = true }
 
 fn list(caller: SignedIn<Text>, request: Request, wanted: Wanted) -> WaitingList {
-  database.read(request, state => {
-    viewer = access.viewer_for(caller)
-    var waiting = List<Waiting>(), key = copy wanted.from, last_listed = ""
-    while next_linked_title(state, key) is some(next) {
-      key = next
-      item = waiting_for(state, viewer, key) else continue
+  database.read(request, state => view(state, access.viewer_for(caller), wanted))
+}
 
-      // The cursor is a title that was listed, as a skipped one may be from a private paragraph.
-      if waiting.size == wanted.limit {
-        return WaitingList { waiting, next: last_listed.percent_encode() }
-      }
+pub fn view(state: State, viewer: Viewer, wanted: Wanted) -> WaitingList {
+  var waiting = List<Waiting>(), key = copy wanted.from, last_listed = ""
+  while next_linked_title(state, key) is some(next) {
+    key = next
+    item = waiting_for(state, viewer, key) else continue
 
-      waiting.push(item)
-      last_listed = key
+    // The cursor is a title that was listed, as a skipped one may be from a private paragraph.
+    if waiting.size == wanted.limit {
+      return WaitingList { waiting, next: last_listed.percent_encode() }
     }
 
-    WaitingList { waiting, next: none }
-  })
+    waiting.push(item)
+    last_listed = key
+  }
+
+  WaitingList { waiting, next: none }
 }
 
 fn next_linked_title(state: State, key: Str) -> Text? {

@@ -60,6 +60,7 @@ def most_waiting_links():
 
     waiting = timed("list the waiting links", lambda: ann.call("GET", "/waiting"))["waiting"]
     assert [item["count"] for item in waiting] == [MAX_REFERENCES]
+    assert len(waiting[0]["sources"]) == 10
     note = timed("connect them", lambda: ann.create("Popular", ["x"]))
     inbox = timed("read the inbox", lambda: ann.call("GET", "/inbox?limit=200"))
     assert inbox["unread"] == MAX_REFERENCES
