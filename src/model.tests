@@ -2,6 +2,8 @@
 // the notebook's code, though it builds the same replies. It looks forward from each reader, where
 // the notebook looks back from a change.
 import ./expansion { Part, Resolved, Status, Words }
+import ./inbox { ChangeView, EventView, MentionView }
+import ./notices { How }
 import ./views { NoteView, ParagraphView, Place, Summary }
 import ./waiting { Waiting }
 
@@ -10,7 +12,7 @@ pub type Member = ann | bo | cy
 pub type Word = red | green | blue | gold
 pub type Slot = p | q
 
-pub type Piece = words | link(Word) | link_to(Word, Slot) | embed(Word, Slot)
+pub type Piece = words | sentence_end | link(Word) | link_to(Word, Slot) | embed(Word, Slot)
 pub data Body { pieces: List<Piece>, is_private: Bool }
 pub data Note { id: Text, author: Member, titles: List<Word>, bodies: Map<Slot, Body> }
 pub data Model { notes: List<Note> = [] }
@@ -18,6 +20,7 @@ pub data Model { notes: List<Note> = [] }
 fn Piece.written(self) -> Text {
   match self {
     :words => "words"
+    :sentence_end => "? "
     :link(word) => "[[{word.name}]]"
     :link_to(word, slot) => "[[{word.name}#{slot.name}]]"
     :embed(word, slot) => "![[{word.name}#{slot.name}]]"
@@ -26,13 +29,26 @@ fn Piece.written(self) -> Text {
 
 fn Piece.target(self) -> (Word, Slot?)? {
   match self {
-    :words => none
+    :words | :sentence_end => none
     :link(word) => (word, none)
     :link_to(word, slot) | :embed(word, slot) => (word, slot)
   }
 }
 
 pub fn Body.written(self) -> Text { "<{@pieces.map(piece => piece.written()).join("")}>" }
+
+// The sentence that holds the piece at this position.
+fn Body.sentence(self, at: Int) -> Text {
+  var sentence = "<"
+  for i, piece in @pieces {
+    sentence += piece.written()
+    if piece is not :sentence_end { continue }
+    if i > at { return sentence.trim() }
+    sentence = ""
+  }
+
+  sentence + ">"
+}
 
 pub fn Model.find(self, word: Word) -> Note? {
   try @notes.first_where(note => note.titles.has(word))
@@ -43,14 +59,15 @@ fn Note.body_for(self, reader: Member, slot: Slot) -> Body? {
   if body.is_private and reader != @author { none } else { body }
 }
 
-// What the reader sees of a paragraph. Each embed that they come across is added to `met`.
+// What the reader sees of a paragraph. Each embed that they come across is added to `met`, with how
+// deep it is.
 fn Model.render(
   self,
   reader: Member,
   note: Note,
   slot: Slot,
   path: [Text],
-  edit met: Set<(Word, Slot)>,
+  edit met: Set<(Word, Slot, Int)>,
 ) -> Text? {
   body = try note.body_for(reader, slot)
   inside = path + ["{note.id}#{slot.name}"]
@@ -61,7 +78,7 @@ fn Model.render(
       continue
     }
 
-    met.add((word, wanted))
+    met.add((word, wanted, path.size))
     text += match @find(word) {
       none => "{piece.written()} (waiting)"
       some(target) if inside.has("{target.id}#{wanted.name}") => "{piece.written()} (looped)"
@@ -119,7 +136,7 @@ fn Model.parts(self, reader: Member, note: Note, slot: Slot, path: [(Text, Slot)
 }
 
 pub fn Model.note_view(self, reader: Member, note: Note) -> NoteView {
-  var paragraphs = List<ParagraphView>(), met = Set<(Word, Slot)>()
+  var paragraphs = List<ParagraphView>(), met = Set<(Word, Slot, Int)>()
   for slot, body in note.bodies {
     text = @render(reader, note, slot, [], edit met) else continue
     paragraphs.push(ParagraphView {
@@ -156,57 +173,113 @@ pub fn Model.waiting_for(self, reader: Member) -> List<Waiting> {
   waiting.sorted_by(it => it.title)
 }
 
-// A line for each link or embed of the member's notes, in others' shared paragraphs.
-pub fn Model.mentions_of(self, member: Member) -> Set<Text> {
-  var lines = Set<Text>()
+// A note's id, and a slot in it.
+pub data Spot { note: Text, slot: Slot }
+
+pub data Mention { from: Spot, is_embed: Bool, note: Text, slot: Slot? }
+
+fn Model.with_id(self, id: Str) -> Note? { try @notes.first_where(note => note.id == id) }
+
+// Each link or embed of the member's notes in others' shared paragraphs, and its first sentence.
+pub fn Model.mentions_of(self, member: Member) -> Map<Mention, Text> {
+  var found = Map<Mention, Text>()
   for note in @notes.filter(it => it.author != member) {
     for slot, body in note.bodies {
       if body.is_private { continue }
 
-      for piece in body.pieces {
-        (verb, word, name) = match piece {
-          :words => continue
-          :link(title) => ("linked", title, "")
-          :link_to(title, wanted) => ("linked", title, wanted.name)
-          :embed(title, wanted) => ("embedded", title, wanted.name)
-        }
-
-        if @find(word) is some(target) and target.author == member {
-          lines.add("{note.id}#{slot.name} {verb} {target.id}#{name}")
-        }
+      for at, piece in body.pieces {
+        (word, wanted) = piece.target() else continue
+        target = @find(word) else continue
+        from = Spot { note: note.id, slot }
+        mention = Mention { from, is_embed: piece is :embed(_, _), note: target.id, slot: wanted }
+        if target.author == member and not found.has(mention) { found[mention] = body.sentence(at) }
       }
     }
   }
 
-  lines
+  found
 }
 
 // The note and the text that an embed leads this reader to.
-fn Model.quote(self, reader: Member, word: Word, slot: Slot) -> (Text, Text)? {
+fn Model.quote(self, reader: Member, word: Word, slot: Slot) -> (Note, Text)? {
   note = try @find(word)
-  (note.id, (try note.body_for(reader, slot)).written())
+  (note, (try note.body_for(reader, slot)).written())
 }
 
-fn Model.embeds_met_by(self, member: Member) -> Set<(Word, Slot)> {
-  var met = Set<(Word, Slot)>()
+// An embed that a member comes across in their own paragraph `via`.
+data Sighting { word: Word, slot: Slot, via: Spot, depth: Int }
+
+fn Model.sightings(self, member: Member) -> List<Sighting> {
+  var found = List<Sighting>()
   for note in @notes.filter(it => it.author == member) {
-    for slot in Slot.all { _ = @render(member, note, slot, [], edit met) }
-  }
-
-  met
-}
-
-// A line for each paragraph that the member's own notes show differently after someone else's step.
-pub fn changes_for(member: Member, before: Model, after: Model) -> Set<Text> {
-  var lines = Set<Text>()
-  for (word, slot) in before.embeds_met_by(member).union(after.embeds_met_by(member)) {
-    match (before.quote(member, word, slot), after.quote(member, word, slot)) {
-      (none, none) => {}
-      (none, some((id, _))) => _ = lines.add("{id}#{slot.name} appeared")
-      (some((id, _)), none) => _ = lines.add("{id}#{slot.name} vanished")
-      (some((id, was)), some((_, now))) => if was != now { lines.add("{id}#{slot.name} edited") }
+    for own in Slot.all {
+      var met = Set<(Word, Slot, Int)>()
+      _ = @render(member, note, own, [], edit met)
+      via = Spot { note: note.id, slot: own }
+      for (word, slot, depth) in met { found.push(Sighting { word, slot, via, depth }) }
     }
   }
 
-  lines
+  found
+}
+
+// `note` is as it was at the time.
+pub data Change { note: Summary, slot: Slot, how: How, via: Spot }
+
+pub fn Change.target(self) -> Spot { Spot { note: @note.id, slot: @slot } }
+
+// The paragraphs that the member's own notes show differently after someone else's step. Each is
+// listed with every one of the member's paragraphs that's nearest to it.
+pub fn changes_for(member: Member, before: Model, after: Model) -> List<Change> {
+  var found = List<(Change, Int)>()
+  for Sighting { word, slot, via, depth } in before.sightings(member) {
+    (note, _) = before.quote(member, word, slot) else continue
+    if after.quote(member, word, slot) is none {
+      found.push((Change { note: note.summary(), slot, how: :vanished, via }, depth))
+    }
+  }
+
+  for Sighting { word, slot, via, depth } in after.sightings(member) {
+    (note, now) = after.quote(member, word, slot) else continue
+    how: How = match before.quote(member, word, slot) {
+      none => :appeared
+      some((_, was)) => if was == now { continue } else { :edited }
+    }
+
+    found.push((Change { note: note.summary(), slot, how, via }, depth))
+  }
+
+  found
+    .filter(((it, depth)) => found.all(((other, d)) => other.target() != it.target() or depth <= d))
+    .map(((change, _)) => change)
+}
+
+pub type About = mention(Mention) | change(Change)
+
+// How a notice reads now.
+pub fn Model.event_view(self, member: Member, about: About) -> EventView {
+  match about {
+    :mention(mention) => {
+      shown = MentionView {
+        note: @with_id(mention.note)?.summary() else panic("a mention leads to a note"),
+        paragraph: mention.slot.map(it => copy it.name),
+        from: @place(mention.from) else panic("a mention is in a paragraph"),
+        sentence: @mentions_of(member)[mention],
+      }
+
+      if mention.is_embed { :embedded(shown) } else { :linked(shown) }
+    }
+    :change(Change { note, slot, how, via }) => :changed(ChangeView {
+      note: @with_id(note.id)?.summary() else note,
+      paragraph: slot.name,
+      how,
+      source: @with_id(note.id)?.body_for(member, slot)?.written(),
+      via: @place(via),
+    })
+  }
+}
+
+fn Model.place(self, spot: Spot) -> Place? {
+  note = try @with_id(spot.note)
+  if note.bodies.has(spot.slot) { note.place(spot.slot) } else { none }
 }

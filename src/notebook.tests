@@ -1,8 +1,8 @@
 // Takes random steps in the notebook and in a plain model, and compares what every member sees.
 import sim
-import ./desk { as_member, viewer }
-import ./inbox
-import ./model { Body, Member, Model, Piece, Slot, Word }
+import ./desk { viewer }
+import ./inbox { InboxView, NoticeView }
+import ./model { About, Body, Member, Model, Piece, Slot, Word }
 import ./pages
 import ./views
 import ./waiting { Waiting }
@@ -20,10 +20,11 @@ fn any_word() -> Word { Word.all[Sim.below(Word.all.size)] }
 fn any_slot() -> Slot { Slot.all[Sim.below(Slot.all.size)] }
 
 fn any_body() -> Body {
-  pieces = List.filled_by(Sim.below(3), _ => match Sim.below(7) {
+  pieces = List.filled_by(Sim.below(4), _ => match Sim.below(9) {
     0 => Piece.words
     1 => :link(any_word())
     2 => :link_to(any_word(), any_slot())
+    3 | 4 => :sentence_end
     else => :embed(any_word(), any_slot())
   })
 
@@ -44,27 +45,31 @@ fn draft(slot: Slot, body: Body) -> Draft {
   Draft { name: slot.name, text: body.written(), private: body.is_private }
 }
 
-// Returns who took the step, or none if it changed nothing.
-fn take_step(edit state: State, edit plain: Model, step: Step, new_id: Str) -> Member? {
+// Each step has a time of its own.
+fn in_step(number: Int, member: Member) -> Tx {
+  saved_state.fake_tx(member.name, Moment.epoch() + 1s * number)
+}
+
+// Returns who took the step and when, or none if it changed nothing.
+fn take_step(edit state: State, edit plain: Model, step: Step, number: Int) -> Tx? {
   if step is :create(author, word, first, second) {
+    (new_id, tx) = ("n{number}", in_step(number, author))
     drafts = [draft(:p, first), draft(:q, second)]
     new = NewNote { title: word.name, paragraphs: copy drafts[..] }
     if plain.find(word) is not none {
       var discarded = copy state
-      expect create_note(
-        edit discarded,
-        as_member(author.name),
-        new_id,
-        author.name,
-        new,
-      ) fails error.Error { status: 409, .. }
+      expect create_note(edit discarded, tx, new_id, author.name, new) fails error.Error {
+        status: 409,
+        ..,
+      }
+
       return none
     }
 
-    create_note(edit state, as_member(author.name), new_id, author.name, new)
+    create_note(edit state, tx, new_id, author.name, new)
     bodies = Map.of_pairs([(Slot.p, first), (Slot.q, second)])
     plain.notes.push(model.Note { id: new_id, author, titles: [word], bodies })
-    return author
+    return tx
   }
 
   word = match step {
@@ -77,7 +82,7 @@ fn take_step(edit state: State, edit plain: Model, step: Step, new_id: Str) -> M
 
   at = try plain.notes.find_where(note => note.titles.has(word))
   model.Note { id, author, .. } = copy plain.notes[at]
-  tx = as_member(author.name)
+  tx = in_step(number, author)
   match step {
     :create(_, _, _, _) => panic("that was handled above")
     :rename(_, title) => {
@@ -104,7 +109,7 @@ fn take_step(edit state: State, edit plain: Model, step: Step, new_id: Str) -> M
     }
   }
 
-  author
+  tx
 }
 
 fn expect_same_notes(state: State, plain: Model, member: Member) {
@@ -126,38 +131,62 @@ fn all_waiting(state: State, member: Member) -> List<Waiting> {
   }
 }
 
-// The member's notices that are numbered after `since`, in the model's words.
-fn lines(state: State, member: Member, since: Int) -> List<Text> {
-  notices = inbox.view(state, viewer(member.name), inbox.Wanted { limit: 200 }).notices
-  notices
-    .filter(it => it.number > since)
-    .map(notice => match notice.event {
-      :linked(it) | :embedded(it) => {
-        verb = if notice.event is :linked(_) { "linked" } else { "embedded" }
-        "{it.from.note.id}#{it.from.paragraph} {verb} {it.note.id}#{it.paragraph else ""}"
-      }
-      :changed(it) => "{it.note.id}#{it.paragraph} {it.how.name}"
-    })
-    .sorted()
+data Told { number: Int, at: Moment, about: About }
+
+// The model's inbox for one member, with the oldest notice first.
+data Expected { notices: List<Told> = [], latest: Int = 0 }
+
+// Compares the whole inbox after a step. The rules leave open the order of one step's notices, and
+// which of two equally near paragraphs is the `via`, so the model takes those from the real inbox.
+fn Expected.check(edit self, seen: InboxView, member: Member, before: Model, after: Model, tx: Tx) {
+  (mentioned, earlier) = (after.mentions_of(member), before.mentions_of(member))
+  changes = if member.name == tx.user_id { [] } else { model.changes_for(member, before, after) }
+  @notices.retain(told => match told.about {
+    :mention(mention) => mentioned.has(mention)
+    :change(change) => changes.all(it => it.target() != change.target())
+  })
+
+  var news = mentioned.keys().filter(it => not earlier.has(it)).map(it => About.mention(it))
+  news += changes.map(it => About.change(it))
+  while not news.is_empty() {
+    @latest += 1
+    event = seen.notices.first_where(it => it.number == @latest)?.event
+    expect news.any(it => after.event_view(member, it) == event)
+
+    about = copy news.first_where(it => after.event_view(member, it) == event) else return
+    @notices.push(Told { number: @latest, at: tx.now, about })
+    news.retain(it => not is_same_news(it, about))
+  }
+
+  notices = @notices.reversed().map(it => {
+    NoticeView {
+      number: it.number,
+      at: it.at,
+      read: false,
+      event: after.event_view(member, it.about),
+    }
+  })
+
+  expect seen == InboxView { notices, unread: notices.size, next: none }
+}
+
+fn is_same_news(a: About, b: About) -> Bool {
+  a == b or (a is :change(first) and b is :change(second) and first.target() == second.target())
+}
+
+fn whole_inbox(state: State, member: Member) -> InboxView {
+  inbox.view(state, viewer(member.name), inbox.Wanted { limit: 200 })
 }
 
 test "every note and inbox agrees with a plain model" (_seed: Int) {
   set_time_limit(120s)
-  var state = State {}, plain = Model {}
+  var state = State {}, plain = Model {}, inboxes = Member.all.map(_ => Expected {})
   for number in 0..40 {
     before = copy plain
-    latest = Member.all.map(member => state.inbox(member.name).latest)
-    actor = take_step(edit state, edit plain, any_step(), "n{number}") else continue
+    tx = take_step(edit state, edit plain, any_step(), number) else continue
     for member in Member.all {
       expect_same_notes(state, plain, member)
-
-      mentioned = plain.mentions_of(member)
-      expect lines(state, member, 0).filter(line => line.count("#") == 2)
-        == mentioned.keys().sorted()
-
-      var news = mentioned.difference(before.mentions_of(member))
-      if member != actor { news.add_all(model.changes_for(member, before, plain)) }
-      expect lines(state, member, latest[Int(member)]) == news.keys().sorted()
+      inboxes[Int(member)].check(whole_inbox(state, member), member, before, plain, tx)
     }
   }
 }
