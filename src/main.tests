@@ -1,9 +1,12 @@
 // These tests run the real server on a simulated network, disk and clock.
+import json
 import tasks
 import server/access_test { Customer }
 import server/request_search
 import server/scenarios { Reply, TestClient, anonymous, power_loss, start }
 import server/two_worlds
+import ./desk { private, shared }
+import ./notebook { Draft, NewNote }
 import ./team { create, log_in, rename, sign_up, try_create, write }
 
 fn with_server(scenario: fn()) { scenarios.run(main, scenario) }
@@ -295,6 +298,93 @@ test "nobody else can tell that Ann has a private paragraph" with scenarios {
   })
 }
 
+const doubt = "[[Later]] [[Quit]] [[Reply]] ![[Reply#quote]]"
+
+fn put_doubt(ann: TestClient, plan: Str, text: Str, is_private: Bool) -> Reply {
+  body = json.object().put("text", text).put("private", is_private).finish()
+  ann.put("{plan}/paragraphs/doubt", body)
+}
+
+// Bo links to and embeds `doubt` under three titles, and Ann's `goal` embeds it too. Returns Ann,
+// Bo, and the paths of their notes.
+fn team_around_doubt() -> (TestClient, TestClient, Text, Text) {
+  (ann, bo) = (sign_up("ann"), sign_up("bo"))
+  (plan, reply) = (create(ann, "Plan"), create(bo, "Reply"))
+  write(ann, plan, "goal", "Ship. ![[Plan#doubt]]")
+  write(bo, reply, "quote", "[[Plan#doubt]] [[Later]] ![[Plan#doubt]] ![[Plan#goal]]")
+  write(bo, reply, "ahead", "![[Roadmap#doubt]] ![[Roadmap#goal]] ![[Menu#doubt]] ![[Menu#goal]]")
+  (ann, bo, plan, reply)
+}
+
+test "nobody else can tell that Ann has edited or deleted a private paragraph" with scenarios {
+  set_time_limit(120s)
+  deletes = each(false, true)
+  two_worlds.run(with_server, worlds => {
+    (ann, bo, plan, _) = team_around_doubt()
+    write(ann, plan, "doubt", doubt, is_private: true)
+    _ = worlds.secretly(owner: ann, outsiders: [bo, anonymous()], () => {
+      if deletes { return ann.delete("{plan}/paragraphs/doubt") }
+      put_doubt(ann, plan, "[[Leave]] ![[Reply#ahead]]", true)
+    })
+
+    worlds.also_get(["{plan}/paragraphs/doubt"])
+  })
+}
+
+test "nobody else can tell whether Ann made a paragraph private or deleted it" with scenarios {
+  two_worlds.run(with_server, worlds => {
+    (ann, bo, plan, _) = team_around_doubt()
+    write(ann, plan, "doubt", doubt)
+    _ = worlds.secretly_either(
+      owner: ann,
+      outsiders: [bo, anonymous()],
+      () => put_doubt(ann, plan, doubt, true),
+      () => ann.delete("{plan}/paragraphs/doubt"),
+    )
+    worlds.also_get(["{plan}/paragraphs/doubt"])
+  })
+}
+
+fn create_menu(ann: TestClient, drafts: [Draft]) -> Reply {
+  ann.post("/notes", json.encode(NewNote { title: "Menu", paragraphs: drafts }))
+}
+
+test "nobody else can tell that Ann's new note has a private paragraph" with scenarios {
+  goal = shared("goal", "Eat. ![[Menu#doubt]]")
+  two_worlds.run(with_server, worlds => {
+    (ann, bo, _, _) = team_around_doubt()
+    menu = worlds.secretly_either(
+      owner: ann,
+      outsiders: [bo, anonymous()],
+      () => create_menu(ann, [private("doubt", doubt), goal]),
+      () => create_menu(ann, [goal]),
+    )
+    worlds.also_get(["/notes/{menu.text_at("id")}/paragraphs/doubt"])
+  })
+}
+
+test "nobody else can tell that a note that's renamed or deleted has a private paragraph"
+    with scenarios {
+  set_time_limit(120s)
+  deletes = each(false, true)
+  two_worlds.run(with_server, worlds => {
+    (ann, bo, plan, reply) = team_around_doubt()
+    menu = create(ann, "Menu")
+    _ = worlds.secretly(owner: ann, outsiders: [bo, anonymous()], () => {
+      _ = put_doubt(ann, menu, "This stays, so that Ann can tell the worlds apart.", true)
+      put_doubt(ann, plan, doubt, true)
+    })
+
+    // These reach the private paragraph from the other side, through its link and its embed.
+    _ = create(bo, "Quit")
+    write(bo, reply, "quote", "Now ![[Plan#doubt]]")
+
+    expect rename(ann, plan, "Roadmap") == 204
+    if deletes { expect ann.delete(plan).status() == 204 }
+    worlds.also_get(["{plan}/paragraphs/doubt"])
+  })
+}
+
 fn create_plan_once(author: TestClient) -> Reply {
   new = `{"title":"Plan","paragraphs":[{"name":"goal","text":"Ship.","private":false}]}`
   author.with_header("idempotency-key", "plan").post("/notes", new)
@@ -324,9 +414,11 @@ test "whatever fails, a note and its notices are saved together, and only once" 
 // The tests that use this find each route by themselves.
 fn set_up_customer(name: Str) -> Customer {
   (owner, spare) = (sign_up(name), log_in(name))
-  plan = create(owner, "{name} plan")
+  new = NewNote { title: "{name} plan", paragraphs: [shared("end", "The end.")] }
+  plan = "/notes/{owner.post("/notes", json.encode(new)).text_at("id")}"
   write(owner, plan, "goal", "{name} ships [[{name} later]].")
   write(owner, plan, "doubt", "{name} doubts it.", is_private: true)
+  _ = owner.put("{plan}/paragraphs/why", `{"text":"Why.","private":false,"before":"end"}`)
   _ = rename(owner, plan, "{name} roadmap")
   _ = owner.get("/lookup?title={name}+plan")
   friend = sign_up("{name}-friend")

@@ -190,3 +190,51 @@ test "every note and inbox agrees with a plain model" (_seed: Int) {
     }
   }
 }
+
+// Takes a step as it would be if Ann deleted each paragraph that she makes private.
+fn take_without_secrets(edit state: State, edit plain: Model, step: Step, number: Int) {
+  match step {
+    :write(word, slot, body) if body.is_private and plain.find(word)?.author == :ann =>
+      _ = take_step(edit state, edit plain, :remove_paragraph(word, slot), number)
+    :create(:ann, word, first, second) if plain.find(word) is none => {
+      var bodies = Map.of_pairs([(Slot.p, first), (Slot.q, second)])
+      bodies.retain((_, body) => not body.is_private)
+      new = NewNote { title: word.name, paragraphs: bodies.map((slot, body) => draft(slot, body)) }
+      create_note(edit state, in_step(number, :ann), "n{number}", "ann", new)
+      plain.notes.push(model.Note { id: "n{number}", author: :ann, titles: [word], bodies })
+    }
+    else => _ = take_step(edit state, edit plain, step, number)
+  }
+}
+
+// A paragraph that's shared again has kept its place, where one that was deleted comes back last.
+// So Ann moves it to where it is in `wanted`, as any author may.
+fn copy_order(edit state: State, wanted: Model, number: Int) {
+  for note in wanted.notes.filter(it => it.author == :ann) {
+    [first, second] = note.bodies.keys() else continue
+    if note.bodies.any((_, body) => body.is_private) { continue }
+
+    moved = draft(first, note.bodies[first])
+    put_paragraph(edit state, in_step(number, :ann), note.id, moved, second.name)
+  }
+}
+
+// This also covers what the model leaves open, such as the order of notices.
+test "whatever happens, the others see what they would if Ann kept nothing private" (_seed: Int) {
+  set_time_limit(120s)
+  var state = State {}, plain = Model {}, other_state = State {}, other_plain = Model {}
+  for number in 0..40 {
+    step = any_step()
+    _ = take_step(edit state, edit plain, step, number)
+    take_without_secrets(edit other_state, edit other_plain, step, number)
+    copy_order(edit other_state, plain, number)
+    for member in [Member.bo, :cy] {
+      expect whole_inbox(state, member) == whole_inbox(other_state, member)
+      expect all_waiting(state, member) == all_waiting(other_state, member)
+      for note in plain.notes {
+        reader = viewer(member.name)
+        expect views.note(state, reader, note.id) == views.note(other_state, reader, note.id)
+      }
+    }
+  }
+}
