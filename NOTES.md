@@ -18,6 +18,7 @@ None.
    holds the whole link or embed.
 10. A change to how sentences are found announces nothing again. A notice that I already have keeps
     its number, and stays read if I've read it.
+11. However many others embed my paragraph, I can make it private or delete it.
 
 ## Other rules
 - Whoever knows the server's `JOIN_CODE` may sign up, or anyone if it has none. Nobody can leave or
@@ -51,3 +52,6 @@ None.
   paragraphs and 20,000 links and embeds, for which each `[[` counts. Past that, a write gets 409.
 - A write and its notices are one change. So one that affects hundreds of thousands of links, which
   takes many members' full quotas, may be refused as too large, and then nothing is saved.
+- Making a paragraph private or deleting it is the exception. It takes effect at once, and if some
+  100,000 embeds lead to it, their members are told a moment later. Until then, deleting its note
+  gets 409 `announcing`.

@@ -24,7 +24,13 @@ pub fn rename(edit state: State, author: Str, id: Str, title: Str) {
 }
 
 pub fn write(edit state: State, author: Str, id: Str, draft: Draft) {
-  notebook.put_paragraph(edit state, as_member(author), id, draft, none)
+  var tx = as_member(author)
+  notebook.put_paragraph(edit state, edit tx, id, draft, none)
+}
+
+pub fn erase(edit state: State, author: Str, id: Str, name: Str) {
+  var tx = as_member(author)
+  notebook.remove_paragraph(edit state, edit tx, Address { note: id, paragraph: name })
 }
 
 // What the reader sees of a note, with a | between its paragraphs.

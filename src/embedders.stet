@@ -1,33 +1,57 @@
 // Tells members when a paragraph that they've embedded changes, even if they only embedded it by
 // way of other paragraphs.
-import server/saved_state { Tx }
 import ./notices { Change, How, Notice }
 import ./state { Address, State }
 
+// Each member who sees a paragraph, with the nearest paragraph of theirs that shows it.
+pub type Audience = Map<Text, Address>
+
 // Announces a change to these shared paragraphs of a note, to whoever embeds them under one of
-// these titles. A new notice replaces a member's earlier one about the same paragraph.
-pub fn announce(edit state: State, tx: Tx, id: Str, title_keys: [Text], names: [Text], how: How) {
-  note = state.notes.get(id) else panic("a change is announced while its note exists")
-  var graph = Graph {}
+// these titles.
+pub fn announce(
+  edit state: State,
+  now: Moment,
+  id: Str,
+  title_keys: [Text],
+  names: [Text],
+  how: How,
+) {
+  var graph = Graph { work_left: Int.max_value() }
   direct = graph.embedders_by_name(state, title_keys)
   for name in names {
-    target = Address { note: id, paragraph: name }
-    for member, via in graph.audience(state, direct.get(name) else continue) {
-      if member == tx.user_id { continue }
+    audience = graph.audience(state, direct.get(name) else continue)
+    tell(edit state, now, Address { note: id, paragraph: name }, how, audience)
+  }
+}
 
-      if state.notices.find(it => it.changed, (member, id, name)) is some((earlier, _)) {
-        state.notices.remove(earlier)
-      }
+// Returns none if that takes more than `max_work`, which is about the number of rows that are read.
+pub fn audience_of(state: State, target: Address, max_work: Int) -> Audience? {
+  var graph = Graph { work_left: max_work }
+  direct = graph.embedders_by_name(state, state.title_keys(target.note))
+  audience = graph.audience(state, direct.get(target.paragraph) else [])
+  if graph.work_left < 0 { none } else { audience }
+}
 
-      change = Change { target, title: note.title, author_name: note.author_name, how, via }
-      state.deliver(member, Notice { at: tx.now, event: :change(change) })
+// A new notice replaces a member's earlier one about the same paragraph.
+pub fn tell(edit state: State, now: Moment, target: Address, how: How, audience: Audience) {
+  note = state.notes.get(target.note) else panic("a change is announced while its note exists")
+  for member, via in audience {
+    if member == note.author { continue }
+
+    about = (member, target.note, target.paragraph)
+    if state.notices.find(it => it.changed, about) is some((earlier, _)) {
+      state.notices.remove(earlier)
     }
+
+    change = Change { target, title: note.title, author_name: note.author_name, how, via }
+    state.deliver(member, Notice { at: now, event: :change(change) })
   }
 }
 
 // As much of who embeds what as has been needed so far. Making or deleting a note takes a walk for
 // each of its paragraphs while other writers wait, so those share what they read from the tables.
 type Graph {
+  work_left: Int,  // Once this is negative, walks stop early and their results are incomplete.
   nodes: List<Node> = [],
   positions: Map<Address, Position> = Map(),
   notes: Map<Text, EmbeddersByName> = Map(),
@@ -37,17 +61,21 @@ type Position = Int  // in `nodes`
 type EmbeddersByName = Map<Text, List<Position>>
 type Node { address: Address, author: Text, is_private: Bool, embedders: List<Position>? = none }
 
-// Returns each member who sees the change, with the nearest paragraph of theirs that shows it.
-fn Graph.audience(edit self, state: State, direct: [Position]) -> Map<Text, Address> {
+const work_per_notice = 10
+
+fn Graph.audience(edit self, state: State, direct: [Position]) -> Audience {
   var audience = Map<Text, Address>(), queue = copy direct, seen = List<Bool>(), done = 0
-  while done < queue.size {
+  while done < queue.size and @work_left >= 0 {
     at = queue[done]
     done += 1
     seen.grow_to(@nodes.size, false)
     if seen[at] { continue }
 
     seen[at] = true
-    if not audience.has(@nodes[at].author) { audience[@nodes[at].author] = @nodes[at].address }
+    if not audience.has(@nodes[at].author) {
+      audience[@nodes[at].author] = @nodes[at].address
+      @work_left -= work_per_notice
+    }
 
     // Nothing shows through a private paragraph except to its author, who is already counted.
     if not @nodes[at].is_private { queue.extend(@embedders_of(state, at)) }
@@ -74,7 +102,12 @@ fn Graph.embedders_of(edit self, state: State, at: Position) -> List<Position> {
 fn Graph.embedders_by_name(edit self, state: State, title_keys: [Text]) -> EmbeddersByName {
   var found = Map<Text, List<Position>>()
   for key in title_keys {
+    work_per_row = 1 + key.size / 100
+    @work_left -= work_per_row
     for row in state.paragraphs.all_by(it => it.embeds).under(key) {
+      @work_left -= work_per_row
+      if @work_left < 0 { return found }
+
       address = row.key()
       position = @positions.get_or_insert(address, @nodes.size)
       if position == @nodes.size {

@@ -1,4 +1,4 @@
-import ./desk { as_member, changes_for, create, private, rename, shared, write }
+import ./desk { as_member, changes_for, create, erase, private, rename, shared, write }
 import ./notebook
 
 // Cy embeds Bo, who embeds Ann.
@@ -29,7 +29,7 @@ test "a rename, the same text again, or an edit to what's only linked, tells nob
 test "a paragraph that's made private looks deleted, and its later edits are silent" {
   var hidden = chain(), deleted = chain()
   for text in ["one", "secret"] { write(edit hidden, "ann", "A", private("p", text)) }
-  notebook.remove_paragraph(edit deleted, as_member("ann"), Address { note: "A", paragraph: "p" })
+  erase(edit deleted, "ann", "A", "p")
   expect changes_for(hidden, "cy") == ["A#p vanished in C#p: "]
   expect hidden.notices.all().to_list() == deleted.notices.all().to_list()
 

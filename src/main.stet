@@ -13,12 +13,14 @@ import ./inbox
 import ./notes
 import ./state { database }
 import ./waiting
+import ./withdrawals
 
 fn add_routes(edit router: http.Router<Text>) {
   accounts.add_routes(edit router)
   notes.add_routes(edit router)
   inbox.add_routes(edit router)
   waiting.add_routes(edit router)
+  withdrawals.add_job(edit router)
   router.health("/healthz", () => true)
 }
 

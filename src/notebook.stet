@@ -10,6 +10,7 @@ import ./paragraphs { Paragraph, ParagraphText }
 import ./quotas
 import ./state { Address, Naming, Note, State }
 import ./titles { ParagraphName, Title }
+import ./withdrawals
 
 // `private` has no default, so that nothing is shared by leaving it out.
 pub data Draft { name: ParagraphName, text: ParagraphText, private: Bool }
@@ -55,8 +56,9 @@ pub fn rename_note(edit state: State, tx: Tx, id: Str, title: Title) {
 // The note's titles are freed, and the links to it go back to waiting.
 pub fn remove_note(edit state: State, tx: Tx, id: Str) {
   note = own_note(state, tx, id)
+  withdrawals.check_finished(tx, id)
   keys = state.title_keys(id)
-  embedders.announce(edit state, tx, id, keys, shared_names(state, id), :vanished)
+  embedders.announce(edit state, tx.now, id, keys, shared_names(state, id), :vanished)
   for name in note.order {
     address = Address { note: id, paragraph: name }
     state.paragraphs.remove(address)
@@ -70,7 +72,7 @@ pub fn remove_note(edit state: State, tx: Tx, id: Str) {
 
 // Adds or replaces a paragraph. It goes in front of the one named `before`. Without that, a new one
 // goes last, and an old one stays where it is.
-pub fn put_paragraph(edit state: State, tx: Tx, id: Str, draft: Draft, before: Text?) {
+pub fn put_paragraph(edit state: State, edit tx: Tx, id: Str, draft: Draft, before: Text?) {
   var note = own_note(state, tx, id)
   if before is some(next) {
     note.order.retain(name => name != draft.name)
@@ -83,18 +85,18 @@ pub fn put_paragraph(edit state: State, tx: Tx, id: Str, draft: Draft, before: T
   quotas.check_note(note.order.size)
   state.notes.put(id, note)
   address = Address { note: id, paragraph: draft.name }
-  set_paragraph(edit state, tx, address, Paragraph(tx.user_id, draft.private, draft.text))
+  set_paragraph(edit state, edit tx, address, Paragraph(tx.user_id, draft.private, draft.text))
 }
 
-pub fn remove_paragraph(edit state: State, tx: Tx, address: Address) {
+pub fn remove_paragraph(edit state: State, edit tx: Tx, address: Address) {
   var note = own_note(state, tx, address.note)
   _ = note.order.remove(error.found(note.order.find(address.paragraph)))
   state.notes.put(address.note, note)
-  set_paragraph(edit state, tx, address, none)
+  set_paragraph(edit state, edit tx, address, none)
 }
 
 // Saves or removes a paragraph, and tells whoever that concerns.
-fn set_paragraph(edit state: State, tx: Tx, address: Address, new: Paragraph?) {
+fn set_paragraph(edit state: State, edit tx: Tx, address: Address, new: Paragraph?) {
   before = state.shared_text(address)
   match new {
     some(paragraph) => state.paragraphs.put(address, paragraph)
@@ -103,10 +105,11 @@ fn set_paragraph(edit state: State, tx: Tx, address: Address, new: Paragraph?) {
 
   quotas.check_member(state, tx.user_id)
   mentions.update(edit state, tx.now, address)
-  if notices.how_changed(before, state.shared_text(address)) is some(how) {
-    keys = state.title_keys(address.note)
-    embedders.announce(edit state, tx, address.note, keys, [address.paragraph], how)
-  }
+  how = notices.how_changed(before, state.shared_text(address)) else return
+  if how is :vanished { return withdrawals.announce(edit state, edit tx, address) }
+
+  keys = state.title_keys(address.note)
+  embedders.announce(edit state, tx.now, address.note, keys, [address.paragraph], how)
 }
 
 fn shared_names(state: State, id: Str) -> List<Text> {
@@ -134,5 +137,5 @@ fn add_title(edit state: State, tx: Tx, id: Str, title: Title) {
   state.titles.insert(key, Naming { note: id, author: tx.user_id, title })
   quotas.check_member(state, tx.user_id)
   mentions.update_titles(edit state, tx.now, [key])
-  embedders.announce(edit state, tx, id, [key], shared_names(state, id), :appeared)
+  embedders.announce(edit state, tx.now, id, [key], shared_names(state, id), :appeared)
 }

@@ -82,7 +82,7 @@ fn take_step(edit state: State, edit plain: Model, step: Step, number: Int) -> T
 
   at = try plain.notes.find_where(note => note.titles.has(word))
   model.Note { id, author, .. } = copy plain.notes[at]
-  tx = in_step(number, author)
+  var tx = in_step(number, author)
   match step {
     :create(_, _, _, _) => panic("that was handled above")
     :rename(_, title) => {
@@ -96,12 +96,12 @@ fn take_step(edit state: State, edit plain: Model, step: Step, number: Int) -> T
       plain.notes[at].titles.push(title)
     }
     :write(_, slot, body) => {
-      put_paragraph(edit state, tx, id, draft(slot, body), none)
+      put_paragraph(edit state, edit tx, id, draft(slot, body), none)
       plain.notes[at].bodies[slot] = body
     }
     :remove_paragraph(_, slot) => {
       _ = try plain.notes[at].bodies.swap_remove(slot)
-      remove_paragraph(edit state, tx, Address { note: id, paragraph: slot.name })
+      remove_paragraph(edit state, edit tx, Address { note: id, paragraph: slot.name })
     }
     :remove(_) => {
       remove_note(edit state, tx, id)
@@ -215,7 +215,8 @@ fn copy_order(edit state: State, wanted: Model, number: Int) {
     if note.bodies.any((_, body) => body.is_private) { continue }
 
     moved = draft(first, note.bodies[first])
-    put_paragraph(edit state, in_step(number, :ann), note.id, moved, second.name)
+    var tx = in_step(number, :ann)
+    put_paragraph(edit state, edit tx, note.id, moved, second.name)
   }
 }
 

@@ -101,14 +101,14 @@ fn put_paragraph(
     error.check_field("name", ParagraphName.of(name), "must be 1 to 60 of a to z, 0 to 9, - and _")
   draft = Draft { name: valid_name, text: new.text, private: new.private }
   database.write(request, caller, (state, tx) => {
-    notebook.put_paragraph(edit state, tx, id, draft, new.before)
+    notebook.put_paragraph(edit state, edit tx, id, draft, new.before)
     http.empty(204)
   })
 }
 
 fn remove_paragraph(caller: SignedIn<Text>, request: Request, id: Str, name: Str) -> Response {
   database.write(request, caller, (state, tx) => {
-    notebook.remove_paragraph(edit state, tx, Address { note: id, paragraph: name })
+    notebook.remove_paragraph(edit state, edit tx, Address { note: id, paragraph: name })
     http.empty(204)
   })
 }

@@ -111,6 +111,7 @@ pub fn State.deliver(edit self, member: Str, take notice: Notice) {
 
 pub State is saved_state.Stored {
   keeps_members = true
+  keeps_jobs = true
 
   // This runs after every change, whichever route made it. If a rule is broken, nothing is saved.
   fn rules(before: State, after: State, edit tx: Tx) {

@@ -1,44 +1,6 @@
 #!/usr/bin/env python3
 """Fills each quota on the built server, and sends each route the most work that a member can."""
-import http.client
-import json
-import os
-import subprocess
-import time
-
-MAX_REFERENCES = 20_000
-
-
-class Member:
-    def __init__(self, name):
-        self.connection = http.client.HTTPConnection("127.0.0.1", int(os.environ["PORT"]))
-        self.headers = {"content-type": "application/json"}
-        token = self.call("POST", "/join", {"name": name, "password": "a long password"})["token"]
-        self.headers["authorization"] = f"Bearer {token}"
-
-    def call(self, method, path, body=None, status=None):
-        self.connection.request(method, path, body and json.dumps(body), self.headers)
-        response = self.connection.getresponse()
-        data = response.read()
-        is_expected = response.status == status if status else response.status < 300
-        assert is_expected, (method, path, response.status, data[:200])
-        return json.loads(data) if data else None
-
-    def create(self, title, texts, status=None):
-        paragraphs = [{"name": f"p{i}", "text": t, "private": False} for i, t in enumerate(texts)]
-        reply = self.call("POST", "/notes", {"title": title, "paragraphs": paragraphs}, status)
-        return reply if status else f"/notes/{reply['id']}"
-
-    def write(self, note, name, text, private=False, status=None):
-        body = {"text": text, "private": private}
-        return self.call("PUT", f"{note}/paragraphs/{name}", body, status)
-
-
-def timed(label, action):
-    start = time.monotonic()
-    result = action()
-    print(f"{time.monotonic() - start:6.3f} s  {label}", flush=True)
-    return result
+from driver import MAX_REFERENCES, Member, running_server, timed
 
 
 def longest_note():
@@ -155,11 +117,6 @@ CASES = [
     most_titles,
 ]
 
-server = subprocess.Popen([os.environ["PROGRAM"]], stdout=subprocess.PIPE, stderr=open("log", "w"))
-try:
-    assert server.stdout.readline(), "the server didn't start"
+with running_server():
     for case in CASES:
         timed(f"in all, for {case.__name__}", case)
-finally:
-    server.kill()
-    server.wait()

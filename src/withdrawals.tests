@@ -1,0 +1,45 @@
+import ./desk { as_member, changes_for, create, private, shared, write }
+import ./paragraphs { Paragraph }
+
+const withdrawal = Withdrawal { note: "A", paragraph: "p" }
+
+// Cy embeds Bo, who embeds Ann's paragraph. She has made it private, and nobody has been told yet.
+fn just_hidden() -> State {
+  var state = State {}
+  create(edit state, "ann", "A", [shared("p", "one")])
+  create(edit state, "bo", "B", [shared("p", "![[A#p]]")])
+  create(edit state, "cy", "C", [shared("p", "![[B#p]]")])
+  state.paragraphs.put(withdrawal.address(), Paragraph("ann", true, "one"))
+  state
+}
+
+fn audience_in(state: State) -> Audience {
+  embedders.audience_of(state, withdrawal.address(), Int.max_value()) else panic("it has no limit")
+}
+
+test "wherever the limit falls, everyone is told at once or everyone is told by the job" {
+  var state = just_hidden(), tx = as_member("ann")
+  max_work = each(0..30)
+  announce(edit state, edit tx, withdrawal.address(), max_work)
+
+  // The walk reads three titles and two embeds, and finds two members.
+  if max_work < 25 {
+    expect state.notices.all().values().all(notice => notice.event is :mention(_))
+    expect check_finished(tx, "A") fails error.Error { status: 409, .. }
+    expect check_finished(tx, "B") succeeds
+    finish(edit state, edit tx, withdrawal, audience_in(state))
+  } else {
+    expect check_finished(tx, "A") succeeds
+  }
+
+  expect changes_for(state, "bo") == ["A#p vanished in B#p: "]
+  expect changes_for(state, "cy") == ["A#p vanished in C#p: "]
+}
+
+test "a job doesn't say that a paragraph has vanished once it's shared again" {
+  var state = just_hidden(), tx = as_member("")
+  audience = audience_in(state)
+  write(edit state, "ann", "A", shared("p", "back"))
+  finish(edit state, edit tx, withdrawal, audience)
+  expect changes_for(state, "cy") == ["A#p appeared in C#p: back"]
+}

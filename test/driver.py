@@ -1,0 +1,56 @@
+"""What the scripts need to run the built server and call it."""
+import contextlib
+import http.client
+import json
+import os
+import subprocess
+import time
+
+MAX_REFERENCES = 20_000
+
+
+class Member:
+    def __init__(self, name):
+        self.connection = http.client.HTTPConnection("127.0.0.1", int(os.environ["PORT"]))
+        self.headers = {"content-type": "application/json"}
+        token = self.call("POST", "/join", {"name": name, "password": "a long password"})["token"]
+        self.headers["authorization"] = f"Bearer {token}"
+
+    def send(self, method, path, body=None):
+        self.connection.request(method, path, body and json.dumps(body), self.headers)
+        response = self.connection.getresponse()
+        data = response.read()
+        return response.status, json.loads(data) if data else None
+
+    def call(self, method, path, body=None, status=None):
+        got, reply = self.send(method, path, body)
+        assert got == status if status else got < 300, (method, path, got, str(reply)[:200])
+        return reply
+
+    def create(self, title, texts, status=None):
+        paragraphs = [{"name": f"p{i}", "text": t, "private": False} for i, t in enumerate(texts)]
+        reply = self.call("POST", "/notes", {"title": title, "paragraphs": paragraphs}, status)
+        return reply if status else f"/notes/{reply['id']}"
+
+    def write(self, note, name, text, private=False, status=None):
+        body = {"text": text, "private": private}
+        return self.call("PUT", f"{note}/paragraphs/{name}", body, status)
+
+
+def timed(label, action):
+    start = time.monotonic()
+    result = action()
+    print(f"{time.monotonic() - start:6.3f} s  {label}", flush=True)
+    return result
+
+
+@contextlib.contextmanager
+def running_server():
+    """It's killed at the end, and the next one starts on the same data."""
+    server = subprocess.Popen([os.environ["PROGRAM"]], stdout=subprocess.PIPE, stderr=open("log", "a"))
+    try:
+        assert server.stdout.readline(), "the server didn't start"
+        yield
+    finally:
+        server.kill()
+        server.wait()
