@@ -55,3 +55,5 @@ None.
 - Making a paragraph private or deleting it is the exception. It takes effect at once, and if some
   100,000 embeds lead to it, their members are told a moment later. Until then, deleting its note
   gets 409 `announcing`.
+- When the store's memory is full, a small reserve still lets me delete a paragraph, or make it private if its
+  text doesn't grow.

@@ -73,6 +73,12 @@ pub fn remove_note(edit state: State, tx: Tx, id: Str) {
 // Adds or replaces a paragraph. It goes in front of the one named `before`. Without that, a new one
 // goes last, and an old one stays where it is.
 pub fn put_paragraph(edit state: State, edit tx: Tx, id: Str, draft: Draft, before: Text?) {
+  // Making a paragraph private, with the text that it had, may use a full store's reserve.
+  spec target = Address { note: id, paragraph: draft.name }
+  claim if succeeds and draft.private and (old state).shared_text(target) == draft.text {
+    Tx.allow_when_full called
+  }
+
   var note = own_note(state, tx, id)
   if before is some(next) {
     note.order.retain(name => name != draft.name)
@@ -85,13 +91,22 @@ pub fn put_paragraph(edit state: State, edit tx: Tx, id: Str, draft: Draft, befo
   quotas.check_note(note.order.size)
   state.notes.put(id, note)
   address = Address { note: id, paragraph: draft.name }
+
+  // Others may have filled the store, which mustn't keep a paragraph shared.
+  if draft.private and state.shared_text(address) is some(text) and draft.text.size <= text.size {
+    tx.allow_when_full()
+  }
+
   set_paragraph(edit state, edit tx, address, Paragraph(tx.user_id, draft.private, draft.text))
 }
 
 pub fn remove_paragraph(edit state: State, edit tx: Tx, address: Address) {
+  claim if succeeds { Tx.allow_when_full called }
+
   var note = own_note(state, tx, address.note)
   _ = note.order.remove(error.found(note.order.find(address.paragraph)))
   state.notes.put(address.note, note)
+  tx.allow_when_full()  // Its notices may take more room than it frees.
   set_paragraph(edit state, edit tx, address, none)
 }
 
