@@ -6,5 +6,6 @@ limits src/main.stet
   may read $BACKUP_SENT
   // `including` lets an operator link a subfolder to another disk, which they name in MORE_DATA.
   may edit ($DATA or data) including $MORE_DATA
+  nobody may use saved_state.Tx.skip_proof
   // These look into private paragraphs too.
   only src/state may use src/paragraphs.Paragraph.references, src/paragraphs.Paragraph.weight

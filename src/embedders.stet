@@ -2,6 +2,7 @@
 // way of other paragraphs.
 import ./notices { Change, How, Notice }
 import ./state { Address, State }
+import ./validity { has_same_mentions }
 
 // Each member who sees a paragraph, with the nearest paragraph of theirs that shows it.
 pub type Audience = Map<Text, Address>
@@ -16,9 +17,13 @@ pub fn announce(
   names: [Text],
   how: How,
 ) {
+  claim has_same_mentions((old state).notices, state.notices)
+
   var graph = Graph { work_left: Int.max_value() }
   direct = graph.embedders_by_name(state, title_keys)
   for name in names {
+    invariant has_same_mentions((old state).notices, state.notices)
+
     audience = graph.audience(state, direct.get(name) else continue)
     tell(edit state, now, Address { note: id, paragraph: name }, how, audience)
   }
@@ -34,8 +39,12 @@ pub fn audience_of(state: State, target: Address, max_work: Int) -> Audience? {
 
 // A new notice replaces a member's earlier one about the same paragraph.
 pub fn tell(edit state: State, now: Moment, target: Address, how: How, audience: Audience) {
+  claim has_same_mentions((old state).notices, state.notices)
+
   note = state.notes.get(target.note) else panic("a change is announced while its note exists")
   for member, via in audience {
+    invariant has_same_mentions((old state).notices, state.notices)
+
     if member == note.author { continue }
 
     about = (member, target.note, target.paragraph)

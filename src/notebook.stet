@@ -5,11 +5,12 @@ import json
 import server/saved_state { Tx }
 import ./embedders
 import ./mentions
-import ./notices
+import ./notices { Mention }
 import ./paragraphs { Paragraph, ParagraphText }
 import ./quotas
 import ./state { Address, Naming, Note, State }
 import ./titles { ParagraphName, Title }
+import ./validity { is_in_step, is_valid, recipient, repeats_nothing, rows_have_notes, uses_titles }
 import ./withdrawals
 
 // `private` has no default, so that nothing is shared by leaving it out.
@@ -18,6 +19,8 @@ pub data NewNote { title: Title, paragraphs: List<Draft> = [] }
 pub NewNote is json.Json
 
 pub fn create_note(edit state: State, tx: Tx, id: Str, author_name: Str, new: NewNote) {
+  claim if succeeds and is_valid(old state) { is_valid(state) }
+
   // Every link to this title now leads here.
   claim if succeeds { state.titles.row(titles.key(new.title))?.note == id }
 
@@ -29,6 +32,8 @@ pub fn create_note(edit state: State, tx: Tx, id: Str, author_name: Str, new: Ne
 
   state.notes.insert(id, Note { author: tx.user_id, author_name, title: new.title, order })
   for draft in new.paragraphs {
+    invariant if is_valid(old state) { is_valid(state) }
+
     address = Address { note: id, paragraph: draft.name }
     state.paragraphs.insert(address, Paragraph(tx.user_id, draft.private, draft.text))
     quotas.check_member(state, tx.user_id)
@@ -40,6 +45,9 @@ pub fn create_note(edit state: State, tx: Tx, id: Str, author_name: Str, new: Ne
 
 // The note keeps its old title too, so no link has to be rewritten.
 pub fn rename_note(edit state: State, tx: Tx, id: Str, title: Title) {
+  claim if succeeds and is_valid(old state) { is_valid(state) }
+
+  claim if succeeds { repeats_nothing((old state).notices, state) }
   claim if succeeds { state.titles.row(titles.key(title))?.note == id }
 
   // Whatever a link says, if it led to a note then it still leads there.
@@ -55,24 +63,55 @@ pub fn rename_note(edit state: State, tx: Tx, id: Str, title: Title) {
 
 // The note's titles are freed, and the links to it go back to waiting.
 pub fn remove_note(edit state: State, tx: Tx, id: Str) {
+  claim if succeeds and is_valid(old state) { is_valid(state) }
+
   note = own_note(state, tx, id)
   withdrawals.check_finished(tx, id)
   keys = state.title_keys(id)
   embedders.announce(edit state, tx.now, id, keys, shared_names(state, id), :vanished)
-  for name in note.order {
+  for done, name in note.order {
+    invariant if is_valid(old state) { is_valid(state) }
+    invariant every i in 0..done {
+      state.paragraphs.row(Address { note: id, paragraph: note.order[i] }) is none
+    }
+
     address = Address { note: id, paragraph: name }
     state.paragraphs.remove(address)
     mentions.update(edit state, tx.now, address)
   }
 
-  for key in keys { state.titles.remove(key) }
+  spec emptied = state
+  for done, key in keys {
+    invariant every other: Text {
+      state.titles.row(other)
+        == if keys[..done].has(other) { none } else { emptied.titles.row(other) }
+    }
+
+    state.titles.remove(key)
+  }
+
   state.notes.remove(id)
+  prove if is_valid(old state) { rows_have_notes(state) }
+  prove every mention: Mention {
+    if is_valid(old state) and not uses_titles(state.paragraphs, mention.source, keys) {
+      recipient(state, mention) == recipient(emptied, mention)
+    }
+  }
+
+  prove every source: Address {
+    if is_valid(old state) {
+      is_in_step(state, source) or uses_titles(state.paragraphs, source, keys)
+    }
+  }
+
   mentions.update_titles(edit state, tx.now, keys)
 }
 
 // Adds or replaces a paragraph. It goes in front of the one named `before`. Without that, a new one
 // goes last, and an old one stays where it is.
 pub fn put_paragraph(edit state: State, edit tx: Tx, id: Str, draft: Draft, before: Text?) {
+  claim if succeeds and is_valid(old state) { is_valid(state) }
+
   // Making a paragraph private, with the text that it had, may use a full store's reserve.
   spec target = Address { note: id, paragraph: draft.name }
   claim if succeeds and draft.private and (old state).shared_text(target) == draft.text {
@@ -101,6 +140,8 @@ pub fn put_paragraph(edit state: State, edit tx: Tx, id: Str, draft: Draft, befo
 }
 
 pub fn remove_paragraph(edit state: State, edit tx: Tx, address: Address) {
+  claim if succeeds and is_valid(old state) { is_valid(state) }
+
   claim if succeeds { Tx.allow_when_full called }
 
   var note = own_note(state, tx, address.note)
@@ -143,6 +184,9 @@ fn own_note(state: State, tx: Tx, id: Str) -> Note {
 
 // A title that's new connects whatever was waiting for it.
 fn add_title(edit state: State, tx: Tx, id: Str, title: Title) {
+  claim if succeeds and is_valid(old state) and state.notes.row(id) is not none { is_valid(state) }
+  claim if succeeds { repeats_nothing((old state).notices, state) }
+
   key = titles.key(title)
   if state.titles.get(key) is some(naming) {
     if naming.note == id { return }

@@ -34,6 +34,13 @@ pub fn Paragraph.shared_text(self) -> Str? {
   if @is_private { none } else { @text }
 }
 
+// Returns its links and embeds if the whole team may read it.
+pub fn Paragraph.shared_references(self) -> List<Reference>? {
+  claim (result is none) == @is_private
+
+  if @is_private { none } else { markup.references(@text) }
+}
+
 // This doesn't ask who's reading, so package.stet keeps it from the code that builds replies.
 pub fn Paragraph.references(self) -> List<Reference> { markup.references(@text) }
 

@@ -6,6 +6,7 @@ import ./access { Viewer }
 import ./notices { Inbox, Notice, NoticeIndexes, NoticeKey }
 import ./paragraphs { Paragraph }
 import ./titles { Title }
+import ./validity { is_valid }
 
 pub data Note {
   author: Text,  // a member's id
@@ -44,6 +45,10 @@ pub data ParagraphIndexes {
 
 pub ParagraphIndexes is store.Indexes<Address, Paragraph> {
   fn add_keys(edit self, _address: Address, paragraph: Paragraph) {
+    claim if paragraph.shared_references() is some(references) {
+      every reference in references { @mentions.has(reference.title_key) }
+    }
+
     @author.add_amount(paragraph.author, paragraph.weight())
     for reference in paragraph.references() {
       @mentions.add(reference.title_key)
@@ -74,6 +79,8 @@ pub fn State.resolve(self, title_key: Str) -> Text? { @titles.get(title_key)?.no
 
 // The keys of all the titles that a note has had.
 pub fn State.title_keys(self, id: Str) -> List<Text> {
+  claim every key: Text { result.has(key) == (@titles.row(key)?.note == id) }
+
   @titles.all_with_key(it => it.note, id).keys()
 }
 
@@ -136,5 +143,10 @@ pub State is saved_state.Stored {
     kept_titles_stay =
       tx.keeps_rule("a title leads to its note for as long as the note exists", titles_stay)
     proved require kept_titles_stay
+
+    // This one is only proved, since testing it would parse a paragraph again for each notice.
+    if not tx.skips_proof {
+      proved require if is_valid(before) { is_valid(after) }
+    }
   }
 }

@@ -12,6 +12,7 @@ import server/jobs
 import server/saved_state { Tx }
 import ./embedders { Audience }
 import ./state { Address, database, State }
+import ./validity { has_same_mentions, is_valid }
 
 // This is about a fifth of what a change has the time and memory for. test/crowd.py goes past both.
 const max_work_in_change = 100_000
@@ -35,6 +36,8 @@ pub fn announce(
   target: Address,
   max_work: Int = max_work_in_change,
 ) {
+  claim has_same_mentions((old state).notices, state.notices)
+
   if embedders.audience_of(state, target, max_work) is some(audience) {
     embedders.tell(edit state, tx.now, target, :vanished, audience)
   } else {
@@ -75,6 +78,8 @@ fn find_audience(job: jobs.Job<Withdrawal>) -> Audience {
 }
 
 fn finish(edit state: State, edit tx: Tx, withdrawal: Withdrawal, audience: Audience) {
+  claim if is_valid(old state) { is_valid(state) }
+
   // If it has been shared again meanwhile, its embedders already have that later notice.
   if state.shared_text(withdrawal.address()) is none {
     embedders.tell(edit state, tx.now, withdrawal.address(), :vanished, audience)
