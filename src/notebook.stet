@@ -5,12 +5,15 @@ import json
 import server/saved_state { Tx }
 import ./embedders
 import ./mentions
-import ./notices { Mention }
+import ./notices { Mention, NoticeKey }
 import ./paragraphs { Paragraph, ParagraphText }
 import ./quotas
 import ./state { Address, Naming, Note, State }
 import ./titles { ParagraphName, Title }
-import ./validity { is_in_step, is_valid, recipient, repeats_nothing, rows_have_notes, uses_titles }
+import ./validity {
+  is_in_step, is_told_once, is_told_to_authors, is_made, is_valid, mention_in, tells_nobody,
+  recipient, repeats_nothing, rows_have_notes, uses_titles,
+}
 import ./withdrawals
 
 // `private` has no default, so that nothing is shared by leaving it out.
@@ -46,9 +49,25 @@ pub fn create_note(edit state: State, tx: Tx, id: Str, author_name: Str, new: Ne
 // The note keeps its old title too, so no link has to be rewritten.
 pub fn rename_note(edit state: State, tx: Tx, id: Str, title: Title) {
   claim if succeeds and is_valid(old state) { is_valid(state) }
-
-  claim if succeeds { repeats_nothing((old state).notices, state) }
   claim if succeeds { state.titles.row(titles.key(title))?.note == id }
+
+  // Each notice of a link or an embed keeps its number and its time.
+  claim every key: NoticeKey {
+    if succeeds and is_valid(old state) and mention_in((old state).notices.row(key)) is not none {
+      state.notices.row(key) == (old state).notices.row(key)
+    }
+  }
+
+  // A new one is only for a link that didn't lead to its note before.
+  claim every key: NoticeKey {
+    if succeeds and is_valid(old state) and mention_in(state.notices.row(key)) is some(mention) {
+      state.notices.row(key) == (old state).notices.row(key)
+        or not is_made((old state).paragraphs, (old state).titles, mention)
+    }
+  }
+
+  // Going back to an old title tells nobody anything.
+  claim if (old state).titles.row(titles.key(title)) is not none { tells_nobody(old state, state) }
 
   // Whatever a link says, if it led to a note then it still leads there.
   claim every key: Text {
@@ -59,6 +78,11 @@ pub fn rename_note(edit state: State, tx: Tx, id: Str, title: Title) {
   note.title = title
   state.notes.put(id, note)
   add_title(edit state, tx, id, title)
+  prove every mention: Mention {
+    if is_made((old state).paragraphs, (old state).titles, mention) {
+      recipient(state, mention) == recipient(old state, mention)
+    }
+  }
 }
 
 // The note's titles are freed, and the links to it go back to waiting.
@@ -153,6 +177,12 @@ pub fn remove_paragraph(edit state: State, edit tx: Tx, address: Address) {
 
 // Saves or removes a paragraph, and tells whoever that concerns.
 fn set_paragraph(edit state: State, edit tx: Tx, address: Address, new: Paragraph?) {
+  claim if succeeds and is_told_once((old state).notices) { is_told_once(state.notices) }
+  claim if succeeds and is_told_to_authors(old state) { is_told_to_authors(state) }
+  claim every source: Address {
+    if succeeds and is_in_step(old state, source) { is_in_step(state, source) }
+  }
+
   before = state.shared_text(address)
   match new {
     some(paragraph) => state.paragraphs.put(address, paragraph)

@@ -116,6 +116,11 @@ pub spec fn repeats_nothing(before: Notices, after: State) -> Bool {
   }
 }
 
+pub spec fn tells_nobody(before: State, after: State) -> Bool {
+  identical(after.inboxes, before.inboxes)
+    and every key: NoticeKey { after.notices.row(key) == before.notices.row(key) }
+}
+
 // Only notices of changes differ.
 pub spec fn has_same_mentions(before: Notices, after: Notices) -> Bool {
   every key: NoticeKey {
