@@ -5,9 +5,10 @@ import server/http { Request, Response, SignedIn }
 import server/verbs { Verbs }
 import ./access { Viewer }
 import ./markup
-import ./notices { Change, How, Mention }
+import ./notices { Change, Event, How, Mention, NoticeKey }
 import ./pages { PageSize }
 import ./state { database, State }
+import ./validity { is_made, is_valid, rows_have_notes }
 import ./views { Place, Summary }
 
 pub fn add_routes(edit router: http.Router<Text>) {
@@ -44,40 +45,64 @@ pub fn view(state: State, viewer: Viewer, wanted: Wanted) -> InboxView {
   skipped = if wanted.unread { read_through } else { 0 }
   rows = state.notices.all().under(viewer.id).after((viewer.id, skipped)).reversed()
   page = rows.page(wanted.from, wanted.limit, ((_, number), notice) => {
-    event = match notice.event {
-      :mention(mention) => mention_view(state, viewer, mention)
-      :change(change) => :changed(change_view(state, viewer, change))
-    }
-
+    event = event_view(state, viewer, notice.event) else panic("the stored data is valid")
     NoticeView { number, at: notice.at, read: number <= read_through, event }
   })
 
   InboxView { notices: page.items, unread, next: page.next }
 }
 
-fn mention_view(state: State, viewer: Viewer, mention: Mention) -> EventView {
-  text = state.text_for(viewer, mention.source) else panic("a mention is in a shared paragraph")
-  references = markup.references(text)
-  reference = references.first_where(it => {
-    it.kind == mention.kind
-      and it.paragraph == mention.paragraph
-      and state.resolve(it.title_key) == mention.note
-  }) else panic("a mention's notice is withdrawn along with it")
-
-  shown = MentionView {
-    note: views.summary_of(state, mention.note),
-    paragraph: mention.paragraph,
-    from: views.place(state, mention.source),
-    sentence: markup.sentence_around(text, reference),
+// Returns none only if the stored data isn't valid.
+fn event_view(state: State, viewer: Viewer, event: Event) -> EventView? {
+  claim every key: NoticeKey {
+    if is_valid(state) and state.notices.row(key)?.event == event { result is not none }
   }
 
-  match mention.kind {
-    :link => :linked(shown)
-    :embed => :embedded(shown)
+  match event {
+    :mention(mention) => {
+      shown = try mention_view(state, viewer, mention)
+      match mention.kind {
+        :link => :linked(shown)
+        :embed => :embedded(shown)
+      }
+    }
+    :change(change) => :changed(try change_view(state, viewer, change))
   }
 }
 
-fn change_view(state: State, viewer: Viewer, change: Change) -> ChangeView {
+fn mention_view(state: State, viewer: Viewer, mention: Mention) -> MentionView? {
+  claim if rows_have_notes(state) and is_made(state.paragraphs, state.titles, mention) {
+    result is not none
+  }
+
+  claim if result is not none { state.may_read(viewer, mention.source) }
+
+  text = try state.text_for(viewer, mention.source)
+  references = markup.references(text)
+  reference = try references.first_where(it => {
+    it.kind == mention.kind
+      and it.paragraph == mention.paragraph
+      and state.resolve(it.title_key) == mention.note
+  })
+
+  MentionView {
+    note: views.summary(mention.note, try state.notes.get(mention.note)),
+    paragraph: mention.paragraph,
+    from: try views.place(state, mention.source),
+    sentence: markup.sentence_around(text, reference),
+  }
+}
+
+fn change_view(state: State, viewer: Viewer, change: Change) -> ChangeView? {
+  claim if rows_have_notes(state) { result is not none }
+
+  // It shows the text as it is now, and only if the viewer may read it.
+  claim if result is some(shown) {
+    (shown.source is not none) == state.may_read(viewer, change.target)
+  }
+
+  claim if result?.source is some(text) { state.has_text(change.target, text) }
+
   Change { target, title, author_name, how, via } = change
   current_title = state.notes.read(target.note, note => note.title)
   ChangeView {
@@ -85,7 +110,7 @@ fn change_view(state: State, viewer: Viewer, change: Change) -> ChangeView {
     paragraph: target.paragraph,
     how,
     source: state.text_for(viewer, target),
-    via: if state.paragraphs.has(via) { views.place(state, via) } else { none },
+    via: if state.paragraphs.has(via) { try views.place(state, via) } else { none },
   }
 }
 

@@ -34,12 +34,15 @@ pub fn summary(id: Str, note: Note) -> Summary {
 
 // The note has to exist.
 pub fn summary_of(state: State, id: Str) -> Summary {
-  summary(id, state.notes.get(id) else panic("a title or a paragraph belongs to a note"))
+  summary(id, state.notes.get(id) else panic("a title belongs to a note"))
 }
 
-// The paragraph's note has to exist.
-pub fn place(state: State, address: Address) -> Place {
-  Place { note: summary_of(state, address.note), paragraph: address.paragraph }
+// Returns none if the paragraph's note doesn't exist.
+pub fn place(state: State, address: Address) -> Place? {
+  Place {
+    note: summary(address.note, try state.notes.get(address.note)),
+    paragraph: address.paragraph,
+  }
 }
 
 pub fn note(state: State, viewer: Viewer, id: Str) -> NoteView {

@@ -53,6 +53,7 @@ fn waiting_for(state: State, viewer: Viewer, key: Str) -> Waiting? {
   text = try state.text_for(viewer, try readable.first())
   first = markup.references(text).first_where(it => it.title_key == key)
     else panic("a paragraph has the references that it's indexed by")
-  sources = readable.first_items(max_sources).map(address => views.place(state, address))
+  sources = readable.first_items(max_sources)
+    .map(address => views.place(state, address) else panic("a paragraph belongs to a note"))
   Waiting { title: first.title, count: readable.size, sources }
 }
