@@ -11,8 +11,8 @@ import ./quotas
 import ./state { Address, Naming, Note, State }
 import ./titles { ParagraphName, Title }
 import ./validity {
-  is_in_step, is_told_once, is_told_to_authors, is_made, is_valid, mention_in, tells_nobody,
-  recipient, repeats_nothing, rows_have_notes, uses_titles,
+  is_in_step, is_told_once, is_told_to_authors, is_made, is_shared, is_valid, mention_in,
+  tells_nobody, recipient, repeats_nothing, rows_have_notes, uses_titles,
 }
 import ./withdrawals
 
@@ -136,8 +136,16 @@ pub fn remove_note(edit state: State, tx: Tx, id: Str) {
 pub fn put_paragraph(edit state: State, edit tx: Tx, id: Str, draft: Draft, before: Text?) {
   claim if succeeds and is_valid(old state) { is_valid(state) }
 
-  // Making a paragraph private, with the text that it had, may use a full store's reserve.
+  // Adding or editing a private paragraph leaves no trace in anyone's inbox.
   spec target = Address { note: id, paragraph: draft.name }
+  claim if succeeds
+      and is_valid(old state)
+      and draft.private
+      and not is_shared((old state).paragraphs, target) {
+    tells_nobody(old state, state)
+  }
+
+  // Making a paragraph private, with the text that it had, may use a full store's reserve.
   claim if succeeds and draft.private and (old state).shared_text(target) == draft.text {
     Tx.allow_when_full called
   }
@@ -165,8 +173,12 @@ pub fn put_paragraph(edit state: State, edit tx: Tx, id: Str, draft: Draft, befo
 
 pub fn remove_paragraph(edit state: State, edit tx: Tx, address: Address) {
   claim if succeeds and is_valid(old state) { is_valid(state) }
-
   claim if succeeds { Tx.allow_when_full called }
+
+  // Deleting a private paragraph leaves no trace in anyone's inbox.
+  claim if succeeds and is_valid(old state) and not is_shared((old state).paragraphs, address) {
+    tells_nobody(old state, state)
+  }
 
   var note = own_note(state, tx, address.note)
   _ = note.order.remove(error.found(note.order.find(address.paragraph)))
@@ -181,6 +193,13 @@ fn set_paragraph(edit state: State, edit tx: Tx, address: Address, new: Paragrap
   claim if succeeds and is_told_to_authors(old state) { is_told_to_authors(state) }
   claim every source: Address {
     if succeeds and is_in_step(old state, source) { is_in_step(state, source) }
+  }
+
+  claim if succeeds
+      and is_in_step(old state, address)
+      and not is_shared((old state).paragraphs, address)
+      and not is_shared(state.paragraphs, address) {
+    tells_nobody(old state, state)
   }
 
   before = state.shared_text(address)

@@ -77,6 +77,10 @@ pub spec fn is_made(paragraphs: Paragraphs, titles: Titles, mention: Mention) ->
   }
 }
 
+pub spec fn is_shared(paragraphs: Paragraphs, address: Address) -> Bool {
+  paragraphs.row(address) is some(paragraph) and not paragraph.is_private
+}
+
 pub spec fn uses_titles(paragraphs: Paragraphs, source: Address, keys: [Text]) -> Bool {
   any reference in shared_references(paragraphs, source) { keys.has(reference.title_key) }
 }
