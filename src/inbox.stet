@@ -8,7 +8,7 @@ import ./markup
 import ./notices { Change, Event, How, Mention, NoticeKey }
 import ./pages { PageSize }
 import ./state { database, State }
-import ./validity { is_made, is_valid, rows_have_notes }
+import ./validity { is_made, is_valid, leads_to, rows_have_notes }
 import ./views { Place, Summary }
 
 pub fn add_routes(edit router: http.Router<Text>) {
@@ -75,7 +75,16 @@ fn mention_view(state: State, viewer: Viewer, mention: Mention) -> MentionView? 
     result is not none
   }
 
-  claim if result is not none { state.may_read(viewer, mention.source) }
+  // The sentence is one piece of a paragraph that the viewer may read, and holds the whole link.
+  claim if result is some(shown) {
+    state.may_read(viewer, mention.source)
+      and state.text_for(viewer, mention.source) is some(text)
+      and any reference in markup.references(text) {
+        leads_to(state.titles, reference, mention)
+          and reference.is_written_in(text)
+          and markup.is_piece_around(shown.sentence, text, reference)
+      }
+  }
 
   text = try state.text_for(viewer, mention.source)
   references = markup.references(text)

@@ -5,6 +5,13 @@ const abbreviations: List<Text> = ["cf.", "dr.", "e.g.", "i.e.", "mr.", "mrs.", 
 
 // Returns where each sentence ends, in order. The last ends with the text, and may be empty.
 pub fn ends(text: Str) -> List<Size> {
+  claim result.last() == text.size
+
+  // No other ends straight after a letter.
+  claim every end in result {
+    end == text.size or (0 < end <= text.size and text[end - 1] is not 'A'..='Z')
+  }
+
   var found = List<Size>(), word_start = 0
   for (at, c) in unicode.char_indices(text) {
     next = at + c.utf8_size()
