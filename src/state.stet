@@ -123,7 +123,7 @@ pub State is saved_state.Stored {
   // This runs after every change, whichever route made it. If a rule is broken, nothing is saved.
   fn rules(before: State, after: State, edit tx: Tx) {
     // A new table won't compile until it's listed here.
-    State { notes, titles: namings, paragraphs: texts, notices: _, inboxes: _ } = after
+    State { notes, titles: namings, paragraphs: texts, notices: _, inboxes } = after
 
     only_own_notes = notes.all_old_rows(before.notes, note => note.author == tx.user_id)
       and notes.all_new_values(before.notes, note => note.author, id => id == tx.user_id)
@@ -143,6 +143,25 @@ pub State is saved_state.Stored {
     kept_titles_stay =
       tx.keeps_rule("a title leads to its note for as long as the note exists", titles_stay)
     proved require kept_titles_stay
+
+    only_own_titles = namings.all_new_values(
+      before.titles,
+      naming => naming.note,
+      id => notes.get(id)?.author == tx.user_id,
+    )
+    kept_only_own_titles = tx.keeps_rule("only its author gives a note a title", only_own_titles)
+    proved require kept_only_own_titles
+
+    reading_stays = inboxes.all_changes(before.inboxes, (member, old_inbox, new_inbox) => {
+      (was, now) = (old_inbox else Inbox {}, new_inbox else Inbox {})
+      now.latest >= was.latest
+        and (now.read_through == was.read_through
+          or (member == tx.user_id and was.read_through < now.read_through <= now.latest))
+    })
+
+    kept_reading_stays =
+      tx.keeps_rule("an inbox's numbers only go up, and only its owner reads it", reading_stays)
+    proved require kept_reading_stays
 
     // This one is only proved, since testing it would parse a paragraph again for each notice.
     if not tx.skips_proof {

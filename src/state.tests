@@ -4,11 +4,12 @@
 fn note_by(author: Str, title: Title) -> Note { Note { author, author_name: author, title } }
 
 // Returns whether the rules let `user_id` make this edit, starting from a State in which Ann has
-// one note.
+// one note, and has read two of her three notices.
 fn is_allowed(user_id: Str, make_edit: fn(edit State)) -> Bool {
   var before = State {}
   before.notes.insert("n1", note_by("ann", "Plan"))
   before.titles.insert("plan", Naming { note: "n1", author: "ann", title: "Plan" })
+  before.inboxes.put("ann", Inbox { latest: 3, read_through: 2 })
   var after = copy before, tx = saved_state.fake_tx(user_id, Moment.epoch())
   make_edit(edit after)
   saved_state.run_rules(before, after, edit tx)
@@ -40,4 +41,21 @@ test "only a note's author changes its paragraphs" {
   expect is_allowed("ann", state => state.paragraphs.put(goal, by_ann))
   expect not is_allowed("bo", state => state.paragraphs.put(goal, by_ann))
   expect not is_allowed(each("ann", "bo"), state => state.paragraphs.put(goal, by_bo))
+}
+
+test "only its author gives a note a title" {
+  naming = Naming { note: "n1", author: each("ann", "bo"), title: "Aim" }
+  expect not is_allowed("bo", state => state.titles.put("aim", naming))
+}
+
+fn may_set_inbox(user_id: Str, latest: Int, read_through: Int) -> Bool {
+  is_allowed(user_id, state => state.inboxes.put("ann", Inbox { latest, read_through }))
+}
+
+test "an inbox's numbers only go up, and only its owner reads it" {
+  expect may_set_inbox("bo", 4, 2) and may_set_inbox("ann", 3, 3)
+  expect not may_set_inbox("bo", 3, 3)
+  expect not may_set_inbox("ann", 3, each(1, 4))
+  expect not may_set_inbox("ann", 2, 2)
+  expect not is_allowed("ann", state => state.inboxes.remove("ann"))
 }
