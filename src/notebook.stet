@@ -11,8 +11,8 @@ import ./quotas
 import ./state { Address, Naming, Note, State }
 import ./titles { ParagraphName, Title }
 import ./validity {
-  is_in_step, is_told_once, is_told_to_authors, is_made, is_shared, is_valid, mention_in,
-  tells_nobody, recipient, repeats_nothing, rows_have_notes, uses_titles,
+  is_in_step, is_told_once, is_told_to_authors, is_made, Paragraphs, is_shared, is_valid,
+  mention_in, tells_nobody, recipient, repeats_nothing, rows_have_notes, uses_titles,
 }
 import ./withdrawals
 
@@ -21,8 +21,18 @@ pub data Draft { name: ParagraphName, text: ParagraphText, private: Bool }
 pub data NewNote { title: Title, paragraphs: List<Draft> = [] }
 pub NewNote is json.Json
 
+// Whether the paragraph is stored with the draft's text, and is private exactly if the draft is.
+spec fn is_saved(paragraphs: Paragraphs, id: Str, draft: Draft) -> Bool {
+  paragraphs.row(Address { note: id, paragraph: draft.name }) is some(it)
+    and it.is_private == draft.private
+    and it.has_text(draft.text)
+}
+
 pub fn create_note(edit state: State, tx: Tx, id: Str, author_name: Str, new: NewNote) {
   claim if succeeds and is_valid(old state) { is_valid(state) }
+  claim if succeeds {
+    every draft in new.paragraphs { is_saved(state.paragraphs, id, draft) }
+  }
 
   // Every link to this title now leads here.
   claim if succeeds { state.titles.row(titles.key(new.title))?.note == id }
@@ -34,8 +44,9 @@ pub fn create_note(edit state: State, tx: Tx, id: Str, author_name: Str, new: Ne
   }
 
   state.notes.insert(id, Note { author: tx.user_id, author_name, title: new.title, order })
-  for draft in new.paragraphs {
+  for done, draft in new.paragraphs {
     invariant if is_valid(old state) { is_valid(state) }
+    invariant every i in 0..done { is_saved(state.paragraphs, id, new.paragraphs[i]) }
 
     address = Address { note: id, paragraph: draft.name }
     state.paragraphs.insert(address, Paragraph(tx.user_id, draft.private, draft.text))
@@ -135,6 +146,7 @@ pub fn remove_note(edit state: State, tx: Tx, id: Str) {
 // goes last, and an old one stays where it is.
 pub fn put_paragraph(edit state: State, edit tx: Tx, id: Str, draft: Draft, before: Text?) {
   claim if succeeds and is_valid(old state) { is_valid(state) }
+  claim if succeeds { is_saved(state.paragraphs, id, draft) }
 
   // Adding or editing a private paragraph leaves no trace in anyone's inbox.
   spec target = Address { note: id, paragraph: draft.name }
@@ -173,6 +185,7 @@ pub fn put_paragraph(edit state: State, edit tx: Tx, id: Str, draft: Draft, befo
 
 pub fn remove_paragraph(edit state: State, edit tx: Tx, address: Address) {
   claim if succeeds and is_valid(old state) { is_valid(state) }
+  claim if succeeds { state.paragraphs.row(address) is none }
   claim if succeeds { Tx.allow_when_full called }
 
   // Deleting a private paragraph leaves no trace in anyone's inbox.

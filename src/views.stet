@@ -69,6 +69,9 @@ pub fn paragraph(
   address: Address,
   edit room: Size,
 ) -> ParagraphView? {
+  claim (result is not none) == state.may_read(viewer, address)
+  claim if result is some(shown) { state.has_text(address, shown.source) }
+
   stored = try state.paragraphs.get(address)
   source = try stored.text_for(viewer)
   parts = try expansion.expand(state, viewer, address, edit room)
