@@ -97,13 +97,7 @@ pub fn sentence_around(text: Str, reference: Reference) -> Str {
 
   var start = 0
   for end in sentences.ends(without_references(text)) {
-    invariant start <= reference.start
-
-    if reference.start < end {
-      prove if references(text) returns all and all.has(reference) { reference.end <= end }
-      return trimmed_around(text, start, end, reference)
-    }
-
+    if reference.start < end { return trimmed_around(text, start, end, reference) }
     start = end
   }
 

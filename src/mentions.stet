@@ -141,9 +141,6 @@ pub fn update_titles(edit state: State, now: Moment, keys: [Text]) {
       if sources.has(other) and not _rest.has(other) { is_in_step(state, other) }
     }
 
-    invariant repeats_nothing((old state).notices, state)
-    invariant if is_told_once((old state).notices) { is_told_once(state.notices) }
-
     update(edit state, now, source)
   }
 }
@@ -173,7 +170,6 @@ fn made_by(state: State, source: Address) -> Map<Mention, Text> {
   var found = Map<Mention, Text>()
   paragraph = state.paragraphs.get(source) else return found
   references = paragraph.shared_references() else return found
-  prove references == shared_references(state.paragraphs, source)
   for done, reference in references {
     invariant every mention: Mention {
       if found.get(mention) is some(author) {

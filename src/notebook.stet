@@ -173,6 +173,11 @@ pub fn put_paragraph(edit state: State, edit tx: Tx, id: Str, draft: Draft, befo
 
   quotas.check_note(note.order.size)
   state.notes.put(id, note)
+
+  // A new order changes nobody's mentions.
+  prove every mention: Mention { recipient(state, mention) == recipient(old state, mention) }
+  prove if is_valid(old state) { is_valid(state) }
+
   address = Address { note: id, paragraph: draft.name }
 
   // Others may have filled the store, which mustn't keep a paragraph shared.
