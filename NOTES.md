@@ -1,7 +1,11 @@
 # Notes
 
 ## Open questions
-None.
+- Does rule 1 have to hold at the server's limits too? A write visits others' private links and
+  embeds, so they count toward its time, toward its being refused as too large, and toward its notices
+  being sent later. Someone with several members' full quotas could go up to such a limit, and learn
+  that some private paragraph refers to their note. They wouldn't learn whose it is or what it says.
+  We assume that's acceptable, since `JOIN_CODE` keeps strangers from making accounts.
 
 ## Rules that must always hold
 1. Nobody but me sees my private paragraph, or can tell it from one that doesn't exist: not in my
@@ -53,7 +57,7 @@ None.
 - A write and its notices are one change. So one that affects hundreds of thousands of links, which
   takes many members' full quotas, may be refused as too large, and then nothing is saved.
 - Making a paragraph private or deleting it is the exception. It takes effect at once, and if some
-  100,000 embeds lead to it, their members are told a moment later. Until then, deleting its note
-  gets 409 `announcing`.
+  100,000 embeds lead to it, or fewer by very long titles, their members are told a moment later.
+  Until then, deleting its note gets 409 `announcing`.
 - When the store's memory is full, a small reserve still lets me delete a paragraph, or make it private if its
   text doesn't grow.

@@ -97,25 +97,58 @@ The rule has limits. Any other abbreviation before a capital still ends a senten
 `the U.S. Navy`, and sentences that begin in lower case or with a digit run together.
 
 ## What's proved
-These take the store library's word for how its tables work.
-- A paragraph's text is given out for a reader only if it's shared or theirs. At every depth of
-  embedding, only such paragraphs are expanded, and a private one gets the same status as a missing
-  one.
+The proofs take the store library's word for how its tables work. They also take the links that the
+parser finds, and which titles match, as given. Most are about calls that finish, so they don't say
+that a request is accepted.
+
+**Reading**
+- A paragraph's text is given out for a reader only if it's shared or theirs, in a note or in a
+  notice. At every depth of embedding, only such paragraphs are expanded, and a private one gets the
+  same status as a missing one.
 - No paragraph is expanded inside itself. An embed gets the status `looped` exactly when it repeats
   one above it, and expansion always ends.
-- After a rename, every title that led to a note still leads to it. No route can take a title away
-  from a note that exists.
-- A link is `waiting` only while no note has its title, and a new note has the title it was given.
-- No route lets a member change someone else's note or its paragraphs. This and the rule about
-  taking titles are also checked on every write.
+- A link is `waiting` only while no note has its title.
+- A notice's sentence is one unbroken piece of the linking paragraph, and holds the whole link or
+  embed, brackets and all. That it's no longer or shorter than the sentence is only tested.
+
+**Writing**
+- A new note has the title that it was given, and a paragraph is saved with the text and the privacy
+  that it was given.
+- After a rename, every title that led to a note still leads to it.
+- Making a paragraph private with the same text, or deleting it, asks to use a full store's reserve.
+
+**For every route and job,** and also checked on every write:
+- Nobody changes someone else's note or its paragraphs, or gives it a title.
+- No title is taken away from a note that exists.
+- An inbox's count of notices and its read mark never go back, and only its owner moves the mark.
+
+**For every route and job,** starting from an empty store (src/validity.stet):
+- A shared paragraph's links to, or embeds of, the same thing in someone else's note have exactly one
+  notice, in that author's inbox. That includes a link that was waiting. No such notice outlives its
+  link, or stays once its paragraph is private.
+- Every title and paragraph belongs to a note.
+
+Nothing checks those two as the server runs, so a release that changed what counts as a link would
+have to mend the saved notices. These rest on them:
+- Reading an inbox finds the link, the paragraph and the notes that each notice needs.
+- A rename leaves each link's notice as it was, and only announces links that didn't lead to their
+  note before. Going back to an old title changes no inbox at all.
+- Adding, editing or deleting a private paragraph on its own changes no inbox.
 
 ## What's only tested
 - Finding links in text, matching titles, and putting replies together.
-- Where a sentence ends, and that it's one piece of its paragraph and holds the whole link.
-  Sentences are compared with those of random paragraphs whose ends are known.
-- Who is told of what, including that a rename announces nothing again. Notes and inboxes are
-  compared with a plain model over random steps.
-- That no reply, count or inbox gives away that a private paragraph exists. The same scene is run
-  with and without one.
+- Where a sentence ends. Sentences are compared with those of random paragraphs whose ends are known.
+- Who is told of a change to what they've embedded, including after a rename, and that notices stay
+  as they were through other writes. After each of many random steps, every field of each note, each
+  inbox and the waiting list is compared with a plain model.
+- That no reply, count or inbox gives away that a private paragraph exists. Scenes are run in two
+  worlds that differ in adding, editing or deleting one, in making one private or deleting it, and in
+  creating, renaming or deleting a note that has one. Random steps are compared in the same way.
 - Signing in, writes at the same time, and that a change and its notices survive a crash together.
 - The quotas, and each route with the most work that one member can give it (test/largest.py).
+- That a write that's refused as too large saves nothing. And that an author can make private or
+  delete a paragraph that 600,000 others embed, whose members are all told, even after a crash
+  (test/crowd.py).
+
+Nothing checks what timing gives away, or the limits in NOTES.md's open question. That a full store's
+reserve lets a paragraph be made private was only tried by hand.
