@@ -1,4 +1,5 @@
-import ./desk { as_member, changes_for, create, private, shared, write }
+import ./desk { as_member, changes_for, create, private, rename, shared, write }
+import ./notebook
 import ./paragraphs { Paragraph }
 
 const withdrawal = Withdrawal { note: "A", paragraph: "p" }
@@ -42,4 +43,30 @@ test "a job doesn't say that a paragraph has vanished once it's shared again" {
   write(edit state, "ann", "A", shared("p", "back"))
   finish(edit state, edit tx, withdrawal, audience)
   expect changes_for(state, "cy") == ["A#p appeared in C#p: back"]
+}
+
+// Eve's own embeds take her note right up to the limit. She deletes its paragraph, and then the
+// note.
+fn eve_can_delete_at_once(anns_paragraphs: [notebook.Draft]) -> Bool {
+  var state = State {}, tx = as_member("eve")
+  long = "\u{1d160}".repeat(200)
+  create(edit state, "ann", "Diary", anns_paragraphs)
+  create(edit state, "eve", "Layoffs", [shared("p", "x")])
+  rename(edit state, "eve", "Layoffs", long)
+  for i in 0..3_998 + 24 {
+    title = if i < 3_998 { long[..] } else { "Layoffs" }
+    create(edit state, "eve", "N{i}", [shared("p", "![[{title}#z]]")])
+  }
+
+  notebook.remove_paragraph(edit state, edit tx, Address { note: "Layoffs", paragraph: "p" })
+  notebook.remove_note(edit state, tx, "Layoffs") catch error.Error { status: 409, .. } {
+    return false
+  }
+
+  true
+}
+
+test "a member at the limit can't tell that a private paragraph embeds from her note" {
+  set_time_limit(120s)
+  expect eve_can_delete_at_once([private("p", "![[Layoffs#list]]")]) == eve_can_delete_at_once([])
 }
