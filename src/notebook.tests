@@ -239,3 +239,41 @@ test "whatever happens, the others see what they would if Ann kept nothing priva
     }
   }
 }
+
+// The lowest limit at which taking this paragraph back is announced at once, and not by a job.
+fn limit_needed(state: State, target: Address) -> Int {
+  var low = 0, high = 4_096
+  while low < high {
+    var scratch = copy state, tx = in_step(0, :ann)
+    limit = (low + high) / 2
+    withdrawals.announce(edit scratch, edit tx, target, limit)
+    withdrawals.check_finished(tx, target.note) catch _ {
+      low = limit + 1
+      continue
+    }
+
+    high = limit
+  }
+
+  expect low < 4_096
+  low
+}
+
+test "wherever the limit falls, a private paragraph doesn't decide whether there's a job" (
+  _seed: Int,
+) {
+  set_time_limit(120s)
+  var state = State {}, plain = Model {}, other_state = State {}, other_plain = Model {}
+  for number in 0..20 {
+    step = any_step()
+    _ = take_step(edit state, edit plain, step, number)
+    take_without_secrets(edit other_state, edit other_plain, step, number)
+  }
+
+  for note in plain.notes {
+    for slot in Slot.all {
+      target = Address { note: note.id, paragraph: slot.name }
+      expect limit_needed(state, target) == limit_needed(other_state, target)
+    }
+  }
+}
