@@ -56,8 +56,9 @@
   paragraphs and 20,000 links and embeds, for which each `[[` counts. Past that, a write gets 409.
 - A write and its notices are one change. So one that affects hundreds of thousands of links, which
   takes many members' full quotas, may be refused as too large, and then nothing is saved.
-- Making a paragraph private or deleting it is the exception. It takes effect at once, and if some
-  100,000 embeds lead to it, or fewer by very long titles, their members are told a moment later.
-  Until then, deleting its note gets 409 `announcing`.
+- Making a paragraph private or deleting it is the exception. It takes effect at once. If many
+  shared embeds lead to it, those who embed it are told a moment later, going by the embeds as they
+  are then. Until that's done, deleting its note gets 409 `announcing`. "Many" is some 24,000 if 10
+  members have notes and 4,400 if 100 do, or fewer by way of very long titles or renamed notes.
 - When the store's memory is full, a small reserve still lets me delete a paragraph, or make it private if its
   text doesn't grow.

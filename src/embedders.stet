@@ -19,7 +19,7 @@ pub fn announce(
 ) {
   claim has_same_mentions((old state).notices, state.notices)
 
-  var graph = Graph { work_left: Int.max_value() }
+  var graph = Graph {}
   direct = graph.embedders_by_name(state, title_keys)
   for name in names {
     invariant has_same_mentions((old state).notices, state.notices)
@@ -29,12 +29,10 @@ pub fn announce(
   }
 }
 
-// Returns none if that takes more than `max_work`, which is about the number of rows that are read.
-pub fn audience_of(state: State, target: Address, max_work: Int) -> Audience? {
-  var graph = Graph { work_left: max_work }
+pub fn audience_of(state: State, target: Address) -> Audience {
+  var graph = Graph {}
   direct = graph.embedders_by_name(state, state.title_keys(target.note))
-  audience = graph.audience(state, direct.get(target.paragraph) else [])
-  if graph.work_left < 0 { none } else { audience }
+  graph.audience(state, direct.get(target.paragraph) else [])
 }
 
 // A new notice replaces a member's earlier one about the same paragraph.
@@ -60,7 +58,6 @@ pub fn tell(edit state: State, now: Moment, target: Address, how: How, audience:
 // As much of who embeds what as has been needed so far. Making or deleting a note takes a walk for
 // each of its paragraphs while other writers wait, so those share what they read from the tables.
 type Graph {
-  work_left: Int,  // Once this is negative, walks stop early and their results are incomplete.
   nodes: List<Node> = [],
   positions: Map<Address, Position> = Map(),
   notes: Map<Text, EmbeddersByName> = Map(),
@@ -70,21 +67,16 @@ type Position = Int  // in `nodes`
 type EmbeddersByName = Map<Text, List<Position>>
 type Node { address: Address, author: Text, is_private: Bool, embedders: List<Position>? = none }
 
-const work_per_notice = 10
-
 fn Graph.audience(edit self, state: State, direct: [Position]) -> Audience {
   var audience = Map<Text, Address>(), queue = copy direct, seen = List<Bool>(), done = 0
-  while done < queue.size and @work_left >= 0 {
+  while done < queue.size {
     at = queue[done]
     done += 1
     seen.grow_to(@nodes.size, false)
     if seen[at] { continue }
 
     seen[at] = true
-    if not audience.has(@nodes[at].author) {
-      audience[@nodes[at].author] = @nodes[at].address
-      @work_left -= work_per_notice
-    }
+    if not audience.has(@nodes[at].author) { audience[@nodes[at].author] = @nodes[at].address }
 
     // Nothing shows through a private paragraph except to its author, who is already counted.
     if not @nodes[at].is_private { queue.extend(@embedders_of(state, at)) }
@@ -111,12 +103,7 @@ fn Graph.embedders_of(edit self, state: State, at: Position) -> List<Position> {
 fn Graph.embedders_by_name(edit self, state: State, title_keys: [Text]) -> EmbeddersByName {
   var found = Map<Text, List<Position>>()
   for key in title_keys {
-    work_per_row = 1 + key.size / 100
-    @work_left -= work_per_row
     for row in state.paragraphs.all_by(it => it.embeds).under(key) {
-      @work_left -= work_per_row
-      if @work_left < 0 { return found }
-
       address = row.key()
       position = @positions.get_or_insert(address, @nodes.size)
       if position == @nodes.size {

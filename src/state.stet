@@ -38,10 +38,15 @@ pub Address is Ordered
 
 // References are found by title and not by note, so one that's waiting is kept like any other.
 pub data ParagraphIndexes {
-  author: store.Index<Text>,          // with its weight as the amount
-  mentions: store.Index<Text>,        // the key of each title that it links to or embeds from
-  embeds: store.Index<(Text, Text)>,  // the title's key and the paragraph's name, for each embed
+  author: store.Index<Text>,    // with its weight as the amount
+  mentions: store.Index<Text>,  // the key of each title that it links to or embeds from
+  // For each embed: the title's key, the paragraph's name, and who may read the embed, which is
+  // `whole_team` or its author's id.
+  embeds: store.Index<(Text, Text, Text)>,
 }
+
+// This sorts before every member's id.
+pub const whole_team = ""
 
 pub ParagraphIndexes is store.Indexes<Address, Paragraph> {
   fn add_keys(edit self, _address: Address, paragraph: Paragraph) {
@@ -50,10 +55,11 @@ pub ParagraphIndexes is store.Indexes<Address, Paragraph> {
     }
 
     @author.add_amount(paragraph.author, paragraph.weight())
+    reader: Str = if paragraph.is_private { paragraph.author } else { whole_team }
     for reference in paragraph.references() {
       @mentions.add(reference.title_key)
       if reference.kind is :embed and reference.paragraph is some(name) {
-        @embeds.add((reference.title_key, name))
+        @embeds.add((reference.title_key, name, reader))
       }
     }
   }

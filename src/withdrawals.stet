@@ -11,11 +11,14 @@ import server/http
 import server/jobs
 import server/saved_state { Tx }
 import ./embedders { Audience }
-import ./state { Address, database, State }
+import ./state { Address, database, State, whole_team }
 import ./validity { has_same_mentions, is_valid }
 
-// This is about a fifth of what a change has the time and memory for. test/crowd.py goes past both.
-const max_work_in_change = 100_000
+// Work is counted in lookups of an index. The limit is about a tenth of what a change has the time
+// and memory for. test/crowd.py goes past both.
+const max_work_in_change = 500_000
+const work_per_shared_embed = 10
+const work_per_notice = 100
 
 data Withdrawal { note: Text, paragraph: Text }
 Withdrawal is Json { is_saved = true }
@@ -38,7 +41,7 @@ pub fn announce(
 ) {
   claim has_same_mentions((old state).notices, state.notices)
 
-  if embedders.audience_of(state, target, max_work) is some(audience) {
+  if audience_within(state, target, max_work) is some(audience) {
     embedders.tell(edit state, tx.now, target, :vanished, audience)
   } else {
     Withdrawals {}.add(edit tx, target.note, Withdrawal {
@@ -46,6 +49,55 @@ pub fn announce(
       paragraph: target.paragraph,
     })
   }
+}
+
+// Finds the same members as `embedders.audience_of`, or returns none if that could take more than
+// `max_work`. Members can see which, so it mustn't depend on private paragraphs. They're charged
+// for the most that they could take: one lookup of each title, and one notice, for every author.
+fn audience_within(state: State, target: Address, max_work: Int) -> Audience? {
+  authors = count_authors(state)
+  var audience = Map<Text, Address>(), work = authors * work_per_notice
+  var queue = Deque<Address>(), seen = Set.of([target])
+  queue.push_back(target)
+  while queue.pop_front() is some(embedded) {
+    for key in state.title_keys(embedded.note) {
+      shared = (key, embedded.paragraph, whole_team)
+      count = state.paragraphs.count_by(it => it.embeds, shared)
+      work += (1 + key.size / 100) * (1 + authors + count * work_per_shared_embed)
+      if work > max_work { return none }
+
+      for row in state.paragraphs.all_with_key(it => it.embeds, shared) {
+        _ = audience.get_or_insert(row.read(it => it.author), row.key())
+        if seen.add(row.key()) { queue.push_back(row.key()) }
+      }
+
+      add_private_embedders(state, key, embedded.paragraph, edit audience)
+    }
+  }
+
+  audience
+}
+
+// Nothing shows through a private paragraph except to its author, so one of each author's will do.
+fn add_private_embedders(state: State, title_key: Str, name: Str, edit audience: Audience) {
+  var reader: Text = whole_team
+  loop {
+    embeds = state.paragraphs.all_by(it => it.embeds).under((title_key, name))
+    row = embeds.after((title_key, name, reader)).first() else return
+    reader = row.walk_key().2
+    _ = audience.get_or_insert(reader, row.key())
+  }
+}
+
+// How many members have a note, which the whole team can see.
+fn count_authors(state: State) -> Int {
+  var count = 0, author = ""
+  while state.titles.all_by(it => it.author).after(author).first() is some(row) {
+    count += 1
+    author = row.walk_key()
+  }
+
+  count
 }
 
 // A job finds the embedders by the note's titles, so the note has to outlast it.
@@ -72,9 +124,8 @@ pub fn add_job(edit router: http.Router<Text>) {
 // This runs outside any change, so no writer waits for it.
 fn find_audience(job: jobs.Job<Withdrawal>) -> Audience {
   (state, target) = (database.state(), job.value.address())
-  found = cores.compute(() => embedders.audience_of(state, target, Int.max_value()))
+  cores.compute(() => embedders.audience_of(state, target))
     else fail error.other("the job was canceled")
-  found else panic("there's no limit on its work")
 }
 
 fn finish(edit state: State, edit tx: Tx, withdrawal: Withdrawal, audience: Audience) {

@@ -14,17 +14,15 @@ fn just_hidden() -> State {
   state
 }
 
-fn audience_in(state: State) -> Audience {
-  embedders.audience_of(state, withdrawal.address(), Int.max_value()) else panic("it has no limit")
-}
+fn audience_in(state: State) -> Audience { embedders.audience_of(state, withdrawal.address()) }
 
 test "wherever the limit falls, everyone is told at once or everyone is told by the job" {
   var state = just_hidden(), tx = as_member("ann")
-  max_work = each(0..30)
+  max_work = each(0..340)
   announce(edit state, edit tx, withdrawal.address(), max_work)
 
-  // The walk reads three titles and two embeds, and finds two members.
-  if max_work < 25 {
+  // There are three authors, and the walk reads three titles and two embeds.
+  if max_work < 332 {
     expect state.notices.all().values().all(notice => notice.event is :mention(_))
     expect check_finished(tx, "A") fails error.Error { status: 409, .. }
     expect check_finished(tx, "B") succeeds
@@ -45,8 +43,7 @@ test "a job doesn't say that a paragraph has vanished once it's shared again" {
   expect changes_for(state, "cy") == ["A#p appeared in C#p: back"]
 }
 
-// Eve's own embeds take her note right up to the limit. She deletes its paragraph, and then the
-// note.
+// Eve piles up embeds of her own, under a long title. She deletes her paragraph, and then its note.
 fn eve_can_delete_at_once(anns_paragraphs: [notebook.Draft]) -> Bool {
   var state = State {}, tx = as_member("eve")
   long = "\u{1d160}".repeat(200)
@@ -66,7 +63,7 @@ fn eve_can_delete_at_once(anns_paragraphs: [notebook.Draft]) -> Bool {
   true
 }
 
-test "a member at the limit can't tell that a private paragraph embeds from her note" {
+test "a member with many embeds can't tell that a private paragraph embeds from her note" {
   set_time_limit(120s)
   expect eve_can_delete_at_once([private("p", "![[Layoffs#list]]")]) == eve_can_delete_at_once([])
 }

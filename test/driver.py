@@ -27,8 +27,8 @@ class Member:
         assert got == status if status else got < 300, (method, path, got, str(reply)[:200])
         return reply
 
-    def create(self, title, texts, status=None):
-        paragraphs = [{"name": f"p{i}", "text": t, "private": False} for i, t in enumerate(texts)]
+    def create(self, title, texts, status=None, private=False):
+        paragraphs = [{"name": f"p{i}", "text": t, "private": private} for i, t in enumerate(texts)]
         reply = self.call("POST", "/notes", {"title": title, "paragraphs": paragraphs}, status)
         return reply if status else f"/notes/{reply['id']}"
 
