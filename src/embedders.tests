@@ -71,3 +71,26 @@ test "deleting a note tells those who embedded its shared paragraphs, and leaves
   expect changes_for(state, "di").is_empty()
   expect state.paragraphs.size() == 3 and state.titles.size() == 3 and state.notes.size() == 3
 }
+
+test "making and deleting a note over and over leaves a bounded number of notices" {
+  set_time_limit(120s)
+  var state = chain()
+  write(edit state, "ann", "A", shared("p", "two"))
+
+  // Cy embeds just one paragraph of Bo's, and Bo decides what that one embeds.
+  drafts = List.filled_by(200, i => shared("p{i}", "x"))
+  write(edit state, "bo", "B", shared("p", drafts.map(it => "![[X#{it.name}]]").join("")))
+  for round in 0..105 {
+    new = notebook.NewNote { title: "X", paragraphs: drafts }
+    notebook.create_note(edit state, as_member("bo"), "x{round}", "bo", new)
+    notebook.remove_note(edit state, as_member("bo"), "x{round}")
+  }
+
+  // She has Ann's notice, and those of Bo's last 100 rounds.
+  notes = state.notices.all().under("cy").values().filter_map(notice => {
+    if notice.event is :change(change) { copy change.target.note } else { none }
+  })
+
+  expect notes.size == 20_001
+  expect notes[0] == "A" and notes[1] == "x5" and notes[20_000] == "x104"
+}
