@@ -34,13 +34,17 @@ pub type NoticeKey = (Text, Int)
 pub data NoticeIndexes {
   source: store.Index<Address>,
   changed: store.Index<(Text, Text, Text)>,  // by member, note and paragraph
+  changer: store.Index<(Text, Text)>,  // by member, and the name of the author who made the change
 }
 
 pub NoticeIndexes is store.Indexes<NoticeKey, Notice> {
   fn add_keys(edit self, key: NoticeKey, notice: Notice) {
     match notice.event {
       :mention(mention) => @source.add(mention.source)
-      :change(change) => @changed.add_unique((key.0, change.target.note, change.target.paragraph))
+      :change(change) => {
+        @changed.add_unique((key.0, change.target.note, change.target.paragraph))
+        @changer.add((key.0, change.author_name))
+      }
     }
   }
 }

@@ -10,6 +10,10 @@ const max_paragraphs = 50_000
 // This keeps one member from making that impossible for another. test/largest.py tries it.
 const max_references = 20_000
 
+// A notice of a change outlives its paragraph, so the quotas above don't bound those. An inbox
+// keeps this many from each author, which is one for every embed that its owner can write.
+pub const max_changes_per_author = max_references
+
 pub fn check_note(paragraphs: Int) {
   if paragraphs > max_paragraphs_per_note {
     fail error.conflict("A note has at most {max_paragraphs_per_note} paragraphs.", code: "quota")

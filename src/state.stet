@@ -5,6 +5,7 @@ import server/store
 import ./access { Viewer }
 import ./notices { Inbox, Notice, NoticeIndexes, NoticeKey }
 import ./paragraphs { Paragraph }
+import ./quotas
 import ./titles { Title }
 import ./validity { is_valid }
 
@@ -115,6 +116,11 @@ pub fn State.shared_text(self, address: Address) -> Text? {
 
 pub fn State.inbox(self, member: Str) -> Inbox { @inboxes.get(member) else Inbox {} }
 
+// How many of the member's notices are about this author's changes.
+pub fn State.count_changes(self, member: Str, author_name: Str) -> Int {
+  @notices.count_by(it => it.changer, (member, author_name))
+}
+
 pub fn State.deliver(edit self, member: Str, take notice: Notice) {
   var inbox = @inbox(member)
   inbox.latest += 1
@@ -129,7 +135,7 @@ pub State is saved_state.Stored {
   // This runs after every change, whichever route made it. If a rule is broken, nothing is saved.
   fn rules(before: State, after: State, edit tx: Tx) {
     // A new table won't compile until it's listed here.
-    State { notes, titles: namings, paragraphs: texts, notices: _, inboxes } = after
+    State { notes, titles: namings, paragraphs: texts, notices: told, inboxes } = after
 
     only_own_notes = notes.all_old_rows(before.notes, note => note.author == tx.user_id)
       and notes.all_new_values(before.notes, note => note.author, id => id == tx.user_id)
@@ -168,6 +174,16 @@ pub State is saved_state.Stored {
     kept_reading_stays =
       tx.keeps_rule("an inbox's numbers only go up, and only its owner reads it", reading_stays)
     proved require kept_reading_stays
+
+    // An inbox that an older release filled may stay over the limit.
+    changes_fit = told.all_changes(before.notices, ((member, _), _, notice) => {
+      some(:change(change)) = notice?.event else return true
+      count = after.count_changes(member, change.author_name)
+      count <= quotas.max_changes_per_author
+        or count <= before.count_changes(member, change.author_name)
+    })
+
+    tx.guard_rule("an author's changes take a bounded part of each inbox", changes_fit)
 
     // This one is only proved, since testing it would parse a paragraph again for each notice.
     if not tx.skips_proof {

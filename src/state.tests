@@ -59,3 +59,20 @@ test "an inbox's numbers only go up, and only its owner reads it" {
   expect not may_set_inbox("ann", 2, 2)
   expect not is_allowed("ann", state => state.inboxes.remove("ann"))
 }
+
+fn add_changes(edit state: State, author_name: Str, count: Int) {
+  for _ in 0..count {
+    target = Address { note: "n{state.notices.size()}", paragraph: "p" }
+    change = notices.Change { target, title: "Plan", author_name, how: :vanished, via: target }
+    state.deliver("ann", Notice { at: Moment.epoch(), event: :change(change) })
+  }
+}
+
+test "an author's changes take a bounded part of each inbox" {
+  set_time_limit(120s)
+  expect not is_allowed("bo", state => add_changes(edit state, "bo", 20_001))
+  expect is_allowed("bo", state => {
+    add_changes(edit state, "bo", 20_000)
+    add_changes(edit state, "cy", 1)
+  })
+}
