@@ -48,7 +48,8 @@
   before it ends the sentence.
 - A member has embedded whatever shows in their own notes, at any depth. They keep only the latest
   notice about each such paragraph. One that's made private has `vanished`, like one that's deleted.
-- Notices don't expire.
+- Notices don't expire. But an inbox keeps at most 20,000 about any one author's changes, and the next
+  replaces the oldest of those, even if it's unread.
 - A reply expands up to 2 MB of embedded text, in which each further link or embed counts as 1 KB.
   The embeds after that are `too_long`, and each paragraph can still be read on its own.
 - `GET /waiting` shows the first 10 paragraphs that wait for each title, and counts them all.

@@ -1,6 +1,7 @@
 // Tells members when a paragraph that they've embedded changes, even if they only embedded it by
 // way of other paragraphs.
 import ./notices { Change, How, Notice }
+import ./quotas
 import ./state { Address, State }
 import ./validity { has_same_mentions }
 
@@ -35,7 +36,8 @@ pub fn audience_of(state: State, target: Address) -> Audience {
   graph.audience(state, direct.get(target.paragraph) else [])
 }
 
-// A new notice replaces a member's earlier one about the same paragraph.
+// A new notice replaces a member's earlier one about the same paragraph. If there's none, and they
+// have no room for more of this author's changes, it replaces the oldest of those.
 pub fn tell(edit state: State, now: Moment, target: Address, how: How, audience: Audience) {
   claim has_same_mentions((old state).notices, state.notices)
 
@@ -48,6 +50,10 @@ pub fn tell(edit state: State, now: Moment, target: Address, how: How, audience:
     about = (member, target.note, target.paragraph)
     if state.notices.find(it => it.changed, about) is some((earlier, _)) {
       state.notices.remove(earlier)
+    } else if state.count_changes(member, note.author_name) >= quotas.max_changes_per_author {
+      from_author = state.notices.all_with_key(it => it.changer, (member, note.author_name))
+      [oldest] = from_author.limit(1).keys() else panic("they were just counted")
+      state.notices.remove(oldest)
     }
 
     change = Change { target, title: note.title, author_name: note.author_name, how, via }
