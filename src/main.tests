@@ -169,6 +169,30 @@ test "the waiting titles are listed, apart from those in others' private paragra
   })
 }
 
+// Reads a list one item at a time, and escapes each cursor as a client's URL library would.
+fn read_in_pages(reader: TestClient, path: Str, list: Str) -> List<Text> {
+  var items = List<Text>(), from = ""
+  loop {
+    page = reader.get("{path}?limit=1&from={from.percent_encode()}")
+    if page.int_at("{list}.size") > 0 {
+      item = page.json_at("{list}.0")
+      expect not items.has(item)
+      items.push(item)
+    }
+
+    if page.json_at("next") == "null" { return items }
+    from = page.text_at("next")
+  }
+}
+
+test "paging through the waiting titles skips none, and ends" with scenarios {
+  with_server(() => {
+    ann = sign_up("ann")
+    write(ann, create(ann, "Plan"), "a", "[[big plan]] [[big top]] [[zed]] [[éa]] [[éb]]")
+    expect read_in_pages(ann, "/waiting", "waiting").size == 5
+  })
+}
+
 test "each reader is sent their own expansion of an embed" with scenarios {
   with_server(() => {
     (ann, bo) = (sign_up("ann"), sign_up("bo"))
