@@ -8,6 +8,7 @@ import server/two_worlds
 import ./desk { private, shared }
 import ./notebook { Draft, NewNote }
 import ./team { create, log_in, rename, sign_up, try_create, write }
+import ./titles { Title }
 
 fn with_server(scenario: fn()) { scenarios.run(main, scenario) }
 
@@ -182,6 +183,7 @@ fn read_in_pages(reader: TestClient, path: Str, list: Str) -> List<Text> {
 
     if page.json_at("next") == "null" { return items }
     from = page.text_at("next")
+    expect from.percent_encode() == from  // So a client that doesn't escape it is right too.
   }
 }
 
@@ -190,6 +192,21 @@ test "paging through the waiting titles skips none, and ends" with scenarios {
     ann = sign_up("ann")
     write(ann, create(ann, "Plan"), "a", "[[big plan]] [[big top]] [[zed]] [[éa]] [[éb]]")
     expect read_in_pages(ann, "/waiting", "waiting").size == 5
+  })
+}
+
+test "whatever the titles, each list's pages add up to the whole list" (drawn: [Title; 4])
+    with scenarios {
+  set_time_limit(120s)
+  with_server(() => {
+    (ann, bo) = (sign_up("ann"), sign_up("bo"))
+    write(bo, create(bo, "Reply"), "a", drawn.map(title => "[[{title}]]").join(" "))
+    for title in drawn[..2] { _ = try_create(ann, title) }
+    for (path, list) in [("/notes", "notes"), ("/waiting", "waiting"), ("/inbox", "notices")] {
+      whole = ann.get(path)
+      items = List.filled_by(whole.int_at("{list}.size"), i => whole.json_at("{list}.{i}"))
+      expect read_in_pages(ann, path, list) == items
+    }
   })
 }
 
