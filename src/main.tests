@@ -192,6 +192,7 @@ test "paging through the waiting titles skips none, and ends" with scenarios {
     ann = sign_up("ann")
     write(ann, create(ann, "Plan"), "a", "[[big plan]] [[big top]] [[zed]] [[éa]] [[éb]]")
     expect read_in_pages(ann, "/waiting", "waiting").size == 5
+    for from in ["zed", "ff"] { expect ann.get("/waiting?from={from}").status() == 400 }
   })
 }
 

@@ -1,4 +1,6 @@
 // The list of titles that are linked to, and that no note has yet.
+import codec
+import error
 import json { Json }
 import server/http { Request, SignedIn }
 import server/verbs { Verbs }
@@ -22,15 +24,15 @@ fn list(caller: SignedIn<Text>, request: Request, wanted: Wanted) -> WaitingList
 }
 
 pub fn view(state: State, viewer: Viewer, wanted: Wanted) -> WaitingList {
-  var waiting = List<Waiting>(), key = copy wanted.from, last_listed = ""
+  from = codec.from_hex(wanted.from)?.into_text()
+  var key = error.check_field("from", from, "must be the `next` of the page before")
+  var waiting = List<Waiting>(), last_listed = ""
   while next_linked_title(state, key) is some(next) {
     key = next
     item = waiting_for(state, viewer, key) else continue
 
     // The cursor is a title that was listed, as a skipped one may be from a private paragraph.
-    if waiting.size == wanted.limit {
-      return WaitingList { waiting, next: last_listed.percent_encode() }
-    }
+    if waiting.size == wanted.limit { return WaitingList { waiting, next: codec.hex(last_listed) } }
 
     waiting.push(item)
     last_listed = key
