@@ -83,3 +83,14 @@ test "a full stop before a link, a line break or a capital ends a notice's sente
     == "[[plan]] is next, says Dr. Lee."
   expect sentence_shown("Pens, etc.\nsee [[Plan]] on the U.S. Navy.") == "see [[Plan]] on the U.S."
 }
+
+test "a known abbreviation doesn't cut a notice's sentence when it follows punctuation" {
+  sentence = each(
+    "Some notes—e.g. [[Plan]]—are late.",
+    "Ask Mr./Mrs. Lee about [[Plan]].",
+    "It's late [cf. [[Plan]] too].",
+    "**Dr. Lee** likes [[Plan]].",
+    "Er sagte „Dr. Lee mag [[Plan]]“.",
+  )
+  expect sentence_shown("Hello. {sentence} Thanks.") == sentence
+}
