@@ -161,6 +161,21 @@ test "any language's quotation marks may open the word after a full stop" {
   }
 }
 
+test "a known abbreviation is found after any punctuation, and not at the end of a longer word" {
+  abbreviation = each("cf.", "Dr.", "e.g.", "I.E.", "Mr.", "Mrs.", "ms.", "vs.")
+  for code in 0x21..0x3100 {
+    c = Char.of(u32(code)) else panic("it's below the surrogates")
+    sentence = "x{c}{abbreviation} [[A]]"
+    match unicode.category(c).label[0] {
+      'L' | 'M' | 'N' => expect around(sentence) == ["[[A]]"]
+      'P' | 'S' if c != '.' => expect around(sentence)[0].ends_with("{abbreviation} [[A]]")
+      else => {}
+    }
+  }
+}
+
+expect around("See aka.ms. [[A]]") == ["[[A]]"]
+
 expect around("Etc. （in [[A]]）") == ["Etc. （in [[A]]）"]
 
 // A mark that stands alone is a word of its own, and doesn't open the next.
