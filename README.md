@@ -90,7 +90,8 @@ before a space, even with `)` or an English quotation mark in between. There are
   round brackets that open that word are skipped. A word that begins with a link or an embed doesn't
   count as lower-case, however its title is written.
 - These abbreviations don't end one, whatever their case: `cf.`, `Dr.`, `e.g.`, `i.e.`, `Mr.`,
-  `Mrs.`, `Ms.` and `vs.`
+  `Mrs.`, `Ms.` and `vs.` They also count straight after any punctuation but a full stop, as in
+  `notes—e.g.`
 - Nothing inside a link or an embed ends one.
 
 The rule has limits. Any other abbreviation before a capital still ends a sentence, as in

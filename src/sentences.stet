@@ -27,7 +27,14 @@ pub fn ends(text: Str) -> List<Size> {
 fn is_last_word(word: Str, rest: Str) -> Bool {
   bare = unicode.trim_where(word, c => c is '"' | '\'' | '(' | ')' | '“' | '”' | '‘' | '’')
   if bare.ends_with("!") or bare.ends_with("?") { return true }
-  bare.ends_with(".") and not abbreviations.has(bare.lower_ascii()) and not runs_on(rest)
+  bare.ends_with(".") and not ends_in_abbreviation(bare) and not runs_on(rest)
+}
+
+// One may follow punctuation, as in "notes—e.g.", but the end of "items." or "aka.ms." isn't one.
+fn ends_in_abbreviation(word: Str) -> Bool {
+  (_, last) =
+    unicode.split_suffix_where(word, c => c == '.' or not unicode.is_punctuation_or_symbol(c))
+  abbreviations.has(last.lower_ascii())
 }
 
 // Returns whether the next word on this line begins with a lower-case letter or a digit.
