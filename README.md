@@ -113,15 +113,16 @@ that a request is accepted.
   embed, brackets and all. That it's no longer or shorter than the sentence is only tested.
 
 **Writing**
-- A new note has the title that it was given, and a paragraph is saved with the text and the privacy
-  that it was given.
+- A new or renamed note has the title that it was given, and a paragraph is saved with the text and
+  the privacy that it was given.
+- A note or a paragraph that's deleted is gone. Writing or deleting one paragraph changes no other.
 - After a rename, every title that led to a note still leads to it.
 - Making a paragraph private with the same text, or deleting it, asks to use a full store's reserve.
 
 **For every route and job,** and also checked on every write:
 - Nobody changes someone else's note or its paragraphs, or gives it a title.
 - No title is taken away from a note that exists.
-- An inbox's count of notices and its read mark never go back, and only its owner moves the mark.
+- An inbox's latest number and its read mark never go back, and only its owner moves the mark.
 
 **For every route and job,** starting from an empty store (src/validity.stet):
 - A shared paragraph's links to, or embeds of, the same thing in someone else's note have exactly one

@@ -28,11 +28,17 @@ spec fn is_saved(paragraphs: Paragraphs, id: Str, draft: Draft) -> Bool {
     and it.has_text(draft.text)
 }
 
+spec fn keeps_others(before: Paragraphs, after: Paragraphs, changed: Address) -> Bool {
+  every other: Address { other == changed or after.row(other) == before.row(other) }
+}
+
 pub fn create_note(edit state: State, tx: Tx, id: Str, author_name: Str, new: NewNote) {
   claim if succeeds and is_valid(old state) { is_valid(state) }
   claim if succeeds {
     every draft in new.paragraphs { is_saved(state.paragraphs, id, draft) }
   }
+
+  claim if succeeds { state.notes.row(id)?.title == new.title }
 
   // Every link to this title now leads here.
   claim if succeeds { state.titles.row(titles.key(new.title))?.note == id }
@@ -60,6 +66,7 @@ pub fn create_note(edit state: State, tx: Tx, id: Str, author_name: Str, new: Ne
 // The note keeps its old title too, so no link has to be rewritten.
 pub fn rename_note(edit state: State, tx: Tx, id: Str, title: Title) {
   claim if succeeds and is_valid(old state) { is_valid(state) }
+  claim if succeeds { state.notes.row(id)?.title == title }
   claim if succeeds { state.titles.row(titles.key(title))?.note == id }
 
   // Each notice of a link or an embed keeps its number and its time.
@@ -99,6 +106,9 @@ pub fn rename_note(edit state: State, tx: Tx, id: Str, title: Title) {
 // The note's titles are freed, and the links to it go back to waiting.
 pub fn remove_note(edit state: State, tx: Tx, id: Str) {
   claim if succeeds and is_valid(old state) { is_valid(state) }
+
+  // In a valid State, its titles and paragraphs are then gone too.
+  claim if succeeds { state.notes.row(id) is none }
 
   note = own_note(state, tx, id)
   withdrawals.check_finished(tx, id)
@@ -148,8 +158,12 @@ pub fn put_paragraph(edit state: State, edit tx: Tx, id: Str, draft: Draft, befo
   claim if succeeds and is_valid(old state) { is_valid(state) }
   claim if succeeds { is_saved(state.paragraphs, id, draft) }
 
-  // Adding or editing a private paragraph leaves no trace in anyone's inbox.
   spec target = Address { note: id, paragraph: draft.name }
+  claim if succeeds {
+    keeps_others((old state).paragraphs, state.paragraphs, target)
+  }
+
+  // Adding or editing a private paragraph leaves no trace in anyone's inbox.
   claim if succeeds
       and is_valid(old state)
       and draft.private
@@ -191,6 +205,10 @@ pub fn put_paragraph(edit state: State, edit tx: Tx, id: Str, draft: Draft, befo
 pub fn remove_paragraph(edit state: State, edit tx: Tx, address: Address) {
   claim if succeeds and is_valid(old state) { is_valid(state) }
   claim if succeeds { state.paragraphs.row(address) is none }
+  claim if succeeds {
+    keeps_others((old state).paragraphs, state.paragraphs, address)
+  }
+
   claim if succeeds { Tx.allow_when_full called }
 
   // Deleting a private paragraph leaves no trace in anyone's inbox.

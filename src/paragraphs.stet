@@ -30,6 +30,7 @@ pub fn Paragraph.text_for(self, viewer: Viewer) -> Str? {
 // Returns the text if the whole team may read it.
 pub fn Paragraph.shared_text(self) -> Str? {
   claim (result is none) == @is_private
+  claim if result is some(text) { text == @text }
 
   if @is_private { none } else { @text }
 }

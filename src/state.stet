@@ -7,7 +7,7 @@ import ./notices { Inbox, Notice, NoticeIndexes, NoticeKey }
 import ./paragraphs { Paragraph }
 import ./quotas
 import ./titles { Title }
-import ./validity { is_valid }
+import ./validity { is_shared, is_valid }
 
 pub data Note {
   author: Text,  // a member's id
@@ -110,6 +110,9 @@ pub fn State.text_for(self, viewer: Viewer, address: Address) -> Text? {
 
 // Returns none if the paragraph doesn't exist, or is private.
 pub fn State.shared_text(self, address: Address) -> Text? {
+  claim (result is not none) == is_shared(@paragraphs, address)
+  claim if result is some(text) { @has_text(address, text) }
+
   paragraph = try @paragraphs.get(address)
   try paragraph.shared_text()
 }
