@@ -1,11 +1,19 @@
 # Notes
 
 ## Open questions
+- Should a member be able to make more accounts, and should someone be able to remove one? Today
+  whoever knows `JOIN_CODE` can make any number, and someone who leaves the team keeps their access.
+  The alternative is an administrator who invites and removes members. That would also put the next
+  two out of one person's reach.
 - Does rule 1 have to hold at the server's limits too? A write visits others' private links and
-  embeds, so they count toward its time, toward its being refused as too large, and toward its notices
-  being sent later. Someone with several members' full quotas could go up to such a limit, and learn
-  that some private paragraph refers to their note. They wouldn't learn whose it is or what it says.
-  We assume that's acceptable, since `JOIN_CODE` keeps strangers from making accounts.
+  embeds, so they count toward its time, and toward its being refused as too large. Someone with about
+  27 accounts could go right up to the limit on memory, and might learn that a private paragraph refers
+  to a title that they guessed. The alternative is to tell private embedders only later, by a job.
+- May a crowd's links stop someone from creating, renaming, editing or deleting a note? Today a write
+  and its notices are one change. One member's slowest links hold up all writers for over a second,
+  and four members' get the write refused. The alternative is to send large sets of notices later.
+- May an inbox drop its oldest notice of an author's changes, once it has 20,000 of them? We do that
+  to keep rule 12. The alternatives are to let notices expire, or to let members delete them.
 
 ## Rules that must always hold
 1. Nobody but me sees my private paragraph, or can tell it from one that doesn't exist: not in my
@@ -23,6 +31,7 @@
 10. A change to how sentences are found announces nothing again. A notice that I already have keeps
     its number, and stays read if I've read it.
 11. However many others embed my paragraph, I can make it private or delete it.
+12. What one member can make the server store is bounded, including in others' inboxes.
 
 ## Other rules
 - Whoever knows the server's `JOIN_CODE` may sign up, or anyone if it has none. Nobody can leave or
@@ -30,7 +39,8 @@
 - An author sees their own private paragraph through embeds too. Titles are never private, since
   anyone can link to one.
 - A title has 1 to 200 characters on one line, without `[`, `]` or `#`. Titles match whatever their
-  case or spacing, and however their accents were typed.
+  case or spacing, and however their accents were typed. But Turkish `İ` and `ı` don't match `i` and
+  `I`. A title can't hold a tab, another control character or a mark of text direction.
 - A paragraph's name has 1 to 60 of `a-z`, `0-9`, `-` and `_`, and can't be changed. Its text has 1
   to 8,000 bytes.
 - Brackets that don't hold a valid title and name, or hold over 1,000 bytes, are plain text. So is
@@ -55,11 +65,12 @@
 - `GET /waiting` shows the first 10 paragraphs that wait for each title, and counts them all.
 - A note has at most 200 paragraphs. A member has at most 10,000 titles (old ones too), 50,000
   paragraphs and 20,000 links and embeds, for which each `[[` counts. Past that, a write gets 409.
-- A write and its notices are one change. So one that affects hundreds of thousands of links, which
-  takes many members' full quotas, may be refused as too large, and then nothing is saved.
+- A write and its notices are one change. So one that affects hundreds of thousands of links, or
+  paragraphs that hold some 80,000 with the slowest titles, may be refused as too large, and then
+  nothing is saved.
 - Making a paragraph private or deleting it is the exception. It takes effect at once. If many
   shared embeds lead to it, those who embed it are told a moment later, going by the embeds as they
   are then. Until that's done, deleting its note gets 409 `announcing`. "Many" is some 24,000 if 10
   members have notes and 4,400 if 100 do, or fewer by way of very long titles or renamed notes.
 - When the store's memory is full, a small reserve still lets me delete a paragraph, or make it private if its
-  text doesn't grow.
+  text doesn't grow. When the disk is full, those get 507 too, and the paragraph stays shared.

@@ -107,7 +107,8 @@ that a request is accepted.
   notice. At every depth of embedding, only such paragraphs are expanded, and a private one gets the
   same status as a missing one.
 - No paragraph is expanded inside itself. An embed gets the status `looped` exactly when it repeats
-  one above it, and expansion always ends.
+  one above it, and expansion always ends. That an embed is `too_long` only when the reply is full is
+  only tested.
 - A link is `waiting` only while no note has its title.
 - A notice's sentence is one unbroken piece of the linking paragraph, and holds the whole link or
   embed, brackets and all. That it's no longer or shorter than the sentence is only tested.
@@ -145,12 +146,15 @@ have to mend the saved notices. These rest on them:
   inbox and the waiting list is compared with a plain model.
 - That no reply, count or inbox gives away that a private paragraph exists. Scenes are run in two
   worlds that differ in adding, editing or deleting one, in making one private or deleting it, and in
-  creating, renaming or deleting a note that has one. Random steps are compared in the same way.
+  creating, renaming or deleting a note that has one. Random steps are compared in the same way,
+  including whether notices are sent at once or by a job.
 - Signing in, writes at the same time, and that a change and its notices survive a crash together.
+- That an inbox keeps at most 20,000 notices of one author's changes. That's checked on every write.
+- That each list's pages add up to the whole list.
 - The quotas, and each route with the most work that one member can give it (test/largest.py).
 - That a write that's refused as too large saves nothing. And that an author can make private or
   delete a paragraph that 600,000 others embed, whose members are all told, even after a crash
-  (test/crowd.py).
+  (test/crowd.py). test/private_crowd.py makes one private that 240,000 private embeds lead to.
 
-Nothing checks what timing gives away, or the limits in NOTES.md's open question. That a full store's
+Nothing checks what timing gives away, or the limits in NOTES.md's open questions. That a full store's
 reserve lets a paragraph be made private was only tried by hand.
