@@ -152,9 +152,10 @@ have to mend the saved notices. These rest on them:
 - That an inbox keeps at most 20,000 notices of one author's changes. That's checked on every write.
 - That each list's pages add up to the whole list.
 - The quotas, and each route with the most work that one member can give it (test/largest.py).
-- That a write that's refused as too large saves nothing. And that an author can make private or
-  delete a paragraph that 600,000 others embed, whose members are all told, even after a crash
-  (test/crowd.py). test/private_crowd.py makes one private that 240,000 private embeds lead to.
+- That a write that's refused as too large leaves its note and every inbox as they were. And that an
+  author can make private or delete a paragraph that 600,000 others embed, whose members are all told,
+  even after a crash (test/crowd.py). test/private_crowd.py makes one private that 240,000 private
+  embeds lead to.
 
 Nothing checks what timing gives away, or the limits in NOTES.md's open questions. That a full store's
 reserve lets a paragraph be made private was only tried by hand.

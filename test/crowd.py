@@ -4,57 +4,87 @@ import time
 
 from driver import MAX_REFERENCES, Member, running_server, timed
 
-CROWD = 30  # With full quotas, about 27 use up a request's memory.
+# With full quotas, about 27 members use up a request's memory. But that cap is loose, and a request
+# may finish with up to three times as much. So the crowd grows until the writes are refused.
+CROWD_SIZES = [30, 45, 65, 100]
 
 
 def reconnect(members):
+    """The server may have dropped their connections as idle."""
     for member in members:
         member.connection.close()
 
 
-def changes(member):
+def vanished(member):
     events = [notice["event"] for notice in member.call("GET", "/inbox")["notices"]]
-    return [(event["paragraph"], event["how"]) for event in events]
+    return [f"/notes/{event['note']['id']}" for event in events if event.get("how") == "vanished"]
 
 
 def wait_until_told(members, expected):
     deadline = time.monotonic() + 120
-    while not changes(members[0]) == expected:
-        assert time.monotonic() < deadline, changes(members[0])
+    while not vanished(members[0]) == expected:
+        assert time.monotonic() < deadline, vanished(members[0])
         time.sleep(0.1)
-    assert all(changes(member) == expected for member in members)
+    reconnect(members)
+    assert all(vanished(member) == expected for member in members)
 
 
-def expect_too_large(member, method, path, body=None):
-    """It gets 413 if it runs out of memory first, and 422 if it runs out of time."""
-    status, reply = member.send(method, path, body)
+def add_embedder(crowd):
+    n = len(crowd)
+    crowd.append(Member(f"embedder{n}"))
+    for i in range(MAX_REFERENCES // 200):
+        crowd[n].create(f"Quotes {n} {i}", ["![[Hub#p0]]"] * 200)
+
+
+def is_refused(author, others, note, method, path, body=None):
+    """Sends a write, which has to be either saved, or refused as too large with nothing saved."""
+
+    def seen():
+        reconnect([author] + others)
+        return author.send("GET", note), [it.call("GET", "/inbox") for it in [author] + others]
+
+    note_before, inboxes_before = seen()
+    status, reply = author.send(method, path, body)
+    note_after, inboxes_after = seen()
+    print(f"{status} for {method}, with a crowd of {len(others)}", flush=True)
+    if status == 204:
+        assert note_after != note_before
+        assert all(after != before for after, before in zip(inboxes_after[1:], inboxes_before[1:]))
+        return False
+
+    # It gets 413 if it runs out of memory first, and 422 if it runs out of time.
     assert status in (413, 422), (status, reply)
+    assert (note_after, inboxes_after) == (note_before, inboxes_before)
+    return True
 
 
 with running_server():
-    ann, crowd = Member("author"), [Member(f"embedder{n}") for n in range(CROWD)]
-    root = ann.create("Root", ["secret", "![[Root#p0]]"])
-    for n, member in enumerate(crowd):
-        reconnect([member])
-        for i in range(MAX_REFERENCES // 200):
-            member.create(f"Quotes {n} {i}", ["![[Root#p1]]"] * 200)
-    reconnect([ann] + crowd)
+    # Each size has a note of its own, in case its deletion is accepted.
+    ann, crowd = Member("author"), []
+    roots = [ann.create(f"Root {size}", ["secret"]) for size in CROWD_SIZES]
+    hub = ann.create("Hub", ["".join(f"![[Root {size}#p0]]" for size in CROWD_SIZES)])
 
-    # A write that's refused as too large saves nothing.
-    before = ann.call("GET", root), ann.call("GET", "/inbox")
-    expect_too_large(ann, "PUT", f"{root}/paragraphs/p0", {"text": "edited", "private": False})
-    expect_too_large(ann, "DELETE", root)
-    assert (ann.call("GET", root), ann.call("GET", "/inbox")) == before
-    wait_until_told(crowd, [])
+    # The link's notice is delivered before the work that's too large, so it has to be taken back.
+    edit = {"text": "See [[Quotes 0 0]].", "private": False}
+    for size, root in zip(CROWD_SIZES, roots):
+        while len(crowd) < size:
+            add_embedder(crowd)
+        writes = [("PUT", f"{root}/paragraphs/p0", edit), ("DELETE", root)]
+        if all(is_refused(ann, crowd, root, *write) for write in writes):
+            break
+    else:
+        raise AssertionError("no crowd was large enough to get both writes refused")
 
+    earlier = vanished(crowd[0])
     timed("make it private", lambda: ann.write(root, "p0", "secret", private=True))
     assert "secret" not in str(crowd[0].call("GET", root))
-    timed("tell the crowd", lambda: wait_until_told(crowd, [("p0", "vanished")]))
+    timed("tell the crowd", lambda: wait_until_told(crowd, [root] + earlier))
 
     # The server is killed before its job can finish.
-    timed("delete the other", lambda: ann.call("DELETE", f"{root}/paragraphs/p1"))
+    reconnect([ann])
+    timed("delete the other", lambda: ann.call("DELETE", f"{hub}/paragraphs/p0"))
 
 with running_server():
     reconnect(crowd)
-    assert crowd[0].call("GET", root)["paragraphs"] == []
-    timed("tell the crowd", lambda: wait_until_told(crowd, [("p1", "vanished"), ("p0", "vanished")]))
+    assert crowd[0].call("GET", hub)["paragraphs"] == []
+    timed("tell the crowd", lambda: wait_until_told(crowd, [hub, root] + earlier))
