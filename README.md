@@ -118,7 +118,8 @@ that a request is accepted.
   the privacy that it was given.
 - A note or a paragraph that's deleted is gone. Writing or deleting one paragraph changes no other.
 - After a rename, every title that led to a note still leads to it.
-- Making a paragraph private with the same text, or deleting it, asks to use a full store's reserve.
+- Making a paragraph private with a text that's no longer, or deleting it, asks to use a full store's
+  reserve. That the store then accepts it is only tested (test/full_memory.py).
 
 **For every route and job,** and also checked on every write:
 - Nobody changes someone else's note or its paragraphs, or gives it a title.
@@ -157,5 +158,4 @@ have to mend the saved notices. These rest on them:
   even after a crash (test/crowd.py). test/private_crowd.py makes one private that 240,000 private
   embeds lead to.
 
-Nothing checks what timing gives away, or the limits in NOTES.md's open questions. That a full store's
-reserve lets a paragraph be made private was only tried by hand.
+Nothing checks what timing gives away, or the limits in NOTES.md's open questions.

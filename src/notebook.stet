@@ -171,8 +171,11 @@ pub fn put_paragraph(edit state: State, edit tx: Tx, id: Str, draft: Draft, befo
     tells_nobody(old state, state)
   }
 
-  // Making a paragraph private, with the text that it had, may use a full store's reserve.
-  claim if succeeds and draft.private and (old state).shared_text(target) == draft.text {
+  // Making a paragraph private may use a full store's reserve, if its text doesn't grow.
+  claim if succeeds
+      and draft.private
+      and (old state).shared_text(target) is some(was)
+      and draft.text.size <= was.size {
     Tx.allow_when_full called
   }
 

@@ -45,9 +45,10 @@ def timed(label, action):
 
 
 @contextlib.contextmanager
-def running_server():
+def running_server(**settings):
     """It's killed at the end, and the next one starts on the same data."""
-    server = subprocess.Popen([os.environ["PROGRAM"]], stdout=subprocess.PIPE, stderr=open("log", "a"))
+    env = {**os.environ, **settings}
+    server = subprocess.Popen([env["PROGRAM"]], stdout=subprocess.PIPE, stderr=open("log", "a"), env=env)
     try:
         assert server.stdout.readline(), "the server didn't start"
         yield

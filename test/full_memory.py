@@ -1,0 +1,45 @@
+#!/usr/bin/env python3
+"""Fills the store's memory, and then has an author take her paragraphs back."""
+import itertools
+
+from driver import Member, running_server
+
+numbers = itertools.count()
+
+
+def fill(member):
+    """Adds smaller and smaller notes, until there's no room for even an empty one."""
+    for count in (200, 20, 2, 0):
+        paragraphs = [{"name": f"p{i}", "text": "x" * 8_000, "private": True} for i in range(count)]
+        status = 201
+        while status == 201:
+            note = {"title": f"Filler {next(numbers)}", "paragraphs": paragraphs}
+            status, reply = member.send("POST", "/notes", note)
+    assert status == 507, (status, reply)
+
+
+with running_server(STET_MEMORY="512M"):
+    ann, bo = Member("ann"), Member("bo")
+    plans = [ann.create(f"Plan {n}", ["Ship in May."] * 4) for n in range(10)]
+    bo.create("Reply", [f"![[Plan {n}#p{i}]]" for n in range(10) for i in range(4)])
+
+    # The server sometimes frees a little memory, so a round only counts if it's full at the end.
+    for plan in plans:
+        fill(bo)
+        for member in (ann, bo):
+            member.connection.close()  # The server may have dropped it as idle.
+
+        # Bo's notices take more room than these free.
+        told = bo.call("GET", "/inbox")["unread"]
+        ann.write(plan, "p0", "Ship.", private=True, status=204)
+        ann.write(plan, "p1", "Ship in May.", private=True, status=204)
+        ann.call("DELETE", f"{plan}/paragraphs/p2", status=204)
+        assert ann.call("GET", f"{plan}/paragraphs/p0")["source"] == "Ship."
+        assert [it["name"] for it in bo.call("GET", plan)["paragraphs"]] == ["p3"]
+        assert bo.call("GET", "/inbox")["unread"] == told + 3
+
+        longer = {"text": "Ship in June.", "private": True}
+        if ann.send("PUT", f"{plan}/paragraphs/p3", longer)[0] == 507:
+            break
+    else:
+        raise AssertionError("the memory never stayed full")
