@@ -1,23 +1,12 @@
 # Notes
 
 ## Open questions
-- Should a member be able to make more accounts, and should someone be able to remove one? Today
-  whoever knows `JOIN_CODE` can make any number, and someone who leaves the team keeps their access.
-  The alternative is an administrator who invites and removes members. That would also put the next
-  two out of one person's reach.
-- Does rule 1 have to hold at the server's limits too? A write visits others' private links and
-  embeds, so they count toward its time, and toward its being refused as too large. Someone with about
-  27 accounts could go right up to the limit on memory, and might learn that a private paragraph refers
-  to a title that they guessed. The alternative is to tell private embedders only later, by a job.
-- May a crowd's links stop someone from creating, renaming, editing or deleting a note? Today a write
-  and its notices are one change. One member's slowest links hold up all writers for over a second,
-  and four members' get the write refused. The alternative is to send large sets of notices later.
-- May an inbox drop its oldest notice of an author's changes, once it has 20,000 of them? We do that
-  to keep rule 12. The alternatives are to let notices expire, or to let members delete them.
+None.
 
 ## Rules that must always hold
 1. Nobody but me sees my private paragraph, or can tell it from one that doesn't exist: not in my
-   note, not through an embed however deeply nested, and not in an inbox.
+   note, not through an embed however deeply nested, and not in an inbox. This needn't hold for
+   timing, or for a refusal at the server's limits.
 2. Renaming my note never breaks a link to it, and never announces a link again.
 3. An embed loop is cut at the first repeat, and marked.
 4. A link to a note that doesn't exist yet connects when that note is created.

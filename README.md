@@ -97,6 +97,15 @@ before a space, even with `)` or an English quotation mark in between. There are
 The rule has limits. Any other abbreviation before a capital still ends a sentence, as in
 `the U.S. Navy`, and sentences that begin in lower case or with a digit run together.
 
+## Limits
+- Anyone who knows `JOIN_CODE` may make several accounts, and each has its own quotas.
+- A write visits others' private links and embeds. So its timing, or its refusal at the server's
+  limits, may give away that a private paragraph refers to a title. A refusal takes about 27 accounts.
+- A crowd's links may get a write refused as too large, unless it makes a paragraph private or deletes
+  one. One member's slowest links hold up all writers for over a second, and four members' get the
+  write refused.
+- An inbox keeps 20,000 notices of any one author's changes, and then drops the oldest, even if unread.
+
 ## What's proved
 The proofs take the store library's word for how its tables work. They also take the links that the
 parser finds, and which titles match, as given. Most are about calls that finish, so they don't say
@@ -158,4 +167,4 @@ have to mend the saved notices. These rest on them:
   even after a crash (test/crowd.py). test/private_crowd.py makes one private that 240,000 private
   embeds lead to.
 
-Nothing checks what timing gives away, or the limits in NOTES.md's open questions.
+Nothing checks what timing gives away, or a refusal at the server's limits.
