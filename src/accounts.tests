@@ -19,3 +19,35 @@ test "nobody can join with a name that mixes a look-alike letter into a word" wi
     for name in ["Анна", "Анна Smith", "José", "李明"] { expect try_join(name).status() == 200 }
   })
 }
+
+// The ends of each range, their neighbors and a few others, each marked by hand.
+table Letter    | text: Str   | is_a_to_z: Bool | is_greek_or_cyrillic: Bool {
+  small_a       | "a"         | true            | false
+  small_z       | "z"         | true            | false
+  capital_a     | "A"         | true            | false
+  capital_z     | "Z"         | true            | false
+  first_greek   | "\u{370}"   | false           | true
+  cyrillic_a    | "\u{430}"   | false           | true
+  last_cyrillic | "\u{52f}"   | false           | true
+  before_greek  | "李\u{36f}" | false           | false
+  armenian      | "\u{531}"   | false           | false
+  accented      | "é"         | false           | false
+  digit         | "7"         | false           | false
+  hyphen        | "-"         | false           | false
+  underscore    | "_"         | false           | false
+}
+
+test "a name is refused exactly if one of its words mixes the alphabets" with scenarios {
+  (lead, gap) = each(("", ""), ("Dr ", "-é"), ("", " "))
+  scenarios.run(main.main, () => {
+    for first in Letter.all {
+      for last in Letter.all {
+        both = [first, last]
+        is_mixed =
+          gap != " " and both.any(it => it.is_a_to_z) and both.any(it => it.is_greek_or_cyrillic)
+        name = "{lead}{first.text}{gap}{last.text} {Int(first)}.{Int(last)}"
+        expect try_join(name).status() == if is_mixed { 400 } else { 200 }
+      }
+    }
+  })
+}
