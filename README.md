@@ -39,6 +39,15 @@ as $bo /inbox                # the paragraph that he embedded has appeared
 as $bo '/lookup?title=reply' # "… It says: Ship in May."
 ```
 
+## Members
+Joining gets 400 `bad_name` if one word of the name, between spaces, has both a letter from a to z, in
+either case, and a Greek or Cyrillic character (U+0370 to U+052F). So nobody can join as "ann" with a
+Cyrillic а, and "Анна Smith" is fine. Members who already have such a name still log in.
+
+That rule doesn't stop every look-alike. It allows a word that's all Cyrillic or Greek, such as "Во"
+beside "Bo", one that mixes just those two or whose only Latin letters are accented, look-alikes from
+other scripts, and `l` for `I` or `0` for `O`.
+
 ## Routes
 Bodies are JSON, and a `?` marks what's optional. All but the first two routes and `GET /healthz`
 need `Authorization: Bearer TOKEN`.
@@ -158,6 +167,7 @@ have to mend the saved notices. These rest on them:
   worlds that differ in adding, editing or deleting one, in making one private or deleting it, and in
   creating, renaming or deleting a note that has one. Random steps are compared in the same way,
   including whether notices are sent at once or by a job.
+- Which names may join.
 - Signing in, writes at the same time, and that a change and its notices survive a crash together.
 - That an inbox keeps at most 20,000 notices of one author's changes. That's checked on every write.
 - That each list's pages add up to the whole list.

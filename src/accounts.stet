@@ -2,6 +2,7 @@
 import error
 import settings
 import sha256
+import unicode
 import server/account
 import server/http { Anyone, NoLimit, Request, Response, SignedIn }
 import server/members
@@ -34,7 +35,20 @@ fn join(_: Anyone<Joins>, request: Request) -> Response {
     }
   }
 
+  if unicode.words(account.text_in(request, "name")).any(mixes_alphabets) {
+    fail error.bad_request(
+      "A word in a name can't mix a to z with Greek or Cyrillic.",
+      code: "bad_name",
+    )
+  }
+
   members.sign_up_by_name(request, database)
+}
+
+// Many Greek and Cyrillic letters look like Latin ones, so such a word could pass for another.
+fn mixes_alphabets(word: Str) -> Bool {
+  word.chars.any(c => c is 'a'..='z' | 'A'..='Z')
+    and word.chars.any(c => c is '\u{370}'..='\u{52f}')
 }
 
 // server/members limits this itself.

@@ -1,7 +1,10 @@
 // These tests run the real server on a simulated network, disk and clock.
 import json
+import server/rules
+import server/saved_state
 import server/scenarios { Reply, anonymous }
 import ./main
+import ./team
 
 fn try_join(name: Str) -> Reply {
   anonymous()
@@ -49,5 +52,28 @@ test "a name is refused exactly if one of its words mixes the alphabets" with sc
         expect try_join(name).status() == if is_mixed { 400 } else { 200 }
       }
     }
+  })
+}
+
+// An earlier release let this member join.
+fn add_mixed_name() {
+  with saved_state.Store = database.open() {
+    hash = members.hash_password("\u{430}nn password", database)
+    database.change(rules.no_caller(), (_, tx) => {
+      _ = members.add_account(edit tx, "\u{430}nn", hash, database)
+    })
+
+    database.close()
+  }
+}
+
+fn main_with_mixed_name() -> u8 {
+  add_mixed_name() catch _ { return 1 }
+  main.main()
+}
+
+test "a member who already has a mixed name still logs in" with scenarios {
+  scenarios.run(main_with_mixed_name, () => {
+    expect team.log_in("\u{430}nn").get("/notes").status() == 200
   })
 }
