@@ -2,9 +2,9 @@
 import json
 import server/rules
 import server/saved_state
-import server/scenarios { Reply, anonymous }
+import server/scenarios { Reply, anonymous, run_command, send_sigterm, start }
 import ./main
-import ./team
+import ./team { create, sign_up, try_create, write }
 
 fn try_join(name: Str) -> Reply {
   anonymous()
@@ -75,5 +75,54 @@ fn main_with_mixed_name() -> u8 {
 test "a member who already has a mixed name still logs in" with scenarios {
   scenarios.run(main_with_mixed_name, () => {
     expect team.log_in("\u{430}nn").get("/notes").status() == 200
+  })
+}
+
+fn try_log_in(name: Str, password: Str) -> Reply {
+  anonymous().post("/login", json.object().put("name", name).put("password", password).finish())
+}
+
+test "a former member is shut out while they're listed, and their notes go on working"
+    with scenarios {
+  scenarios.run(main.main, () => {
+    (ann, bo) = (sign_up("ann"), sign_up("bo"))
+    (plan, log) = (create(ann, "Plan"), create(bo, "Log"))
+    write(bo, log, "a", "Shipped.")
+    write(bo, log, "b", "I quit.", is_private: true)
+    write(ann, plan, "quote", "![[Log#a]] ![[Log#b]]")
+
+    start([`FORMER_MEMBERS=["Bo"]`])
+    expect bo.get("/notes").status() == 401 and bo.get("/inbox").status() == 401
+    expect try_create(bo, "Farewell").status() == 401
+    refused = try_log_in("bo", "bo password")
+    expect refused.status() == 401 and refused.text_at("error") == "bad_password"
+    expect try_join("bo").status() == 409 and try_create(ann, "Log").status() == 409
+    expect ann.get(plan).text_at("paragraphs.0.text") == "Shipped. ![[Log#b]] (unavailable)"
+    expect ann.get(log).int_at("paragraphs.size") == 1
+    write(ann, plan, "link", "See [[Log]].")
+
+    start([each("FORMER_MEMBERS=", "FORMER_MEMBERS=[]")])
+    expect team.log_in("bo").get("/inbox").text_at("notices.0.event.sentence") == "See [[Log]]."
+  })
+}
+
+test "the server doesn't start if the list is malformed, or names a stranger" with scenarios {
+  scenarios.run(main.main, () => {
+    _ = sign_up("bo")
+    send_sigterm()
+    for (list, reason) in [
+      (`["bob"]`, "bob isn't a member"),
+      (`["bo","bob"]`, "bob isn't a member"),
+      (`[""]`, "isn't a member"),
+      ("bo", "JSON list"),
+      (`"bo"`, "JSON list"),
+      (`["bo",1]`, "JSON list"),
+      (`["bo"`, "JSON list"),
+      ("null", "JSON list"),
+    ] {
+      ended = run_command("FORMER_MEMBERS='{list}'")
+      expect ended.exit_code == 2
+      expect ended.stderr.contains("FORMER_MEMBERS") and ended.stderr.contains(reason)
+    }
   })
 }
