@@ -2,7 +2,9 @@
 import json
 import server/rules
 import server/saved_state
-import server/scenarios { Reply, anonymous, run_command, send_sigterm, start }
+import server/scenarios {
+  Reply, anonymous, fill_in_path, run_command, send_sigterm, served_routes, start,
+}
 import ./main
 import ./team { create, sign_up, try_create, write }
 
@@ -125,4 +127,55 @@ test "the server doesn't start if the list is malformed, or names a stranger" wi
       expect ended.stderr.contains("FORMER_MEMBERS") and ended.stderr.contains(reason)
     }
   })
+}
+
+const public_routes: List<Text> = ["POST /join", "POST /login", "GET /healthz"]
+
+// This finds the routes by itself, so it covers any that's added.
+test "no token of a former member reads or changes anything, by any route" with scenarios {
+  scenarios.run(main.main, () => {
+    (ann, bo, cy) = (sign_up("ann"), sign_up("bo"), sign_up("cy"))
+    repeater = team.log_in("bo").with_header("idempotency-key", "log")
+    id = try_create(repeater, "Log").text_at("id")
+    write(bo, "/notes/{id}", "a", "Shipped.")
+    before = ann.get("/notes/{id}").body
+
+    start([`FORMER_MEMBERS=["bo","cy"]`])
+    routes = served_routes().filter(((method, path)) => not public_routes.has("{method} {path}"))
+    expect routes.size >= 13
+    for (method, pattern) in routes {
+      body = if method is "POST" | "PUT" { `{"title":"Log"}` } else { "" }
+      for path in fill_in_path(pattern, [id, "a"]) {
+        for former in [bo, repeater, cy] { expect former.call(method, path, body).status() == 401 }
+      }
+    }
+
+    expect ann.get("/notes/{id}").body == before
+  })
+}
+
+test "any spelling that logs a member in can list them, and none logs them in then" with scenarios {
+  spellings = each(
+    ["Bo", "bO", " bo "],
+    ["Jos\u{e9}", "JOSE\u{301}", "jos\u{e9}\t"],
+    ["Анна Smith", "анна smith", "АННА SMITH"],
+    ["bo@example.com", "Bo@Example.com", " bo@example.com"],
+  )
+  scenarios.run(main.main, () => {
+    member = anonymous().with_login(try_join(spellings[0]))
+    for name in spellings { expect try_log_in(name, "a long password").status() == 200 }
+    for listed in spellings {
+      start(["FORMER_MEMBERS=[{json.quote(listed)}]"])
+      expect member.get("/notes").status() == 401
+      for name in spellings {
+        (right, wrong) = (try_log_in(name, "a long password"), try_log_in(name, "a wrong one"))
+        expect right.status() == 401 and right.body == wrong.body
+        expect undated_headers(right) == undated_headers(wrong)
+      }
+    }
+  })
+}
+
+fn undated_headers(reply: Reply) -> List<Str> {
+  reply.header_text.lines().filter(line => not line.starts_with("date:"))
 }
