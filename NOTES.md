@@ -21,10 +21,11 @@ None.
     its number, and stays read if I've read it.
 11. However many others embed my paragraph, I can make it private or delete it.
 12. What one member can make the server store is bounded, including in others' inboxes.
+13. While I'm listed as a former member, I can read nothing and change nothing, by any route or token.
 
 ## Other rules
-- Whoever knows the server's `JOIN_CODE` may sign up, or anyone if it has none. Nobody can leave or
-  be removed.
+- Whoever knows the server's `JOIN_CODE` may sign up, or anyone if it has none.
+- An empty `FORMER_MEMBERS` lists nobody. Once a member is off the list, their unexpired tokens work again.
 - An author sees their own private paragraph through embeds too. Titles are never private, since
   anyone can link to one.
 - A title has 1 to 200 characters on one line, without `[`, `]` or `#`. Titles match whatever their

@@ -40,7 +40,18 @@ as $bo '/lookup?title=reply' # "… It says: Ship in May."
 ```
 
 ## Members
-Joining gets 400 `bad_name` if one word of the name, between spaces, has both a letter from a to z, in
+**When someone leaves the team,** list them in `FORMER_MEMBERS` and restart the server. **Change
+`JOIN_CODE` too,** or they can join again under another name. List every account that they've made.
+
+    FORMER_MEMBERS='["bo", "Cy Lee"]' JOIN_CODE='a new secret' tmp/main
+
+The setting is a JSON list of names, which match as they do at login. If it's malformed, or names
+someone who isn't a member, the server says so and doesn't start. While a member is listed, all their
+tokens get 401, and logging in gets the same reply as a wrong password. Their name stays taken, their
+notes, titles and inbox work as before, and their private paragraphs stay private. Once they're off the
+list, they can log in again.
+
+**Joining** gets 400 `bad_name` if one word of the name, between spaces, has both a letter from a to z, in
 either case, and a Greek or Cyrillic character (U+0370 to U+052F). So nobody can join as "ann" with a
 Cyrillic а, and "Анна Smith" is fine. Members who already have such a name still log in.
 
@@ -119,6 +130,10 @@ The rule has limits. Any other abbreviation before a capital still ends a senten
 The proofs take the store library's word for how its tables work. They also take the links that the
 parser finds, and which titles match, as given. Most are about calls that finish, so they don't say
 that a request is accepted.
+
+**Signing in**
+- No token signs in a member who was found in `FORMER_MEMBERS`. Finding them by name, refusing their
+  login, and that each route asks who's calling, are only tested.
 
 **Reading**
 - A paragraph's text is given out for a reader only if it's shared or theirs, in a note or in a

@@ -113,9 +113,9 @@ test "the server doesn't start if the list is malformed, or names a stranger" wi
     _ = sign_up("bo")
     send_sigterm()
     for (list, reason) in [
-      (`["bob"]`, "bob isn't a member"),
-      (`["bo","bob"]`, "bob isn't a member"),
-      (`[""]`, "isn't a member"),
+      (`["bob"]`, "no member is named bob"),
+      (`["bo","bob"]`, "no member is named bob"),
+      (`[""]`, "no member is named"),
       ("bo", "JSON list"),
       (`"bo"`, "JSON list"),
       (`["bo",1]`, "JSON list"),

@@ -1,12 +1,12 @@
 // A team's notebook, which tells authors when others link to or embed their paragraphs.
 
 import cores
+import net
 import settings
 import system
 import server/auth
 import server/config
 import server/http
-import server/members
 import server/saved_state
 import ./accounts
 import ./inbox
@@ -25,7 +25,7 @@ fn add_routes(edit router: http.Router<Text>) {
 }
 
 fn sign_in(request: http.SignInRequest) -> auth.SignIn<Text> {
-  members.identify_caller(request, database.members())
+  accounts.identify(request, settings.Given<accounts.Team>.get())
 }
 
 // HOSTS lists the names that the server answers to, and DATA is the folder for its data.
@@ -33,7 +33,8 @@ fn main() {
   system.private_file_modes()  // so that this machine's other users can't read what it saves
   host = settings.host("HOST") else "127.0.0.1"
   port = settings.port("PORT") else 8080
-  team = accounts.Team { join_code: settings.secret("JOIN_CODE") }
+  join_code = settings.secret("JOIN_CODE")
+  former_names = accounts.read_former_names()
 
   http_config = http.Config {
     max_body: 65_536,
@@ -42,7 +43,14 @@ fn main() {
 
   // Check the settings first, since opening the data may upgrade it, and that can't be undone.
   http_config.validate(host)
-  with settings.Given = settings.give(team), saved_state.Store = database.open() {
+  with saved_state.Store = database.open() {
+    team = accounts.Team { join_code, former_ids: accounts.find_former_ids(former_names) }
+    serve(host, port, http_config, team)
+  }
+}
+
+fn serve(host: net.Host, port: net.Port, http_config: http.Config, team: accounts.Team) {
+  with settings.Given = settings.give(team) {
     // Up to four cores serve requests. They share what's provided above, and each has its own
     // copy of anything that's created inside this call.
     cores.each(config.core_count(port), _ => {
