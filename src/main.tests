@@ -55,6 +55,40 @@ test "a note is found by each title that it has had, and no other note can take 
   })
 }
 
+test "a link connects whichever apostrophe it was typed with" with scenarios {
+  with_server(() => {
+    (ann, bo) = (sign_up("ann"), sign_up("bo"))
+    (_, reply) = (create(ann, "Ann's budget"), create(bo, "Reply"))
+    write(bo, reply, "a", "See [[Ann’s budget]].")
+    expect bo.get(reply).text_at("paragraphs.0.parts.1.status") == "connected"
+    expect ann.get("/inbox").int_at("notices.size") == 1
+    expect ann.get("/inbox").text_at("notices.0.event.sentence") == "See [[Ann’s budget]]."
+    for title in ["Ann's budget", "Ann’s budget"] {
+      expect bo.get("/lookup?title={title.percent_encode()}").text_at("title") == "Ann's budget"
+    }
+
+    taken = try_create(bo, "Ann’s budget")
+    expect taken.status() == 409 and taken.text_at("error") == "title_taken"
+  })
+}
+
+test "an invisible character doesn't make another title, or a title by itself" with scenarios {
+  with_server(() => {
+    ann = sign_up("ann")
+    plan = create(ann, "Plan")
+    expect try_create(ann, "Pl\u{ad}an").status() == 409
+    write(ann, plan, "a", "[[Plan\u{200b}]]")
+    expect ann.get(plan).text_at("paragraphs.0.parts.0.status") == "connected"
+    for blank in ["\u{200b} ", "\u{ad}", "\u{2060}\u{a0}\u{feff}"] {
+      refused = try_create(ann, blank)
+      expect refused.status() == 400 and refused.text_at("field") == "title"
+      expect rename(ann, plan, blank) == 400
+    }
+
+    for title in ["Q3 - goals", "Q3 – goals"] { expect try_create(ann, title).status() == 201 }
+  })
+}
+
 test "notes are listed by title, a page at a time" with scenarios {
   with_server(() => {
     ann = sign_up("ann")
