@@ -9,8 +9,18 @@ import ./waiting { Waiting }
 
 // There are few of each, so that steps often meet.
 pub type Member = ann | bo | cy
-pub type Word = red | green | blue | gold
 pub type Slot = p | q
+
+// The titles. Those with the same rank match, and lists are in the order of the ranks.
+pub table Word | text: Str       | rank: Int {
+  blue         | "blue"          | 0
+  gold         | "gold"          | 1
+  soft_gold    | "go\u{ad}ld"    | 1
+  green        | "green"         | 2
+  red          | "red's"         | 3
+  curly_red    | "red’s"         | 3
+  turned_red   | "red‘s\u{200b}" | 3
+}
 
 pub type Piece = words | sentence_end | link(Word) | link_to(Word, Slot) | embed(Word, Slot)
 pub data Body { pieces: List<Piece>, is_private: Bool }
@@ -21,9 +31,9 @@ fn Piece.written(self) -> Text {
   match self {
     :words => "words"
     :sentence_end => "? "
-    :link(word) => "[[{word.name}]]"
-    :link_to(word, slot) => "[[{word.name}#{slot.name}]]"
-    :embed(word, slot) => "![[{word.name}#{slot.name}]]"
+    :link(word) => "[[{word.text}]]"
+    :link_to(word, slot) => "[[{word.text}#{slot.name}]]"
+    :embed(word, slot) => "![[{word.text}#{slot.name}]]"
   }
 }
 
@@ -50,8 +60,10 @@ fn Body.sentence(self, at: Int) -> Text {
   sentence + ">"
 }
 
+pub fn Note.has_title(self, word: Word) -> Bool { @titles.any(it => it.rank == word.rank) }
+
 pub fn Model.find(self, word: Word) -> Note? {
-  try @notes.first_where(note => note.titles.has(word))
+  try @notes.first_where(note => note.has_title(word))
 }
 
 fn Note.body_for(self, reader: Member, slot: Slot) -> Body? {
@@ -90,8 +102,10 @@ fn Model.render(
   text + ">"
 }
 
+fn Note.title(self) -> Word { @titles[@titles.size - 1] }
+
 fn Note.summary(self) -> Summary {
-  Summary { id: @id, title: @titles[@titles.size - 1].name, author: @author.name }
+  Summary { id: @id, title: @title().text, author: @author.name }
 }
 
 fn Note.place(self, slot: Slot) -> Place { Place { note: @summary(), paragraph: slot.name } }
@@ -149,28 +163,31 @@ pub fn Model.note_view(self, reader: Member, note: Note) -> NoteView {
   }
 
   Summary { id, title, author } = note.summary()
-  old_words = Word.all.filter(word => note.titles.has(word) and word.name != title)
-  old_titles: List<Text> = old_words.map(word => copy word.name).sorted()
+  var old_words = note.titles.filter(it => it.rank != note.title().rank).sorted_by(it => it.rank)
+  old_words.dedup_by(it => it.rank)
+  old_titles: List<Text> = old_words.map(word => copy word.text)
   NoteView { id, title, old_titles, author, paragraphs }
 }
 
 pub fn Model.waiting_for(self, reader: Member) -> List<Waiting> {
   var waiting = List<Waiting>()
-  for word in Word.all.filter(it => @find(it) is none) {
-    var sources = List<Place>()
+  for rank in Set.of(Word.all.filter(it => @find(it) is none).map(it => it.rank)) {
+    var sources = List<Place>(), spellings = List<Word>()
     for note in @notes.sorted_by(it => it.id) {
       for slot in Slot.all {
         body = note.body_for(reader, slot) else continue
-        if body.pieces.any(piece => piece.target()?.0 == word) { sources.push(note.place(slot)) }
+        words = body.pieces.filter_map(piece => piece.target()?.0)
+        spellings.push(words.first_where(it => it.rank == rank) else continue)
+        sources.push(note.place(slot))
       }
     }
 
     if not sources.is_empty() {
-      waiting.push(Waiting { title: word.name, count: sources.size, sources })
+      waiting.push(Waiting { title: spellings[0].text, count: sources.size, sources })
     }
   }
 
-  waiting.sorted_by(it => it.title)
+  waiting
 }
 
 // A note's id, and a slot in it.

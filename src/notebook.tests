@@ -15,7 +15,11 @@ type Step =
   | remove_paragraph(Word, Slot)
   | remove(Word)
 
-fn any_word() -> Word { Word.all[Sim.below(Word.all.size)] }
+fn any_word() -> Word {
+  rank = Sim.below(4)
+  spellings = Word.all.filter(it => it.rank == rank)
+  spellings[Sim.below(spellings.size)]
+}
 
 fn any_slot() -> Slot { Slot.all[Sim.below(Slot.all.size)] }
 
@@ -55,7 +59,7 @@ fn take_step(edit state: State, edit plain: Model, step: Step, number: Int) -> T
   if step is :create(author, word, first, second) {
     (new_id, tx) = ("n{number}", in_step(number, author))
     drafts = [draft(:p, first), draft(:q, second)]
-    new = NewNote { title: word.name, paragraphs: copy drafts[..] }
+    new = NewNote { title: word.text, paragraphs: copy drafts[..] }
     if plain.find(word) is not none {
       var discarded = copy state
       expect create_note(edit discarded, tx, new_id, author.name, new) fails error.Error {
@@ -80,7 +84,7 @@ fn take_step(edit state: State, edit plain: Model, step: Step, number: Int) -> T
       | :remove(it) => it
   }
 
-  at = try plain.notes.find_where(note => note.titles.has(word))
+  at = try plain.notes.find_where(note => note.has_title(word))
   model.Note { id, author, .. } = copy plain.notes[at]
   var tx = in_step(number, author)
   match step {
@@ -88,11 +92,11 @@ fn take_step(edit state: State, edit plain: Model, step: Step, number: Int) -> T
     :rename(_, title) => {
       if plain.find(title) is some(holder) and holder.id != id {
         var discarded = copy state
-        expect rename_note(edit discarded, tx, id, title.name) fails error.Error { status: 409, .. }
+        expect rename_note(edit discarded, tx, id, title.text) fails error.Error { status: 409, .. }
         return none
       }
 
-      rename_note(edit state, tx, id, title.name)
+      rename_note(edit state, tx, id, title.text)
       plain.notes[at].titles.push(title)
     }
     :write(_, slot, body) => {
@@ -199,7 +203,7 @@ fn take_without_secrets(edit state: State, edit plain: Model, step: Step, number
     :create(:ann, word, first, second) if plain.find(word) is none => {
       var bodies = Map.of_pairs([(Slot.p, first), (Slot.q, second)])
       bodies.retain((_, body) => not body.is_private)
-      new = NewNote { title: word.name, paragraphs: bodies.map((slot, body) => draft(slot, body)) }
+      new = NewNote { title: word.text, paragraphs: bodies.map((slot, body) => draft(slot, body)) }
       create_note(edit state, in_step(number, :ann), "n{number}", "ann", new)
       plain.notes.push(model.Note { id: "n{number}", author: :ann, titles: [word], bodies })
     }
