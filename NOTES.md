@@ -22,15 +22,18 @@ None.
 11. However many others embed my paragraph, I can make it private or delete it.
 12. What one member can make the server store is bounded, including in others' inboxes.
 13. While I'm listed as a former member, I can read nothing and change nothing, by any route or token.
+14. A link that led to a note before an upgrade still leads to that note, and isn't announced again.
 
 ## Other rules
 - Whoever knows the server's `JOIN_CODE` may sign up, or anyone if it has none.
 - An empty `FORMER_MEMBERS` lists nobody. Once a member is off the list, their unexpired tokens work again.
 - An author sees their own private paragraph through embeds too. Titles are never private, since
   anyone can link to one.
-- A title has 1 to 200 characters on one line, without `[`, `]` or `#`. Titles match whatever their
-  case or spacing, and however their accents were typed. But Turkish `İ` and `ı` don't match `i` and
-  `I`. A title can't hold a tab, another control character or a mark of text direction.
+- A title has 1 to 200 characters on one line, without `[`, `]` or `#`. The invisible characters that
+  matching ignores still count toward that. Turkish `İ` and `ı` don't match `i` and `I`. A title can't
+  hold a tab, another control character or a mark of text direction.
+- A saved note whose title has only those invisible characters and spaces keeps it. All such titles
+  match each other, and a link to one is still a link.
 - A paragraph's name has 1 to 60 of `a-z`, `0-9`, `-` and `_`, and can't be changed. Its text has 1
   to 8,000 bytes.
 - Brackets that don't hold a valid title and name, or hold over 1,000 bytes, are plain text. So is

@@ -12,6 +12,12 @@ paragraph's text:
 | `[[Title#name]]` | link to one of its paragraphs |
 | `![[Title#name]]` | embed that paragraph, live, along with whatever it embeds |
 
+Titles match whatever their case or spacing, and however their accents were typed. `‘` and `’` count
+as `'`, `“` and `”` count as `"`, and the invisible U+00AD, U+200B, U+2060 and U+FEFF are ignored.
+Titles and text still show as typed. Creating or renaming a note gets 400 if the title has only those
+four characters and spaces. **Other look-alikes stay different,** such as `-` and `–`, a Latin and a
+Cyrillic a, and any other quotation mark or invisible character.
+
 ## Running it
 
     stet build
@@ -38,6 +44,15 @@ as $ann /inbox               # Bo's link, with "I doubt [[Plan]] will work.", an
 as $bo /inbox                # the paragraph that he embedded has appeared
 as $bo '/lookup?title=reply' # "… It says: Ship in May."
 ```
+
+### Upgrading
+Earlier releases told titles apart by those quotation marks and invisible characters. The first start
+on their data connects the waiting links and embeds that now match, and sends the notices that
+creating their note would. **Copy `DATA` first,** since an earlier release won't start on upgraded data.
+
+If two notes' titles, current or old, now match, the server names them, changes nothing and doesn't
+start. Run the previous release, and have one of the two notes deleted by its author. Renaming it won't
+do, as a note keeps its old titles. Two such titles of one note are fine, and become one.
 
 ## Members
 **When someone leaves the team,** list them in `FORMER_MEMBERS` and restart the server. **Change

@@ -8,4 +8,6 @@ limits src/main.stet
   may edit ($DATA or data) including $MORE_DATA
   nobody may use saved_state.Tx.skip_proof
   // These look into private paragraphs too.
-  only src/state may use src/paragraphs.Paragraph.references, src/paragraphs.Paragraph.weight
+  only src/state, src/upgrade may use src/paragraphs.Paragraph.references
+  only src/state may use src/paragraphs.Paragraph.weight
+  only src/main may use src/upgrade.stet

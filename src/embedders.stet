@@ -30,6 +30,31 @@ pub fn announce(
   }
 }
 
+// Announces that paragraphs have appeared, but only by way of the embeds that were waiting for
+// them. `waited` has the paragraphs with those embeds. Some may be private, so its order mustn't
+// show.
+pub fn announce_connected(edit state: State, now: Moment, waited: Map<Address, Set<Address>>) {
+  claim has_same_mentions((old state).notices, state.notices)
+
+  var graph = Graph {}
+  for (id, note) in state.notes.all().to_list() {
+    invariant has_same_mentions((old state).notices, state.notices)
+
+    targets = note.order
+      .map(name => Address { note: id, paragraph: name })
+      .filter(it => waited.has(it) and state.shared_text(it) is not none)
+    if targets.is_empty() { continue }
+
+    direct = graph.embedders_by_name(state, state.title_keys(id))
+    for target in targets {
+      invariant has_same_mentions((old state).notices, state.notices)
+
+      connected = direct[target.paragraph].filter(at => waited[target].has(graph.nodes[at].address))
+      tell(edit state, now, target, :appeared, graph.audience(state, connected))
+    }
+  }
+}
+
 pub fn audience_of(state: State, target: Address) -> Audience {
   var graph = Graph {}
   direct = graph.embedders_by_name(state, state.title_keys(target.note))

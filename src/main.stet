@@ -12,6 +12,7 @@ import ./accounts
 import ./inbox
 import ./notes
 import ./state { database }
+import ./upgrade
 import ./waiting
 import ./withdrawals
 
@@ -45,6 +46,7 @@ fn main() {
   http_config.validate(host)
   with saved_state.Store = database.open() {
     team = accounts.Team { join_code, former_ids: accounts.find_former_ids(former_names) }
+    upgrade.run()
     serve(host, port, http_config, team)
   }
 }

@@ -9,7 +9,7 @@ import ./notices { Mention, NoticeKey }
 import ./paragraphs { Paragraph, ParagraphText }
 import ./quotas
 import ./state { Address, Naming, Note, State }
-import ./titles { ParagraphName, Title }
+import ./titles { NewTitle, ParagraphName, Title }
 import ./validity {
   is_in_step, is_told_once, is_told_to_authors, is_made, Paragraphs, is_shared, is_valid,
   mention_in, tells_nobody, recipient, repeats_nothing, rows_have_notes, uses_titles,
@@ -18,7 +18,7 @@ import ./withdrawals
 
 // `private` has no default, so that nothing is shared by leaving it out.
 pub data Draft { name: ParagraphName, text: ParagraphText, private: Bool }
-pub data NewNote { title: Title, paragraphs: List<Draft> = [] }
+pub data NewNote { title: NewTitle, paragraphs: List<Draft> = [] }
 pub NewNote is json.Json
 
 // Whether the paragraph is stored with the draft's text, and is private exactly if the draft is.
@@ -64,7 +64,7 @@ pub fn create_note(edit state: State, tx: Tx, id: Str, author_name: Str, new: Ne
 }
 
 // The note keeps its old title too, so no link has to be rewritten.
-pub fn rename_note(edit state: State, tx: Tx, id: Str, title: Title) {
+pub fn rename_note(edit state: State, tx: Tx, id: Str, title: NewTitle) {
   claim if succeeds and is_valid(old state) { is_valid(state) }
   claim if succeeds { state.notes.row(id)?.title == title }
   claim if succeeds { state.titles.row(titles.key(title))?.note == id }

@@ -10,7 +10,7 @@ import ./notebook { Draft, NewNote }
 import ./pages { Wanted }
 import ./paragraphs { ParagraphText }
 import ./state { Address, database }
-import ./titles { ParagraphName, Title }
+import ./titles { NewTitle, ParagraphName, Title }
 import ./views { NoteView, ParagraphView, Summary }
 
 pub fn add_routes(edit router: http.Router<Text>) {
@@ -79,9 +79,9 @@ fn remove(caller: SignedIn<Text>, request: Request, id: Str) -> Response {
   })
 }
 
-data NewTitle is Json { title: Title }
+data Rename is Json { title: NewTitle }
 
-fn rename(caller: SignedIn<Text>, request: Request, id: Str, new: NewTitle) -> Response {
+fn rename(caller: SignedIn<Text>, request: Request, id: Str, new: Rename) -> Response {
   database.write(request, caller, (state, tx) => {
     notebook.rename_note(edit state, tx, id, new.title)
     http.empty(204)

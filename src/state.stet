@@ -75,11 +75,19 @@ pub type State {
   pub notices: store.Table<NoticeKey, Notice, store.InMemory, NoticeIndexes> = store.Table(),
   // By member.
   pub inboxes: store.Table<Text, Inbox> = store.Table(),
+  // When each upgrade was made, by name. An earlier release starts only while this is empty. A
+  // field that isn't a table would shut it out as soon as the store was opened.
+  pub upgrades: store.Table<Text, Moment> = store.Table(),
 }
 
 pub State is store.Tables
 
 pub const database = saved_state.Database<State>.new()
+
+// The name of the upgrade in src/upgrade.stet.
+pub const title_upgrade = "look-alike titles"
+
+pub fn State.is_upgraded(self) -> Bool { @upgrades.has(title_upgrade) }
 
 // Returns the id of the note that has, or once had, the title with this key.
 pub fn State.resolve(self, title_key: Str) -> Text? { @titles.get(title_key)?.note }
@@ -138,7 +146,20 @@ pub State is saved_state.Stored {
   // This runs after every change, whichever route made it. If a rule is broken, nothing is saved.
   fn rules(before: State, after: State, edit tx: Tx) {
     // A new table won't compile until it's listed here.
-    State { notes, titles: namings, paragraphs: texts, notices: told, inboxes } = after
+    State { notes, titles: namings, paragraphs: texts, notices: told, inboxes, upgrades } = after
+
+    upgrades_stay = upgrades.all_old_rows(before.upgrades, _ => false)
+    kept_upgrades_stay = tx.keeps_rule("the data is upgraded only once", upgrades_stay)
+    proved require kept_upgrades_stay
+
+    // The upgrade moves everyone's titles to new keys, so it has this rule in place of the two on
+    // titles.
+    is_upgrade = after.is_upgraded() and not before.is_upgraded()
+    titles_only_move = not is_upgrade or namings.all_changes(before.titles, (key, was, _) => {
+      was is none or namings.get(titles.key(key))?.note == was?.note
+    })
+
+    tx.guard_rule("a title leads to the same note after the upgrade", titles_only_move)
 
     only_own_notes = notes.all_old_rows(before.notes, note => note.author == tx.user_id)
       and notes.all_new_values(before.notes, note => note.author, id => id == tx.user_id)
@@ -154,16 +175,18 @@ pub State is saved_state.Stored {
       tx.keeps_rule("only a note's author changes its paragraphs", only_own_paragraphs)
     proved require kept_only_own_paragraphs
 
-    titles_stay = namings.all_old_rows(before.titles, naming => not notes.has(naming.note))
+    titles_stay =
+      is_upgrade or namings.all_old_rows(before.titles, naming => not notes.has(naming.note))
     kept_titles_stay =
       tx.keeps_rule("a title leads to its note for as long as the note exists", titles_stay)
     proved require kept_titles_stay
 
-    only_own_titles = namings.all_new_values(
-      before.titles,
-      naming => naming.note,
-      id => notes.get(id)?.author == tx.user_id,
-    )
+    only_own_titles = is_upgrade
+      or namings.all_new_values(
+        before.titles,
+        naming => naming.note,
+        id => notes.get(id)?.author == tx.user_id,
+      )
     kept_only_own_titles = tx.keeps_rule("only its author gives a note a title", only_own_titles)
     proved require kept_only_own_titles
 

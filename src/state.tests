@@ -3,10 +3,13 @@
 
 fn note_by(author: Str, title: Title) -> Note { Note { author, author_name: author, title } }
 
+fn mark_upgraded(edit state: State) { state.upgrades.insert(title_upgrade, Moment.epoch()) }
+
 // Returns whether the rules let `user_id` make this edit, starting from a State in which Ann has
 // one note, and has read two of her three notices.
-fn is_allowed(user_id: Str, make_edit: fn(edit State)) -> Bool {
+fn is_allowed(user_id: Str, is_upgraded: Bool = true, make_edit: fn(edit State)) -> Bool {
   var before = State {}
+  if is_upgraded { mark_upgraded(edit before) }
   before.notes.insert("n1", note_by("ann", "Plan"))
   before.titles.insert("plan", Naming { note: "n1", author: "ann", title: "Plan" })
   before.inboxes.put("ann", Inbox { latest: 3, read_through: 2 })
@@ -32,6 +35,17 @@ test "a title leads to its note for as long as the note exists" {
   expect not is_allowed("ann", state => state.titles.remove("plan"))
   expect not is_allowed("bo", state => {
     state.titles.put("plan", Naming { note: "n2", author: "bo", title: "Plan" })
+  })
+}
+
+test "the data is upgraded only once, and a title leads to the same note afterwards" {
+  expect is_allowed("", is_upgraded: false, state => mark_upgraded(edit state))
+  expect not is_allowed("", state => state.upgrades.remove(title_upgrade))
+  naming = each(none, some(Naming { note: "n2", author: "bo", title: "Plan" }))
+  expect not is_allowed("", is_upgraded: false, state => {
+    mark_upgraded(edit state)
+    state.titles.remove("plan")
+    if naming is some(other) { state.titles.put("plan", other) }
   })
 }
 

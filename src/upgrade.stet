@@ -1,0 +1,77 @@
+// Upgrades the data of the releases in which quotation marks and invisible characters told titles
+// apart. It's one change, made before the server listens, so it's saved whole or not at all.
+import error
+import unicode
+import server/rules
+import ./embedders
+import ./mentions
+import ./state { Address, database, Naming, State, title_upgrade }
+import ./titles
+import ./validity { Titles }
+import ./views
+
+pub fn run() {
+  if database.state().is_upgraded() { return }
+
+  database.change(rules.no_caller(), (state, tx) => {
+    tx.allow_when_full()
+    apply(edit state, tx.now)
+  })
+}
+
+// What `titles.key` was in those releases.
+fn old_key(title: Str) -> Text { unicode.name_key(unicode.words(title).join(" ")) }
+
+pub fn apply(edit state: State, now: Moment) {
+  state.upgrades.insert(title_upgrade, now)
+  old_titles = copy state.titles
+  rekey_titles(edit state)
+  for source in state.paragraphs.all().keys() { mentions.update(edit state, now, source) }
+  embedders.announce_connected(edit state, now, newly_connected(state, old_titles))
+}
+
+fn rekey_titles(edit state: State) {
+  namings = by_new_key(state)
+  for key in state.titles.all().keys() {
+    if not namings.has(key) { state.titles.remove(key) }
+  }
+
+  for key, naming in namings {
+    if not state.titles.has(key) { state.titles.insert(key, naming) }
+  }
+}
+
+// Titles of one note that now match become one. If two notes' do, this fails.
+fn by_new_key(state: State) -> Map<Text, Naming> {
+  var found = Map<Text, Naming>()
+  for (key, naming) in state.titles.all().to_list() {
+    first = found.get_or_insert(titles.key(key), naming)
+    if first.note != naming.note { fail clash(state, first, naming) }
+  }
+
+  found
+}
+
+fn clash(state: State, a: Naming, b: Naming) -> error.Error {
+  (by_a, by_b) = (views.summary_of(state, a.note).author, views.summary_of(state, b.note).author)
+  error.other(
+    "two notes' titles now match: {a.title} (note {a.note}, by {by_a}) and {b.title} (note {b.note}, by {by_b}). Nothing was changed. Delete one of them in the previous release, as renaming it keeps the title"
+  )
+}
+
+// For each paragraph, those with an embed of it that was waiting under the old titles.
+fn newly_connected(state: State, old_titles: Titles) -> Map<Address, Set<Address>> {
+  var found = Map<Address, Set<Address>>()
+  for row in state.paragraphs.all() {
+    for reference in row.read(it => it.references()) {
+      if reference.kind is :embed
+          and reference.paragraph is some(paragraph)
+          and state.resolve(reference.title_key) is some(note)
+          and not old_titles.has(old_key(reference.title)) {
+        found.get_or_insert(Address { note, paragraph }, Set()).add(row.key())
+      }
+    }
+  }
+
+  found
+}
