@@ -29,8 +29,15 @@ fn sign_in(request: http.SignInRequest) -> auth.SignIn<Text> {
   accounts.identify(request, settings.Given<accounts.Team>.get())
 }
 
-// HOSTS lists the names that the server answers to, and DATA is the folder for its data.
 fn main() {
+  open_and_serve() catch upgrade.TooLarge(_) {
+    upgrade.run_without_limit()
+    open_and_serve()
+  }
+}
+
+// HOSTS lists the names that the server answers to, and DATA is the folder for its data.
+fn open_and_serve() {
   system.private_file_modes()  // so that this machine's other users can't read what it saves
   host = settings.host("HOST") else "127.0.0.1"
   port = settings.port("PORT") else 8080

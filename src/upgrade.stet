@@ -1,8 +1,10 @@
 // Upgrades the data of the releases in which quotation marks and invisible characters told titles
 // apart. It's one change, made before the server listens, so it's saved whole or not at all.
 import error
+import system
 import unicode
 import server/rules
+import server/saved_state
 import ./embedders
 import ./mentions
 import ./state { Address, database, Naming, State, title_upgrade }
@@ -10,13 +12,28 @@ import ./titles
 import ./validity { Titles }
 import ./views
 
+// The upgrade would write more than the open store lets one change.
+pub data TooLarge {}
+
 pub fn run() {
   if database.state().is_upgraded() { return }
 
   database.change(rules.no_caller(), (state, tx) => {
     tx.allow_when_full()
     apply(edit state, tx.now)
-  })
+  }) catch error.Error { status: 413, .. } {
+    database.close()
+    fail TooLarge {}
+  }
+}
+
+// Requests have to keep that limit, so this opens the store just for the upgrade.
+pub fn run_without_limit() {
+  options = saved_state.Options { max_change_bytes: system.no_limit }
+  with saved_state.Store = database.open(options) {
+    run()
+    database.close()
+  }
 }
 
 // What `titles.key` was in those releases.

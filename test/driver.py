@@ -50,7 +50,7 @@ def running_server(**settings):
     env = {**os.environ, **settings}
     server = subprocess.Popen([env["PROGRAM"]], stdout=subprocess.PIPE, stderr=open("log", "a"), env=env)
     try:
-        assert server.stdout.readline(), "the server didn't start"
+        assert server.stdout.readline(), "the server didn't start: " + open("log").read()[-500:]
         yield
     finally:
         server.kill()
