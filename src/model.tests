@@ -25,7 +25,9 @@ pub table Word | text: Str       | rank: Int {
 pub type Piece = words | sentence_end | link(Word) | link_to(Word, Slot) | embed(Word, Slot)
 pub data Body { pieces: List<Piece>, is_private: Bool }
 pub data Note { id: Text, author: Member, titles: List<Word>, bodies: Map<Slot, Body> }
-pub data Model { notes: List<Note> = [] }
+
+// Before the upgrade, each Word only matched itself.
+pub data Model { notes: List<Note> = [], is_upgraded: Bool = true }
 
 fn Piece.written(self) -> Text {
   match self {
@@ -63,7 +65,11 @@ fn Body.sentence(self, at: Int) -> Text {
 pub fn Note.has_title(self, word: Word) -> Bool { @titles.any(it => it.rank == word.rank) }
 
 pub fn Model.find(self, word: Word) -> Note? {
-  try @notes.first_where(note => note.has_title(word))
+  try @notes.first_where(note => if @is_upgraded {
+    note.has_title(word)
+  } else {
+    note.titles.has(word)
+  })
 }
 
 fn Note.body_for(self, reader: Member, slot: Slot) -> Body? {

@@ -4,6 +4,7 @@ import ./desk { viewer }
 import ./inbox { InboxView, NoticeView }
 import ./model { About, Body, Member, Model, Piece, Slot, Word }
 import ./pages
+import ./upgrade
 import ./views
 import ./waiting { Waiting }
 
@@ -144,7 +145,7 @@ data Expected { notices: List<Told> = [], latest: Int = 0 }
 // which of two equally near paragraphs is the `via`, so the model takes those from the real inbox.
 fn Expected.check(edit self, seen: InboxView, member: Member, before: Model, after: Model, tx: Tx) {
   (mentioned, earlier) = (after.mentions_of(member), before.mentions_of(member))
-  changes = if member.name == tx.user_id { [] } else { model.changes_for(member, before, after) }
+  changes = model.changes_for(member, before, after).filter(it => it.note.author != member.name)
   @notices.retain(told => match told.about {
     :mention(mention) => mentioned.has(mention)
     :change(change) => changes.all(it => it.target() != change.target())
@@ -191,6 +192,72 @@ test "every note and inbox agrees with a plain model" (_seed: Int) {
     for member in Member.all {
       expect_same_notes(state, plain, member)
       inboxes[Int(member)].check(whole_inbox(state, member), member, before, plain, tx)
+    }
+  }
+}
+
+// Notes as the previous release saved them, with the notices of their links. No two notes' titles
+// match, though two of one note's may.
+fn any_old_data() -> (State, Model, List<Expected>) {
+  var state = State {}
+  var plain = Model { is_upgraded: false }
+  var inboxes = Member.all.map(_ => Expected {})
+  for rank in 0..4 {
+    words = Word.all.filter(it => it.rank == rank and Sim.below(3) > 0)
+    title = words.last() else continue
+    (id, author) = ("n{rank}", Member.all[Sim.below(Member.all.size)])
+    bodies = Map.of_pairs([(Slot.p, any_body()), (Slot.q, any_body())])
+    state.notes.insert(id, Note {
+      author: author.name,
+      author_name: author.name,
+      title: title.text,
+      order: ["p", "q"],
+    })
+
+    for word in words {
+      state.titles.insert(word.text, Naming { note: id, author: author.name, title: word.text })
+    }
+
+    for slot, body in bodies {
+      address = Address { note: id, paragraph: slot.name }
+      state.paragraphs.insert(address, Paragraph(author.name, body.is_private, body.written()))
+    }
+
+    plain.notes.push(model.Note { id, author, titles: words, bodies })
+  }
+
+  for member in Member.all {
+    edit expected = inboxes[Int(member)]
+    for it in plain.mentions_of(member).keys() {
+      mention = Mention {
+        source: Address { note: it.from.note, paragraph: it.from.slot.name },
+        kind: if it.is_embed { :embed } else { :link },
+        note: it.note,
+        paragraph: it.slot.map(slot => copy slot.name),
+      }
+
+      state.deliver(member.name, notices.Notice { at: Moment.epoch(), event: :mention(mention) })
+      expected.latest += 1
+      expected.notices.push(Told {
+        number: expected.latest,
+        at: Moment.epoch(),
+        about: :mention(it),
+      })
+    }
+  }
+
+  (state, plain, inboxes)
+}
+
+test "after the upgrade, every note and inbox agrees with the model" (_seed: Int) {
+  for _ in 0..10 {
+    var (state, before, inboxes) = any_old_data()
+    (after, tx) =
+      (Model { ..before, is_upgraded: true }, saved_state.fake_tx("", Moment.epoch() + 1s))
+    upgrade.apply(edit state, tx.now)
+    for member in Member.all {
+      expect_same_notes(state, after, member)
+      inboxes[Int(member)].check(whole_inbox(state, member), member, before, after, tx)
     }
   }
 }
