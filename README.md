@@ -188,6 +188,14 @@ have to mend the saved notices. These rest on them:
   note before. Going back to an old title changes no inbox at all.
 - Adding, editing or deleting a private paragraph on its own changes no inbox.
 
+**The upgrade** runs before any route or job, and is the one change that may move or merge titles:
+- If it finishes, each saved title leads to the same note under its new key. That a link which matched
+  a title still matches it is only tested.
+- The notice of a link that still leads to its note stays as it was, and no link gets a second one.
+- Afterwards, the two rules in src/validity.stet hold, so every shared link that now matches has its
+  notice. That assumes the old data kept the parts of them that don't depend on which titles match.
+- Its record is never removed.
+
 ## What's only tested
 - Finding links in text, matching titles, and putting replies together.
 - Where a sentence ends. Sentences are compared with those of random paragraphs whose ends are known.
@@ -198,7 +206,10 @@ have to mend the saved notices. These rest on them:
   worlds that differ in adding, editing or deleting one, in making one private or deleting it, and in
   creating, renaming or deleting a note that has one. Random steps are compared in the same way,
   including whether notices are sent at once or by a job.
-- Which names may join.
+- Who the upgrade tells of embeds that connect, compared with the same model. Also that it runs once,
+  whatever fails, and refuses only two notes' titles that match. slow/upgrade.py, which is run by hand,
+  tries it on the previous release's own data, up to 600,000 embeds, and goes back after a refusal.
+- Which names may join, and that a former member gets 401 from every route that needs a token.
 - Signing in, writes at the same time, and that a change and its notices survive a crash together.
 - That an inbox keeps at most 20,000 notices of one author's changes. That's checked on every write.
 - That each list's pages add up to the whole list.

@@ -131,7 +131,17 @@ pub fn update_titles(edit state: State, now: Moment, keys: [Text]) {
   claim repeats_nothing((old state).notices, state)
   claim if is_told_once((old state).notices) { is_told_once(state.notices) }
 
-  sources = sources_of(state, keys)
+  update_each(edit state, now, sources_of(state, keys))
+}
+
+pub fn update_each(edit state: State, now: Moment, sources: Set<Address>) {
+  claim every source: Address {
+    if is_in_step(old state, source) or sources.has(source) { is_in_step(state, source) }
+  }
+
+  claim repeats_nothing((old state).notices, state)
+  claim if is_told_once((old state).notices) { is_told_once(state.notices) }
+
   for source in sources {
     invariant every other: Address {
       if is_in_step(old state, other) { is_in_step(state, other) }

@@ -9,7 +9,9 @@ import ./embedders
 import ./mentions
 import ./state { Address, database, Naming, State, title_upgrade }
 import ./titles
-import ./validity { Titles }
+import ./validity {
+  is_in_step, is_told_once, is_told_to_authors, is_valid, repeats_nothing, rows_have_notes, Titles,
+}
 import ./views
 
 // The upgrade would write more than the open store lets one change.
@@ -39,29 +41,74 @@ pub fn run_without_limit() {
 // What `titles.key` was in those releases.
 fn old_key(title: Str) -> Text { unicode.name_key(unicode.words(title).join(" ")) }
 
+// The part of `is_valid` that doesn't depend on which titles match, and so holds of the old data.
+spec fn is_upgradable(state: State) -> Bool {
+  rows_have_notes(state)
+    and is_told_once(state.notices)
+    and is_told_to_authors(state)
+    and every source: Address {
+      state.paragraphs.row(source) is not none or is_in_step(state, source)
+    }
+}
+
+spec fn lead_to_same_notes(before: Titles, after: Titles) -> Bool {
+  every key: Text {
+    if before.row(key) is some(naming) and titles.key(key) returns new_key {
+      after.row(new_key)?.note == naming.note
+    }
+  }
+}
+
 pub fn apply(edit state: State, now: Moment) {
+  claim if succeeds { state.is_upgraded() }
+  claim if succeeds and is_upgradable(old state) { is_valid(state) }
+  claim if succeeds { lead_to_same_notes((old state).titles, state.titles) }
+  claim if succeeds { repeats_nothing((old state).notices, state) }
+
   state.upgrades.insert(title_upgrade, now)
   old_titles = copy state.titles
   rekey_titles(edit state)
-  for source in state.paragraphs.all().keys() { mentions.update(edit state, now, source) }
+  mentions.update_each(edit state, now, Set.of(state.paragraphs.all().keys()))
   embedders.announce_connected(edit state, now, newly_connected(state, old_titles))
 }
 
 fn rekey_titles(edit state: State) {
+  claim if succeeds { lead_to_same_notes((old state).titles, state.titles) }
+  claim if succeeds and is_upgradable(old state) { is_upgradable(state) }
+
   namings = by_new_key(state)
   for key in state.titles.all().keys() {
     if not namings.has(key) { state.titles.remove(key) }
   }
 
   for key, naming in namings {
-    if not state.titles.has(key) { state.titles.insert(key, naming) }
+    if state.resolve(key) != naming.note { state.titles.put(key, naming) }
   }
 }
 
 // Titles of one note that now match become one. If two notes' do, this fails.
 fn by_new_key(state: State) -> Map<Text, Naming> {
+  claim every key: Text {
+    if succeeds and state.titles.row(key) is some(naming) and titles.key(key) returns new_key {
+      result.get(new_key)?.note == naming.note
+    }
+  }
+
+  claim if succeeds and rows_have_notes(state) {
+    every key: Text {
+      if result.get(key) is some(it) { state.notes.row(it.note) is not none }
+    }
+  }
+
   var found = Map<Text, Naming>()
   for (key, naming) in state.titles.all().to_list() {
+    invariant if rows_have_notes(state) {
+      every other: Text {
+        if found.get(other) is some(it) { state.notes.row(it.note) is not none }
+      }
+    }
+
+    prove state.titles.row(key) == naming
     first = found.get_or_insert(titles.key(key), naming)
     if first.note != naming.note { fail clash(state, first, naming) }
   }
