@@ -49,7 +49,7 @@ as $bo '/lookup?title=reply' # "… It says: Ship in May."
 Earlier releases told titles apart by those quotation marks and invisible characters. The first start
 on their data connects the waiting links and embeds that now match, and sends the notices that
 creating their note would. **Copy `DATA` first,** since an earlier release won't start on upgraded data.
-The upgrade is saved whole or not at all, so if its notices don't fit in memory, raise `STET_MEMORY`.
+The upgrade is saved whole or not at all, so if it runs out of memory, raise `STET_MEMORY`.
 
 If two notes' titles, current or old, now match, the server names them, changes nothing and doesn't
 start. Run the previous release, and have one of the two notes deleted by its author. Renaming it won't

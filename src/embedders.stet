@@ -38,8 +38,6 @@ pub fn announce_connected(edit state: State, now: Moment, waited: Map<Address, S
 
   var graph = Graph {}
   for (id, note) in state.notes.all().to_list() {
-    invariant has_same_mentions((old state).notices, state.notices)
-
     targets = note.order
       .map(name => Address { note: id, paragraph: name })
       .filter(it => waited.has(it) and state.shared_text(it) is not none)
@@ -47,8 +45,6 @@ pub fn announce_connected(edit state: State, now: Moment, waited: Map<Address, S
 
     direct = graph.embedders_by_name(state, state.title_keys(id))
     for target in targets {
-      invariant has_same_mentions((old state).notices, state.notices)
-
       connected = direct[target.paragraph].filter(at => waited[target].has(graph.nodes[at].address))
       tell(edit state, now, target, :appeared, graph.audience(state, connected))
     }

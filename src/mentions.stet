@@ -142,17 +142,7 @@ pub fn update_each(edit state: State, now: Moment, sources: Set<Address>) {
   claim repeats_nothing((old state).notices, state)
   claim if is_told_once((old state).notices) { is_told_once(state.notices) }
 
-  for source in sources {
-    invariant every other: Address {
-      if is_in_step(old state, other) { is_in_step(state, other) }
-    }
-
-    invariant every other: Address {
-      if sources.has(other) and not _rest.has(other) { is_in_step(state, other) }
-    }
-
-    update(edit state, now, source)
-  }
+  for source in sources { update(edit state, now, source) }
 }
 
 // The paragraphs that link to or embed from these titles.

@@ -102,12 +102,6 @@ fn by_new_key(state: State) -> Map<Text, Naming> {
 
   var found = Map<Text, Naming>()
   for (key, naming) in state.titles.all().to_list() {
-    invariant if rows_have_notes(state) {
-      every other: Text {
-        if found.get(other) is some(it) { state.notes.row(it.note) is not none }
-      }
-    }
-
     prove state.titles.row(key) == naming
     first = found.get_or_insert(titles.key(key), naming)
     if first.note != naming.note { fail clash(state, first, naming) }
