@@ -67,7 +67,7 @@ fn join(_: Anyone<Joins>, request: Request) -> Response {
     }
   }
 
-  if unicode.words(account.text_in(request, "name")).any(mixes_alphabets) {
+  if unicode.words(members.login_in(request, "name").name).any(mixes_alphabets) {
     fail error.bad_request(
       "A word in a name can't mix a to z with Greek or Cyrillic.",
       code: "bad_name",

@@ -25,6 +25,13 @@ test "nobody can join with a name that mixes a look-alike letter into a word" wi
   })
 }
 
+test "joining without a name gets bad_name" with scenarios {
+  scenarios.run(main.main, () => {
+    expect anonymous().post("/join", `{"password":"a long password"}`).text_at("error")
+      == "bad_name"
+  })
+}
+
 // The ends of each range, their neighbors and a few others, each marked by hand.
 table Letter    | text: Str   | is_a_to_z: Bool | is_greek_or_cyrillic: Bool {
   small_a       | "a"         | true            | false
