@@ -167,7 +167,7 @@ that a request is accepted.
   the privacy that it was given.
 - A note or a paragraph that's deleted is gone. Writing or deleting one paragraph changes no other.
 - After a rename, every title that led to a note still leads to it.
-- Making a paragraph private with a text that's no longer, or deleting it, asks to use a full store's
+- Making a paragraph private without lengthening its text, or deleting it, asks to use a full store's
   reserve. That the store then accepts it is only tested (test/full_memory.py).
 
 **For every route and job,** and also checked on every write:
@@ -188,7 +188,8 @@ have to mend the saved notices. These rest on them:
   note before. Going back to an old title changes no inbox at all.
 - Adding, editing or deleting a private paragraph on its own changes no inbox.
 
-**The upgrade** runs before any route or job, and is the one change that may move or merge titles:
+**The upgrade** is the one change that may move or merge titles. That it runs before any route or job
+is only tested.
 - If it finishes, each saved title leads to the same note under its new key. That a link which matched
   a title still matches it is only tested.
 - The notice of a link that still leads to its note stays as it was, and no link gets a second one.
@@ -219,4 +220,4 @@ have to mend the saved notices. These rest on them:
   even after a crash (test/crowd.py). test/private_crowd.py makes one private that 240,000 private
   embeds lead to.
 
-Nothing checks what timing gives away, or a refusal at the server's limits.
+Nothing checks what's given away by timing, or by a refusal at the server's limits.
