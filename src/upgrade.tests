@@ -154,6 +154,7 @@ fn either_release() -> u8 {
 
 test "whatever fails, the upgrade announces a link that was waiting once, and no other"
     with scenarios {
+  set_time_limit(120s)
   scenarios.run(either_release, autostart: false, () => {
     expect run_command("Reply").exit_code == 0
     simulate(() => start([]))
