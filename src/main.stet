@@ -9,6 +9,7 @@ import server/config
 import server/http
 import server/saved_state
 import ./accounts
+import ./history
 import ./inbox
 import ./notes
 import ./state { database }
@@ -19,6 +20,7 @@ import ./withdrawals
 fn add_routes(edit router: http.Router<Text>) {
   accounts.add_routes(edit router)
   notes.add_routes(edit router)
+  history.add_routes(edit router)
   inbox.add_routes(edit router)
   waiting.add_routes(edit router)
   withdrawals.add_job(edit router)

@@ -354,6 +354,10 @@ test "links to a deleted note wait again, and its own links are withdrawn" with 
   })
 }
 
+fn doubt_paths(note: Str) -> List<Text> {
+  ["{note}/paragraphs/doubt", "{note}/paragraphs/doubt/versions"]
+}
+
 // This runs in two worlds, and Ann writes her private paragraph in only one. Then Bo and a guest
 // try every route, and the test fails if they're sent anything different.
 test "nobody else can tell that Ann has a private paragraph" with scenarios {
@@ -370,7 +374,7 @@ test "nobody else can tell that Ann has a private paragraph" with scenarios {
         `{"text":"[[Later]] [[Quit]] ![[Reply#quote]]","private":true}`,
       ),
     )
-    worlds.also_get(["{plan}/paragraphs/doubt"])
+    worlds.also_get(doubt_paths(plan))
   })
 }
 
@@ -403,7 +407,7 @@ test "nobody else can tell that Ann has edited or deleted a private paragraph" w
       put_doubt(ann, plan, "[[Leave]] ![[Reply#ahead]]", true)
     })
 
-    worlds.also_get(["{plan}/paragraphs/doubt"])
+    worlds.also_get(doubt_paths(plan))
   })
 }
 
@@ -417,7 +421,7 @@ test "nobody else can tell whether Ann made a paragraph private or deleted it" w
       () => put_doubt(ann, plan, doubt, true),
       () => ann.delete("{plan}/paragraphs/doubt"),
     )
-    worlds.also_get(["{plan}/paragraphs/doubt"])
+    worlds.also_get(doubt_paths(plan))
   })
 }
 
@@ -435,7 +439,7 @@ test "nobody else can tell that Ann's new note has a private paragraph" with sce
       () => create_menu(ann, [private("doubt", doubt), goal]),
       () => create_menu(ann, [goal]),
     )
-    worlds.also_get(["/notes/{menu.text_at("id")}/paragraphs/doubt"])
+    worlds.also_get(doubt_paths("/notes/{menu.text_at("id")}"))
   })
 }
 
@@ -457,7 +461,7 @@ test "nobody else can tell that a note that's renamed or deleted has a private p
 
     expect rename(ann, plan, "Roadmap") == 204
     if deletes { expect ann.delete(plan).status() == 204 }
-    worlds.also_get(["{plan}/paragraphs/doubt"])
+    worlds.also_get(doubt_paths(plan))
   })
 }
 
@@ -511,6 +515,7 @@ test "no route lets a guest in, or lets one member change another's data" with s
     :shared("GET /notes"),
     :shared("GET /notes/:id"),
     :shared("GET /notes/:id/paragraphs/:name"),
+    :shared("GET /notes/:id/paragraphs/:name/versions"),
     :shared("GET /lookup"),
     :shared("GET /waiting"),
   ])

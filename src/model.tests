@@ -2,6 +2,7 @@
 // the notebook's code, though it builds the same replies. It looks forward from each reader, where
 // the notebook looks back from a change.
 import ./expansion { Part, Resolved, Status, Words }
+import ./history { VersionView }
 import ./inbox { ChangeView, EventView, MentionView }
 import ./notices { How }
 import ./views { NoteView, ParagraphView, Place, Summary }
@@ -27,7 +28,13 @@ pub data Body { pieces: List<Piece>, is_private: Bool }
 pub data Note { id: Text, author: Member, titles: List<Word>, bodies: Map<Slot, Body> }
 
 // Before the upgrade, each Word only matched itself.
-pub data Model { notes: List<Note> = [], is_upgraded: Bool = true }
+pub data Model {
+  notes: List<Note> = [],
+  is_upgraded: Bool = true,
+  versions: List<Version> = [],  // all that were ever made, with the oldest first
+}
+
+pub data Version { spot: Spot, view: VersionView, is_erased: Bool = false }
 
 fn Piece.written(self) -> Text {
   match self {
@@ -162,6 +169,7 @@ pub fn Model.note_view(self, reader: Member, note: Note) -> NoteView {
     paragraphs.push(ParagraphView {
       name: slot.name,
       private: body.is_private,
+      version: @versions_of(Spot { note: note.id, slot }).first()?.version,
       source: body.written(),
       text,
       parts: @parts(reader, note, slot, []),
@@ -198,6 +206,43 @@ pub fn Model.waiting_for(self, reader: Member) -> List<Waiting> {
 
 // A note's id, and a slot in it.
 pub data Spot { note: Text, slot: Slot }
+
+// Those that aren't erased, with the newest first.
+pub fn Model.versions_of(self, spot: Spot) -> List<VersionView> {
+  @versions.filter(it => it.spot == spot and not it.is_erased).map(it => it.view).reversed()
+}
+
+// Returns none if the reader can't read the paragraph.
+pub fn Model.versions_for(self, reader: Member, spot: Spot) -> List<VersionView>? {
+  _ = try @with_id(spot.note)?.body_for(reader, spot.slot)
+  @versions_of(spot)
+}
+
+pub fn Model.spots(self) -> List<Spot> {
+  @notes.flat_map(note => Slot.all.map(slot => Spot { note: note.id, slot }))
+}
+
+fn Model.shared_text(self, spot: Spot) -> Text? {
+  note = try @with_id(spot.note)
+  body = try note.bodies.get(spot.slot)
+  if body.is_private { none } else { body.written() }
+}
+
+// Call this after each step. The rules only say that an id is new, so `id_of` gives the real one.
+pub fn Model.update_versions(edit self, now: Moment, id_of: fn(Spot) -> Text) {
+  for i in 0..@versions.size {
+    if @shared_text(@versions[i].spot) is none { @versions[i].is_erased = true }
+  }
+
+  for spot in @spots() {
+    source = @shared_text(spot) else continue
+    if @versions_of(spot).first()?.source == source { continue }
+
+    version = id_of(spot)
+    expect @versions.all(it => it.view.version != version)
+    @versions.push(Version { spot, view: VersionView { version, at: now, source } })
+  }
+}
 
 pub data Mention { from: Spot, is_embed: Bool, note: Text, slot: Slot? }
 

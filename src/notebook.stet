@@ -14,6 +14,7 @@ import ./validity {
   is_in_step, is_told_once, is_told_to_authors, is_made, Paragraphs, is_shared, is_valid,
   mention_in, tells_nobody, recipient, repeats_nothing, rows_have_notes, uses_titles,
 }
+import ./versions
 import ./withdrawals
 
 // `private` has no default, so that nothing is shared by leaving it out.
@@ -57,6 +58,7 @@ pub fn create_note(edit state: State, tx: Tx, id: Str, author_name: Str, new: Ne
     address = Address { note: id, paragraph: draft.name }
     state.paragraphs.insert(address, Paragraph(tx.user_id, draft.private, draft.text))
     quotas.check_member(state, tx.user_id)
+    versions.update(edit state, tx.now, address, none)
     mentions.update(edit state, tx.now, address)
   }
 
@@ -122,6 +124,7 @@ pub fn remove_note(edit state: State, tx: Tx, id: Str) {
 
     address = Address { note: id, paragraph: name }
     state.paragraphs.remove(address)
+    versions.erase_all(edit state, address)
     mentions.update(edit state, tx.now, address)
   }
 
@@ -242,12 +245,14 @@ fn set_paragraph(edit state: State, edit tx: Tx, address: Address, new: Paragrap
   }
 
   before = state.shared_text(address)
+  replaced = state.paragraphs.get(address)
   match new {
     some(paragraph) => state.paragraphs.put(address, paragraph)
     none => state.paragraphs.remove(address)
   }
 
   quotas.check_member(state, tx.user_id)
+  versions.update(edit state, tx.now, address, replaced)
   mentions.update(edit state, tx.now, address)
   how = notices.how_changed(before, state.shared_text(address)) else return
   if how is :vanished { return withdrawals.announce(edit state, edit tx, address) }

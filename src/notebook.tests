@@ -1,10 +1,12 @@
 // Takes random steps in the notebook and in a plain model, and compares what every member sees.
 import sim
 import ./desk { viewer }
+import ./history { VersionView }
 import ./inbox { InboxView, NoticeView }
-import ./model { About, Body, Member, Model, Piece, Slot, Word }
+import ./model { About, Body, Member, Model, Piece, Slot, Spot, Word }
 import ./pages
 import ./upgrade
+import ./version_ids
 import ./views
 import ./waiting { Waiting }
 
@@ -55,8 +57,22 @@ fn in_step(number: Int, member: Member) -> Tx {
   saved_state.fake_tx(member.name, Moment.epoch() + 1s * number)
 }
 
+fn address_of(spot: Spot) -> Address { Address { note: spot.note, paragraph: spot.slot.name } }
+
+fn update_versions(state: State, edit plain: Model, now: Moment) {
+  plain.update_versions(now, spot => {
+    version_ids.written(state.current_id(address_of(spot)) else panic("it's shared"))
+  })
+}
+
 // Returns who took the step and when, or none if it changed nothing.
 fn take_step(edit state: State, edit plain: Model, step: Step, number: Int) -> Tx? {
+  tx = try change_notes(edit state, edit plain, step, number)
+  update_versions(state, edit plain, tx.now)
+  tx
+}
+
+fn change_notes(edit state: State, edit plain: Model, step: Step, number: Int) -> Tx? {
   if step is :create(author, word, first, second) {
     (new_id, tx) = ("n{number}", in_step(number, author))
     drafts = [draft(:p, first), draft(:q, second)]
@@ -124,6 +140,23 @@ fn expect_same_notes(state: State, plain: Model, member: Member) {
   }
 
   expect all_waiting(state, member) == plain.waiting_for(member)
+  for spot in plain.spots() {
+    expect all_versions(state, member, spot) == plain.versions_for(member, spot)
+  }
+
+  // An erased version isn't just hidden.
+  expect state.current_versions.size() + state.earlier_versions.size()
+    == plain.versions.count(it => not it.is_erased)
+}
+
+fn all_versions(state: State, member: Member, spot: Spot) -> List<VersionView>? {
+  var listed = List<VersionView>(), from = ""
+  loop {
+    wanted = pages.Wanted { from, limit: 1 + Int(member) }
+    page = try history.view(state, viewer(member.name), address_of(spot), wanted)
+    listed += page.versions
+    from = page.next else return listed
+  }
 }
 
 // Reads the list in small pages, so that its cursor is tested too.
@@ -273,6 +306,7 @@ fn take_without_secrets(edit state: State, edit plain: Model, step: Step, number
       new = NewNote { title: word.text, paragraphs: bodies.map((slot, body) => draft(slot, body)) }
       create_note(edit state, in_step(number, :ann), "n{number}", "ann", new)
       plain.notes.push(model.Note { id: "n{number}", author: :ann, titles: [word], bodies })
+      update_versions(state, edit plain, in_step(number, :ann).now)
     }
     else => _ = take_step(edit state, edit plain, step, number)
   }
@@ -303,6 +337,10 @@ test "whatever happens, the others see what they would if Ann kept nothing priva
     for member in [Member.bo, :cy] {
       expect whole_inbox(state, member) == whole_inbox(other_state, member)
       expect all_waiting(state, member) == all_waiting(other_state, member)
+      for spot in plain.spots() {
+        expect all_versions(state, member, spot) == all_versions(other_state, member, spot)
+      }
+
       for note in plain.notes {
         reader = viewer(member.name)
         expect views.note(state, reader, note.id) == views.note(other_state, reader, note.id)

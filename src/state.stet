@@ -8,6 +8,8 @@ import ./paragraphs { Paragraph }
 import ./quotas
 import ./titles { Title }
 import ./validity { is_shared, is_valid }
+import ./version_ids { VersionId }
+import ./versions { Current, Earlier, VersionKey }
 
 pub data Note {
   author: Text,  // a member's id
@@ -78,6 +80,10 @@ pub type State {
   // When each upgrade was made, by name. An earlier release starts only while this is empty. A
   // field that isn't a table would shut it out as soon as the store was opened.
   pub upgrades: store.Table<Text, Moment> = store.Table(),
+  pub current_versions: store.Table<Address, Current> = store.Table(),
+  pub earlier_versions: store.Table<VersionKey, Earlier> = store.Table(),
+  // Its one row has the last id that a version was given. It's a table, as `upgrades` is.
+  pub last_ids: store.Table<Text, VersionId> = store.Table(),
 }
 
 pub State is store.Tables
@@ -125,6 +131,29 @@ pub fn State.shared_text(self, address: Address) -> Text? {
   try paragraph.shared_text()
 }
 
+pub data Version { at: Moment, text: Text }
+
+// Returns none if the paragraph has no such version, current or earlier.
+pub fn State.version(self, address: Address, id: VersionId) -> Version? {
+  text = try @shared_text(address)
+  if @earlier_versions.get((address, id)) is some(earlier) {
+    return Version { at: earlier.at, text: try earlier.paragraph.shared_text() }
+  }
+
+  current = try @current_versions.get(address)
+  if current.id == id { Version { at: current.at, text } } else { none }
+}
+
+pub fn State.current_id(self, address: Address) -> VersionId? { @current_versions.get(address)?.id }
+
+pub fn State.last_version_id(self) -> VersionId { @last_ids.get("version") else 0 }
+
+pub fn State.new_version_id(edit self, now: Moment) -> VersionId {
+  id = version_ids.next(@last_version_id(), now)
+  @last_ids.put("version", id)
+  id
+}
+
 pub fn State.inbox(self, member: Str) -> Inbox { @inboxes.get(member) else Inbox {} }
 
 // How many of the member's notices are about this author's changes.
@@ -146,7 +175,17 @@ pub State is saved_state.Stored {
   // This runs after every change, whichever route made it. If a rule is broken, nothing is saved.
   fn rules(before: State, after: State, edit tx: Tx) {
     // A new table won't compile until it's listed here.
-    State { notes, titles: namings, paragraphs: texts, notices: told, inboxes, upgrades } = after
+    State {
+      notes,
+      titles: namings,
+      paragraphs: texts,
+      notices: told,
+      inboxes,
+      upgrades,
+      current_versions: _,
+      earlier_versions: _,
+      last_ids: _,
+    } = after
 
     upgrades_stay = upgrades.all_old_rows(before.upgrades, _ => false)
     kept_upgrades_stay = tx.keeps_rule("the data is upgraded only once", upgrades_stay)

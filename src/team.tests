@@ -29,3 +29,19 @@ pub fn write(author: TestClient, note: Str, name: Str, text: Str, is_private: Bo
   body = json.object().put("text", text).put("private", is_private).finish()
   expect author.put("{note}/paragraphs/{name}", body).status() == 204
 }
+
+pub fn version_of(reader: TestClient, note: Str, name: Str) -> Text {
+  reader.get("{note}/paragraphs/{name}").text_at("version")
+}
+
+// Writes a shared paragraph, and returns its version's id.
+pub fn write_version(author: TestClient, note: Str, name: Str, text: Str) -> Text {
+  write(author, note, name, text)
+  version_of(author, note, name)
+}
+
+// The words of a paragraph's versions, with the newest first.
+pub fn sources_of(reader: TestClient, note: Str, name: Str) -> List<Text> {
+  listed = reader.get("{note}/paragraphs/{name}/versions")
+  List.filled_by(listed.int_at("versions.size"), i => listed.text_at("versions.{i}.source"))
+}

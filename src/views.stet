@@ -5,6 +5,7 @@ import ./access { Viewer }
 import ./expansion { Part }
 import ./state { Address, Note, State }
 import ./titles
+import ./version_ids
 
 pub data Summary is Json { id: Text, title: Text, author: Text }
 
@@ -20,6 +21,7 @@ pub data NoteView is Json {
 pub data ParagraphView is Json {
   name: Text,
   private: Bool,
+  version: Text?,  // only if it's shared
   source: Text,
   text: Text,
   parts: List<Part>,
@@ -76,5 +78,13 @@ pub fn paragraph(
   source = try stored.text_for(viewer)
   parts = try expansion.expand(state, viewer, address, edit room)
   text = expansion.plain_text(parts)
-  ParagraphView { name: address.paragraph, private: stored.is_private, source, text, parts }
+  version = state.current_id(address).map(id => version_ids.written(id))
+  ParagraphView {
+    name: address.paragraph,
+    private: stored.is_private,
+    version,
+    source,
+    text,
+    parts,
+  }
 }

@@ -1,0 +1,53 @@
+// The routes for a paragraph's versions.
+import error
+import json { Json }
+import server/http { Request, SignedIn }
+import server/verbs { Verbs }
+import ./access { Viewer }
+import ./pages { Wanted }
+import ./state { Address, database, State }
+import ./version_ids { VersionId }
+
+pub fn add_routes(edit router: http.Router<Text>) {
+  router.read("GET /notes/:id/paragraphs/:name/versions", list)
+}
+
+pub data VersionView { version: Text, at: Moment, source: Text }
+pub data VersionList { versions: List<VersionView>, next: Text? }
+VersionList is Json { writes_null = true }
+
+fn list(
+  caller: SignedIn<Text>,
+  request: Request,
+  id: Str,
+  name: Str,
+  wanted: Wanted,
+) -> VersionList {
+  address = Address { note: id, paragraph: name }
+  database.read(request, state => {
+    error.found(view(state, access.viewer_for(caller), address, wanted))
+  })
+}
+
+// Returns none if the paragraph doesn't exist, or the viewer may not read it.
+pub fn view(state: State, viewer: Viewer, address: Address, wanted: Wanted) -> VersionList? {
+  _ = try state.text_for(viewer, address)
+
+  // The cursor is the last id on the page before. Anything else gets the first page, as in /notes.
+  ids = newest_ids(state, address, version_ids.parse(wanted.from), wanted.limit + 1)
+  versions = ids.first_items(wanted.limit).map(id => {
+    version = state.version(address, id) else panic("only a shared paragraph has versions")
+    VersionView { version: version_ids.written(id), at: version.at, source: version.text }
+  })
+
+  next: Text? = if ids.size > wanted.limit { versions.last()?.version } else { none }
+  VersionList { versions, next }
+}
+
+fn newest_ids(state: State, address: Address, before: VersionId?, count: Int) -> List<VersionId> {
+  current = state.current_versions.get(address) else return []
+  var ids: List<VersionId> = if before is some(id) and id <= current.id { [] } else { [current.id] }
+  earlier = state.earlier_versions.all().under(address).before((address, before else current.id))
+  for (_, id) in earlier.reversed().limit(count - ids.size).keys() { ids.push(id) }
+  ids
+}
