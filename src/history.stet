@@ -1,15 +1,17 @@
 // The routes for a paragraph's versions.
 import error
 import json { Json }
-import server/http { Request, SignedIn }
+import server/http { Request, Response, SignedIn }
 import server/verbs { Verbs }
 import ./access { Viewer }
+import ./notebook
 import ./pages { Wanted }
 import ./state { Address, database, State }
 import ./version_ids { VersionId }
 
 pub fn add_routes(edit router: http.Router<Text>) {
   router.read("GET /notes/:id/paragraphs/:name/versions", list)
+  router.write("DELETE /notes/:id/paragraphs/:name/versions/:version", erase)
 }
 
 pub data VersionView { version: Text, at: Moment, source: Text }
@@ -50,4 +52,11 @@ fn newest_ids(state: State, address: Address, before: VersionId?, count: Int) ->
   earlier = state.earlier_versions.all().under(address).before((address, before else current.id))
   for (_, id) in earlier.reversed().limit(count - ids.size).keys() { ids.push(id) }
   ids
+}
+
+fn erase(caller: SignedIn<Text>, request: Request, id: Str, name: Str, version: Str) -> Response {
+  database.write(request, caller, (state, tx) => {
+    notebook.erase_version(edit state, edit tx, Address { note: id, paragraph: name }, version)
+    http.empty(204)
+  })
 }

@@ -51,6 +51,45 @@ test "a private paragraph has no versions, and doesn't get them back" with scena
   })
 }
 
+test "only its author erases a version, and only an earlier one" with scenarios {
+  scenarios.run(main.main, () => {
+    (ann, bo) = (sign_up("ann"), sign_up("bo"))
+    plan = create(ann, "Plan")
+    ids = ["One.", "hunter2", "Three."].map(text => write_version(ann, plan, "goal", text))
+    write(ann, plan, "risks", "None.")
+    write(ann, plan, "doubt", "Many.", is_private: true)
+    for name in ["goal", "risks", "doubt", "never"] {
+      for id in ids + ["2", "0123456789abcdef"] {
+        path = "{plan}/paragraphs/{name}/versions/{id}"
+        expect bo.delete(path).status() == 403
+        if name != "goal" or not ids.has(id) { expect ann.delete(path).status() == 404 }
+      }
+    }
+
+    versions = "{plan}/paragraphs/goal/versions"
+    for status in [204, 404] { expect ann.delete("{versions}/{ids[1]}").status() == status }
+    current = ann.delete("{versions}/{ids[2]}")
+    expect current.status() == 409 and current.text_at("error") == "current_version"
+
+    power_loss()
+    start([])
+    expect sources_of(bo, plan, "goal") == ["Three.", "One."]
+  })
+}
+
+test "paging goes on after its last version is erased, and another is made" with scenarios {
+  scenarios.run(main.main, () => {
+    ann = sign_up("ann")
+    plan = create(ann, "Plan")
+    ids = ["One.", "Two."].map(text => write_version(ann, plan, "goal", text))
+    versions = "{plan}/paragraphs/goal/versions"
+    next = ann.get("{versions}?limit=1").text_at("next")
+    write(ann, plan, "goal", "Three.")
+    expect ann.delete("{versions}/{ids[1]}").status() == 204
+    expect ann.get("{versions}?from={next}").text_at("versions.0.source") == "One."
+  })
+}
+
 test "edits at the same time each make a version" with scenarios {
   scenarios.run(main.main, () => {
     ann = sign_up("ann")

@@ -7,7 +7,7 @@ import server/scenarios { Reply, TestClient, anonymous, power_loss, start }
 import server/two_worlds
 import ./desk { private, shared }
 import ./notebook { Draft, NewNote }
-import ./team { create, log_in, rename, sign_up, try_create, write }
+import ./team { create, log_in, rename, sign_up, try_create, version_of, write, write_version }
 import ./titles { Title }
 
 fn with_server(scenario: fn()) { scenarios.run(main, scenario) }
@@ -354,14 +354,32 @@ test "links to a deleted note wait again, and its own links are withdrawn" with 
   })
 }
 
-fn doubt_paths(note: Str) -> List<Text> {
-  ["{note}/paragraphs/doubt", "{note}/paragraphs/doubt/versions"]
+// Trying each word in each of this route's three inputs is more than one test can hold, so the
+// scenes send it by `ask_about_doubt`.
+fn in_two_worlds(scene: concurrent fn(edit two_worlds.Worlds)) {
+  two_worlds.run(with_server, scene, except: [
+    "DELETE /notes/:id/paragraphs/:name/versions/:version",
+  ])
+}
+
+fn ask_about_doubt(
+  edit worlds: two_worlds.Worlds,
+  bo: TestClient,
+  note: Str,
+  old_ids: [Text] = [],
+) {
+  path = "{note}/paragraphs/doubt"
+  for id in old_ids + [version_of(bo, note, "goal"), "2"] {
+    for outsider in [bo, anonymous()] { _ = outsider.delete("{path}/versions/{id}") }
+  }
+
+  worlds.also_get([path, "{path}/versions"])
 }
 
 // This runs in two worlds, and Ann writes her private paragraph in only one. Then Bo and a guest
 // try every route, and the test fails if they're sent anything different.
 test "nobody else can tell that Ann has a private paragraph" with scenarios {
-  two_worlds.run(with_server, worlds => {
+  in_two_worlds(worlds => {
     (ann, bo) = (sign_up("ann"), sign_up("bo"))
     (plan, reply) = (create(ann, "Plan"), create(bo, "Reply"))
     write(ann, plan, "goal", "Ship. ![[Plan#doubt]]")
@@ -374,7 +392,7 @@ test "nobody else can tell that Ann has a private paragraph" with scenarios {
         `{"text":"[[Later]] [[Quit]] ![[Reply#quote]]","private":true}`,
       ),
     )
-    worlds.also_get(doubt_paths(plan))
+    ask_about_doubt(edit worlds, bo, plan)
   })
 }
 
@@ -399,7 +417,7 @@ fn team_around_doubt() -> (TestClient, TestClient, Text, Text) {
 test "nobody else can tell that Ann has edited or deleted a private paragraph" with scenarios {
   set_time_limit(120s)
   deletes = each(false, true)
-  two_worlds.run(with_server, worlds => {
+  in_two_worlds(worlds => {
     (ann, bo, plan, _) = team_around_doubt()
     write(ann, plan, "doubt", doubt, is_private: true)
     _ = worlds.secretly(owner: ann, outsiders: [bo, anonymous()], () => {
@@ -407,21 +425,21 @@ test "nobody else can tell that Ann has edited or deleted a private paragraph" w
       put_doubt(ann, plan, "[[Leave]] ![[Reply#ahead]]", true)
     })
 
-    worlds.also_get(doubt_paths(plan))
+    ask_about_doubt(edit worlds, bo, plan)
   })
 }
 
 test "nobody else can tell whether Ann made a paragraph private or deleted it" with scenarios {
-  two_worlds.run(with_server, worlds => {
+  in_two_worlds(worlds => {
     (ann, bo, plan, _) = team_around_doubt()
-    write(ann, plan, "doubt", doubt)
+    ids = ["Hm.", doubt].map(text => write_version(ann, plan, "doubt", text))
     _ = worlds.secretly_either(
       owner: ann,
       outsiders: [bo, anonymous()],
       () => put_doubt(ann, plan, doubt, true),
       () => ann.delete("{plan}/paragraphs/doubt"),
     )
-    worlds.also_get(doubt_paths(plan))
+    ask_about_doubt(edit worlds, bo, plan, ids)
   })
 }
 
@@ -431,7 +449,7 @@ fn create_menu(ann: TestClient, drafts: [Draft]) -> Reply {
 
 test "nobody else can tell that Ann's new note has a private paragraph" with scenarios {
   goal = shared("goal", "Eat. ![[Menu#doubt]]")
-  two_worlds.run(with_server, worlds => {
+  in_two_worlds(worlds => {
     (ann, bo, _, _) = team_around_doubt()
     menu = worlds.secretly_either(
       owner: ann,
@@ -439,7 +457,7 @@ test "nobody else can tell that Ann's new note has a private paragraph" with sce
       () => create_menu(ann, [private("doubt", doubt), goal]),
       () => create_menu(ann, [goal]),
     )
-    worlds.also_get(doubt_paths("/notes/{menu.text_at("id")}"))
+    ask_about_doubt(edit worlds, bo, "/notes/{menu.text_at("id")}")
   })
 }
 
@@ -447,7 +465,7 @@ test "nobody else can tell that a note that's renamed or deleted has a private p
     with scenarios {
   set_time_limit(120s)
   deletes = each(false, true)
-  two_worlds.run(with_server, worlds => {
+  in_two_worlds(worlds => {
     (ann, bo, plan, reply) = team_around_doubt()
     menu = create(ann, "Menu")
     _ = worlds.secretly(owner: ann, outsiders: [bo, anonymous()], () => {
@@ -460,8 +478,8 @@ test "nobody else can tell that a note that's renamed or deleted has a private p
     write(bo, reply, "quote", "Now ![[Plan#doubt]]")
 
     expect rename(ann, plan, "Roadmap") == 204
+    ask_about_doubt(edit worlds, bo, plan)
     if deletes { expect ann.delete(plan).status() == 204 }
-    worlds.also_get(doubt_paths(plan))
   })
 }
 
@@ -496,6 +514,8 @@ fn set_up_customer(name: Str) -> Customer {
   (owner, spare) = (sign_up(name), log_in(name))
   new = NewNote { title: "{name} plan", paragraphs: [shared("end", "The end.")] }
   plan = "/notes/{owner.post("/notes", json.encode(new)).text_at("id")}"
+  drafts = ["may ship", "will ship"].map(it => write_version(owner, plan, "goal", "{name} {it}."))
+  _ = owner.delete("{plan}/paragraphs/goal/versions/{drafts[0]}")
   write(owner, plan, "goal", "{name} ships [[{name} later]].")
   write(owner, plan, "doubt", "{name} doubts it.", is_private: true)
   _ = owner.put("{plan}/paragraphs/why", `{"text":"Why.","private":false,"before":"end"}`)

@@ -14,6 +14,7 @@ import ./validity {
   is_in_step, is_told_once, is_told_to_authors, is_made, Paragraphs, is_shared, is_valid,
   mention_in, tells_nobody, recipient, repeats_nothing, rows_have_notes, uses_titles,
 }
+import ./version_ids
 import ./versions
 import ./withdrawals
 
@@ -227,6 +228,23 @@ pub fn remove_paragraph(edit state: State, edit tx: Tx, address: Address) {
   state.notes.put(address.note, note)
   tx.allow_when_full()  // Its notices may take more room than it frees.
   set_paragraph(edit state, edit tx, address, none)
+}
+
+// Only the author gets past the first check, so the others learn nothing about the paragraph.
+pub fn erase_version(edit state: State, edit tx: Tx, address: Address, version: Str) {
+  claim if succeeds and is_valid(old state) { is_valid(state) }
+  claim tells_nobody(old state, state)
+  claim if succeeds { Tx.allow_when_full called }
+
+  _ = own_note(state, tx, address.note)
+  id = error.found(version_ids.parse(version))
+  if state.current_id(address) == id {
+    fail error.conflict("Only an earlier version can be erased.", code: "current_version")
+  }
+
+  _ = error.found(state.version(address, id))
+  tx.allow_when_full()
+  state.earlier_versions.remove((address, id))
 }
 
 // Saves or removes a paragraph, and tells whoever that concerns.

@@ -17,6 +17,7 @@ type Step =
   | write(Word, Slot, Body)
   | remove_paragraph(Word, Slot)
   | remove(Word)
+  | erase(Word, Slot, Int)  // The number picks one of the paragraph's earlier versions.
 
 fn any_word() -> Word {
   rank = Sim.below(4)
@@ -39,11 +40,12 @@ fn any_body() -> Body {
 }
 
 fn any_step() -> Step {
-  match Sim.below(12) {
+  match Sim.below(14) {
     0..=2 => :create(Member.all[Sim.below(Member.all.size)], any_word(), any_body(), any_body())
     3 => :rename(any_word(), any_word())
     4 => :remove_paragraph(any_word(), any_slot())
     5 => :remove(any_word())
+    6 | 7 => :erase(any_word(), any_slot(), Sim.below(6))
     else => :write(any_word(), any_slot(), any_body())
   }
 }
@@ -98,7 +100,8 @@ fn change_notes(edit state: State, edit plain: Model, step: Step, number: Int) -
       | :rename(it, _)
       | :write(it, _, _)
       | :remove_paragraph(it, _)
-      | :remove(it) => it
+      | :remove(it)
+      | :erase(it, _, _) => it
   }
 
   at = try plain.notes.find_where(note => note.has_title(word))
@@ -127,6 +130,17 @@ fn change_notes(edit state: State, edit plain: Model, step: Step, number: Int) -
     :remove(_) => {
       remove_note(edit state, tx, id)
       _ = plain.notes.remove(at)
+    }
+    :erase(_, slot, pick) => {
+      spot = Spot { note: id, slot }
+      kept = plain.versions_of(spot)
+      if kept.size < 2 { return none }
+
+      version = kept[1 + pick % (kept.size - 1)].version
+      erase_version(edit state, edit tx, address_of(spot), version)
+      for edit it in plain.versions {
+        if it.view.version == version { it.is_erased = true }
+      }
     }
   }
 
@@ -219,7 +233,7 @@ fn whole_inbox(state: State, member: Member) -> InboxView {
 test "every note and inbox agrees with a plain model" (_seed: Int) {
   set_time_limit(120s)
   var state = State {}, plain = Model {}, inboxes = Member.all.map(_ => Expected {})
-  for number in 0..40 {
+  for number in 0..48 {
     before = copy plain
     tx = take_step(edit state, edit plain, any_step(), number) else continue
     for member in Member.all {
@@ -329,7 +343,7 @@ fn copy_order(edit state: State, wanted: Model, number: Int) {
 test "whatever happens, the others see what they would if Ann kept nothing private" (_seed: Int) {
   set_time_limit(120s)
   var state = State {}, plain = Model {}, other_state = State {}, other_plain = Model {}
-  for number in 0..40 {
+  for number in 0..48 {
     step = any_step()
     _ = take_step(edit state, edit plain, step, number)
     take_without_secrets(edit other_state, edit other_plain, step, number)
@@ -373,7 +387,7 @@ test "wherever the limit falls, a private paragraph doesn't decide whether there
 ) {
   set_time_limit(120s)
   var state = State {}, plain = Model {}, other_state = State {}, other_plain = Model {}
-  for number in 0..20 {
+  for number in 0..24 {
     step = any_step()
     _ = take_step(edit state, edit plain, step, number)
     take_without_secrets(edit other_state, edit other_plain, step, number)

@@ -14,6 +14,9 @@ const max_references = 20_000
 // keeps this many from each author, which is one for every embed that its owner can write.
 pub const max_changes_per_author = max_references
 
+// An edit past this isn't refused. It erases the version that was replaced longest ago.
+pub const max_earlier_versions = 20_000
+
 pub fn check_note(paragraphs: Int) {
   if paragraphs > max_paragraphs_per_note {
     fail error.conflict("A note has at most {max_paragraphs_per_note} paragraphs.", code: "quota")

@@ -9,7 +9,7 @@ import ./quotas
 import ./titles { Title }
 import ./validity { is_shared, is_valid }
 import ./version_ids { VersionId }
-import ./versions { Current, Earlier, VersionKey }
+import ./versions { Current, Earlier, EarlierIndexes, VersionKey }
 
 pub data Note {
   author: Text,  // a member's id
@@ -81,7 +81,8 @@ pub type State {
   // field that isn't a table would shut it out as soon as the store was opened.
   pub upgrades: store.Table<Text, Moment> = store.Table(),
   pub current_versions: store.Table<Address, Current> = store.Table(),
-  pub earlier_versions: store.Table<VersionKey, Earlier> = store.Table(),
+  pub earlier_versions: store.Table<VersionKey, Earlier, store.InMemory, EarlierIndexes> =
+    store.Table(),
   // Its one row has the last id that a version was given. It's a table, as `upgrades` is.
   pub last_ids: store.Table<Text, VersionId> = store.Table(),
 }
@@ -146,6 +147,10 @@ pub fn State.version(self, address: Address, id: VersionId) -> Version? {
 
 pub fn State.current_id(self, address: Address) -> VersionId? { @current_versions.get(address)?.id }
 
+pub fn State.count_earlier_versions(self, member: Str) -> Int {
+  @earlier_versions.all_by(it => it.replaced).under(member).count()
+}
+
 pub fn State.last_version_id(self) -> VersionId { @last_ids.get("version") else 0 }
 
 pub fn State.new_version_id(edit self, now: Moment) -> VersionId {
@@ -182,8 +187,8 @@ pub State is saved_state.Stored {
       notices: told,
       inboxes,
       upgrades,
-      current_versions: _,
-      earlier_versions: _,
+      current_versions,
+      earlier_versions,
       last_ids: _,
     } = after
 
@@ -249,6 +254,23 @@ pub State is saved_state.Stored {
     })
 
     tx.guard_rule("an author's changes take a bounded part of each inbox", changes_fit)
+
+    only_own_versions = current_versions.all_changes(before.current_versions, (address, was, _) => {
+      was is none or before.notes.read(address.note, note => note.author) == tx.user_id
+    })
+      and earlier_versions.all_old_rows(
+        before.earlier_versions,
+        it => it.paragraph.author == tx.user_id,
+      )
+
+    tx.guard_rule("only its author replaces or erases a version", only_own_versions)
+
+    versions_fit = earlier_versions.all_new_values(
+      before.earlier_versions,
+      it => it.paragraph.author,
+      author => after.count_earlier_versions(author) <= quotas.max_earlier_versions,
+    )
+    tx.guard_rule("a member keeps a bounded number of versions", versions_fit)
 
     // This one is only proved, since testing it would parse a paragraph again for each notice.
     if not tx.skips_proof {

@@ -5,14 +5,24 @@ fn note_by(author: Str, title: Title) -> Note { Note { author, author_name: auth
 
 fn mark_upgraded(edit state: State) { state.upgrades.insert(title_upgrade, Moment.epoch()) }
 
+const intro = Address { note: "n1", paragraph: "intro" }
+
+fn add_earlier(edit state: State, id: VersionId) {
+  paragraph = Paragraph("ann", false, "Hi.")
+  earlier = Earlier { at: Moment.epoch(), paragraph, replaced_by: id + 1 }
+  state.earlier_versions.insert((intro, id), earlier)
+}
+
 // Returns whether the rules let `user_id` make this edit, starting from a State in which Ann has
-// one note, and has read two of her three notices.
+// one note with two versions of a paragraph, and has read two of her three notices.
 fn is_allowed(user_id: Str, is_upgraded: Bool = true, make_edit: fn(edit State)) -> Bool {
   var before = State {}
   if is_upgraded { mark_upgraded(edit before) }
   before.notes.insert("n1", note_by("ann", "Plan"))
   before.titles.insert("plan", Naming { note: "n1", author: "ann", title: "Plan" })
   before.inboxes.put("ann", Inbox { latest: 3, read_through: 2 })
+  before.current_versions.put(intro, Current { id: 2, at: Moment.epoch() })
+  add_earlier(edit before, 1)
   var after = copy before, tx = saved_state.fake_tx(user_id, Moment.epoch())
   make_edit(edit after)
   saved_state.run_rules(before, after, edit tx)
@@ -88,5 +98,21 @@ test "an author's changes take a bounded part of each inbox" {
   expect is_allowed("bo", state => {
     add_changes(edit state, "bo", 20_000)
     add_changes(edit state, "cy", 1)
+  })
+}
+
+test "only its author replaces or erases a version" {
+  user = each("ann", "bo", "")
+  later = Current { id: 3, at: Moment.epoch() }
+  expect is_allowed(user, state => state.earlier_versions.remove((intro, 1))) == (user == "ann")
+  expect is_allowed(user, state => state.current_versions.remove(intro)) == (user == "ann")
+  expect is_allowed(user, state => state.current_versions.put(intro, later)) == (user == "ann")
+}
+
+test "a member keeps a bounded number of versions" {
+  set_time_limit(120s)
+  (count, fits) = each((20_000, true), (20_001, false))
+  expect fits == is_allowed("ann", state => {
+    for id in 2..=count { add_earlier(edit state, u64(id)) }
   })
 }

@@ -1,0 +1,34 @@
+import ./desk { as_member, create, inbox_of, shared, write }
+import ./notebook
+
+fn earlier_texts(state: State, note: Str, paragraph: Str) -> List<Text> {
+  keys = state.earlier_versions.all().under(Address { note, paragraph }).keys()
+  keys.filter_map(((address, id)) => state.version(address, id)?.text)
+}
+
+// The clock stands still here, so the order can't come from the time.
+test "past a member's quota, the version that was replaced longest ago is erased" {
+  set_time_limit(120s)
+  var state = State {}
+  create(edit state, "bo", "B", [shared("p", "old")])
+  write(edit state, "bo", "B", shared("p", "![[A#p]] ![[A#q]]"))
+
+  // `p` has the older version, but `q`'s is replaced first.
+  create(edit state, "ann", "A", [shared("p", "old p"), shared("q", "old q")])
+  for name in ["q", "p"] { write(edit state, "ann", "A", shared(name, "new")) }
+  told = inbox_of(state, "bo")
+  create(edit state, "ann", "Busy")
+  for i in 0..19_999 { write(edit state, "ann", "Busy", shared("p", "{i}")) }
+  expect earlier_texts(state, "A", "q") == ["old q"]
+
+  write(edit state, "ann", "Busy", shared("p", "19999"))
+  expect earlier_texts(state, "A", "q").is_empty() and earlier_texts(state, "A", "p") == ["old p"]
+
+  for text in ["20000", "20001"] { write(edit state, "ann", "Busy", shared("p", text)) }
+  kept = earlier_texts(state, "Busy", "p")
+  expect kept.size == 20_000 and kept[0] == "1" and earlier_texts(state, "A", "p").is_empty()
+  expect earlier_texts(state, "B", "p") == ["old"] and inbox_of(state, "bo") == told
+
+  notebook.remove_note(edit state, as_member("ann"), "Busy")
+  expect state.earlier_versions.size() == 1
+}
