@@ -4,12 +4,13 @@ import ./notices { Change, How, Notice }
 import ./quotas
 import ./state { Address, State }
 import ./validity { has_same_mentions }
+import ./version_ids { VersionId }
 
 // Each member who sees a paragraph, with the nearest paragraph of theirs that shows it.
 pub type Audience = Map<Text, Address>
 
 // Announces a change to these shared paragraphs of a note, to whoever embeds them under one of
-// these titles.
+// these titles. An edit is of one paragraph, and `was` is the version that it replaced.
 pub fn announce(
   edit state: State,
   now: Moment,
@@ -17,6 +18,7 @@ pub fn announce(
   title_keys: [Text],
   names: [Text],
   how: How,
+  was: VersionId? = none,
 ) {
   claim has_same_mentions((old state).notices, state.notices)
 
@@ -26,7 +28,7 @@ pub fn announce(
     invariant has_same_mentions((old state).notices, state.notices)
 
     audience = graph.audience(state, direct.get(name) else continue)
-    tell(edit state, now, Address { note: id, paragraph: name }, how, audience)
+    tell(edit state, now, Address { note: id, paragraph: name }, how, audience, was)
   }
 }
 
@@ -59,7 +61,14 @@ pub fn audience_of(state: State, target: Address) -> Audience {
 
 // A new notice replaces a member's earlier one about the same paragraph. If there's none, and they
 // have no room for more of this author's changes, it replaces the oldest of those.
-pub fn tell(edit state: State, now: Moment, target: Address, how: How, audience: Audience) {
+pub fn tell(
+  edit state: State,
+  now: Moment,
+  target: Address,
+  how: How,
+  audience: Audience,
+  was: VersionId? = none,
+) {
   claim has_same_mentions((old state).notices, state.notices)
 
   note = state.notes.get(target.note) else panic("a change is announced while its note exists")
@@ -68,8 +77,15 @@ pub fn tell(edit state: State, now: Moment, target: Address, how: How, audience:
 
     if member == note.author { continue }
 
+    var change = Change { target, title: note.title, author_name: note.author_name, how, via, was }
     about = (member, target.note, target.paragraph)
-    if state.notices.find(it => it.changed, about) is some((earlier, _)) {
+    if state.notices.find(it => it.changed, about) is some((earlier, notice)) {
+      // Unread edits add up, so the member sees all that has changed since they last read.
+      is_unread = earlier.1 > state.inbox(member).read_through
+      if how is :edited and is_unread and notice.event is :change(it) and it.how is :edited {
+        change.was = it.was
+      }
+
       state.notices.remove(earlier)
     } else if state.count_changes(member, note.author_name) >= quotas.max_changes_per_author {
       from_author = state.notices.all_with_key(it => it.changer, (member, note.author_name))
@@ -77,7 +93,6 @@ pub fn tell(edit state: State, now: Moment, target: Address, how: How, audience:
       state.notices.remove(oldest)
     }
 
-    change = Change { target, title: note.title, author_name: note.author_name, how, via }
     state.deliver(member, Notice { at: now, event: :change(change) })
   }
 }

@@ -1,6 +1,6 @@
 // These tests run the real server on a simulated network, disk and clock.
 import tasks
-import server/scenarios { power_loss, start, wait }
+import server/scenarios { TestClient, power_loss, start, wait }
 import ./main
 import ./team { create, sign_up, sources_of, version_of, write, write_version }
 
@@ -96,5 +96,48 @@ test "edits at the same time each make a version" with scenarios {
     plan = create(ann, "Plan")
     _ = simulate(only: [], () => tasks.map_index(3, i => write(ann, plan, "goal", "{i}")))
     expect sources_of(ann, plan, "goal").sorted() == ["0", "1", "2"]
+  })
+}
+
+// The member's one notice is of this edit.
+fn expect_edit(member: TestClient, was: Str?, source: Str) {
+  seen = member.get("/inbox")
+  expect seen.int_at("notices.size") == 1 and seen.text_at("notices.0.event.how") == "edited"
+  expect seen.text_at("notices.0.event.source") == source
+  match was {
+    some(text) => expect seen.text_at("notices.0.event.was") == text
+    none => expect not seen.body.contains(`"was"`)
+  }
+}
+
+// Bo embeds Ann's goal, which she edits. Returns her note's path and its four versions.
+fn edit_budget(ann: TestClient, bo: TestClient) -> (Text, List<Text>) {
+  plan = create(ann, "Plan")
+  var ids: List<Text> = [write_version(ann, plan, "goal", "Budget 40.")]
+  write(bo, create(bo, "Reply"), "a", "![[Plan#goal]]")
+  for budget in [60, 60, 90] {
+    ids.push_unique(write_version(ann, plan, "goal", "Budget {budget}."))
+  }
+
+  expect_edit(bo, "Budget 40.", "Budget 90.")
+
+  expect bo.post("/inbox/read", `{"through":2}`).status() == 204
+  ids.push_unique(write_version(ann, plan, "goal", "Budget 40."))
+  (plan, ids)
+}
+
+test "a notice shows all that has changed since the inbox was last read" with scenarios {
+  scenarios.run(main.main, () => {
+    (ann, bo) = (sign_up("ann"), sign_up("bo"))
+    (plan, ids) = edit_budget(ann, bo)
+    power_loss()
+    start([])
+    expect_edit(bo, "Budget 90.", "Budget 40.")
+
+    // No later version stands in for the erased one, since Bo never saw those.
+    expect ann.delete("{plan}/paragraphs/goal/versions/{ids[2]}").status() == 204
+    expect_edit(bo, none, "Budget 40.")
+    write(ann, plan, "goal", "Budget 70.")
+    expect_edit(bo, none, "Budget 70.")
   })
 }

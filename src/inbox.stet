@@ -27,9 +27,17 @@ EventView is Json { tag = :member("type") }
 // `note` and `paragraph` are the reader's, and `sentence` is from the paragraph at `from`.
 pub data MentionView { note: Summary, paragraph: Text?, from: Place, sentence: Text }
 
-// `source` is the paragraph's text now, if the reader may still see it. `via` is the reader's own
-// paragraph that embedded it, if that still exists.
-pub data ChangeView { note: Summary, paragraph: Text, how: How, source: Text?, via: Place? }
+// `source` is the paragraph's text now, if the reader may still see it. `was` is its text before
+// an edit, unless that version is erased. `via` is the reader's own paragraph that embedded it, if
+// that still exists.
+pub data ChangeView {
+  note: Summary,
+  paragraph: Text,
+  how: How,
+  source: Text?,
+  was: Text?,
+  via: Place?,
+}
 
 pub data Wanted { from: Text = "", limit: PageSize = 50, unread: Bool = false }
 Wanted is http.Query
@@ -112,13 +120,14 @@ fn change_view(state: State, viewer: Viewer, change: Change) -> ChangeView? {
 
   claim if result?.source is some(text) { state.has_text(change.target, text) }
 
-  Change { target, title, author_name, how, via } = change
+  Change { target, title, author_name, how, via, was } = change
   current_title = state.notes.read(target.note, note => note.title)
   ChangeView {
     note: Summary { id: target.note, title: current_title else title, author: author_name },
     paragraph: target.paragraph,
     how,
     source: state.text_for(viewer, target),
+    was: if was is some(id) { state.version(target, id)?.text } else { none },
     via: if state.paragraphs.has(via) { try views.place(state, via) } else { none },
   }
 }

@@ -291,8 +291,8 @@ fn Model.sightings(self, member: Member) -> List<Sighting> {
   found
 }
 
-// `note` is as it was at the time.
-pub data Change { note: Summary, slot: Slot, how: How, via: Spot }
+// `note` is as it was at the time, and `was` is a version's id.
+pub data Change { note: Summary, slot: Slot, how: How, via: Spot, was: Text? = none }
 
 pub fn Change.target(self) -> Spot { Spot { note: @note.id, slot: @slot } }
 
@@ -311,10 +311,12 @@ pub fn changes_for(member: Member, before: Model, after: Model) -> List<Change> 
     (note, now) = after.quote(member, word, slot) else continue
     how: How = match before.quote(member, word, slot) {
       none => :appeared
-      some((_, was)) => if was == now { continue } else { :edited }
+      some((_, text)) => if text == now { continue } else { :edited }
     }
 
-    found.push((Change { note: note.summary(), slot, how, via }, depth))
+    earlier = before.versions_of(Spot { note: note.id, slot })
+    was: Text? = if how is :edited { earlier.first()?.version } else { none }
+    found.push((Change { note: note.summary(), slot, how, via, was }, depth))
   }
 
   found
@@ -337,11 +339,12 @@ pub fn Model.event_view(self, member: Member, about: About) -> EventView {
 
       if mention.is_embed { :embedded(shown) } else { :linked(shown) }
     }
-    :change(Change { note, slot, how, via }) => :changed(ChangeView {
+    :change(Change { note, slot, how, via, was }) => :changed(ChangeView {
       note: @with_id(note.id)?.summary() else note,
       paragraph: slot.name,
       how,
       source: @with_id(note.id)?.body_for(member, slot)?.written(),
+      was: @versions.first_where(it => it.view.version == was and not it.is_erased)?.view.source,
       via: @place(via),
     })
   }

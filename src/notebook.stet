@@ -263,7 +263,7 @@ fn set_paragraph(edit state: State, edit tx: Tx, address: Address, new: Paragrap
   }
 
   before = state.shared_text(address)
-  replaced = state.paragraphs.get(address)
+  (replaced, was) = (state.paragraphs.get(address), state.current_id(address))
   match new {
     some(paragraph) => state.paragraphs.put(address, paragraph)
     none => state.paragraphs.remove(address)
@@ -276,7 +276,7 @@ fn set_paragraph(edit state: State, edit tx: Tx, address: Address, new: Paragrap
   if how is :vanished { return withdrawals.announce(edit state, edit tx, address) }
 
   keys = state.title_keys(address.note)
-  embedders.announce(edit state, tx.now, address.note, keys, [address.paragraph], how)
+  embedders.announce(edit state, tx.now, address.note, keys, [address.paragraph], how, was)
 }
 
 fn shared_names(state: State, id: Str) -> List<Text> {

@@ -186,13 +186,32 @@ fn all_waiting(state: State, member: Member) -> List<Waiting> {
 data Told { number: Int, at: Moment, about: About }
 
 // The model's inbox for one member, with the oldest notice first.
-data Expected { notices: List<Told> = [], latest: Int = 0 }
+data Expected { notices: List<Told> = [], latest: Int = 0, read_through: Int = 0 }
+
+// An edit that replaces an unread one keeps its `was`.
+fn Expected.with_unread(self, change: model.Change) -> model.Change {
+  for told in @notices.filter(it => it.number > @read_through) {
+    :change(unread) = told.about else continue
+    if unread.target() == change.target() and (unread.how, change.how) is (:edited, :edited) {
+      return model.Change { ..change, was: unread.was }
+    }
+  }
+
+  change
+}
+
+fn Expected.read_some(edit self, edit state: State, member: Member) {
+  @read_through = max(@read_through, @latest - Sim.below(3))
+  state.inboxes.put(member.name, notices.Inbox { latest: @latest, read_through: @read_through })
+}
 
 // Compares the whole inbox after a step. The rules leave open the order of one step's notices, and
 // which of two equally near paragraphs is the `via`, so the model takes those from the real inbox.
 fn Expected.check(edit self, seen: InboxView, member: Member, before: Model, after: Model, tx: Tx) {
   (mentioned, earlier) = (after.mentions_of(member), before.mentions_of(member))
-  changes = model.changes_for(member, before, after).filter(it => it.note.author != member.name)
+  changes = model.changes_for(member, before, after)
+    .filter(it => it.note.author != member.name)
+    .map(it => @with_unread(it))
   @notices.retain(told => match told.about {
     :mention(mention) => mentioned.has(mention)
     :change(change) => changes.all(it => it.target() != change.target())
@@ -214,12 +233,12 @@ fn Expected.check(edit self, seen: InboxView, member: Member, before: Model, aft
     NoticeView {
       number: it.number,
       at: it.at,
-      read: false,
+      read: it.number <= @read_through,
       event: after.event_view(member, it.about),
     }
   })
 
-  expect seen == InboxView { notices, unread: notices.size, next: none }
+  expect seen == InboxView { notices, unread: notices.count(it => not it.read), next: none }
 }
 
 fn is_same_news(a: About, b: About) -> Bool {

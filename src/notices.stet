@@ -4,6 +4,7 @@ import json
 import server/store
 import ./markup { Kind }
 import ./state { Address }
+import ./version_ids { VersionId }
 
 // The paragraph at `source` links to or embeds something in `note`. That's the note's id and not a
 // title, so it's the same mention whichever of the note's titles it uses.
@@ -23,7 +24,14 @@ pub fn how_changed(before: Text?, after: Text?) -> How? {
 
 // The reader's paragraph at `via` embeds the one at `target`, perhaps by way of others. The title
 // and the author are kept in case the note is deleted.
-pub data Change { target: Address, title: Text, author_name: Text, how: How, via: Address }
+pub data Change {
+  target: Address,
+  title: Text,
+  author_name: Text,
+  how: How,
+  via: Address,
+  was: VersionId? = none,  // the version before an edit, which may since have been erased
+}
 
 pub type Event = mention(Mention) | change(Change)
 pub data Notice { at: Moment, event: Event }
