@@ -5,6 +5,7 @@ import ./access { Viewer }
 import ./inbox { NoticeView }
 import ./notebook { Draft, NewNote }
 import ./state { Address, State }
+import ./version_ids
 import ./views
 
 pub fn as_member(name: Str) -> Tx { saved_state.fake_tx(name, Moment.epoch()) }
@@ -31,6 +32,12 @@ pub fn write(edit state: State, author: Str, id: Str, draft: Draft) {
 pub fn erase(edit state: State, author: Str, id: Str, name: Str) {
   var tx = as_member(author)
   notebook.remove_paragraph(edit state, edit tx, Address { note: id, paragraph: name })
+}
+
+// Returns a quote of the paragraph's current version.
+pub fn quote(state: State, id: Str, name: Str) -> Text {
+  current = state.current_id(Address { note: id, paragraph: name }) else panic("it's shared")
+  "![[{id}#{name}@{version_ids.written(current)}]]"
 }
 
 // What the reader sees of a note, with a | between its paragraphs.

@@ -1,8 +1,9 @@
 // Tells members when a paragraph that they've embedded changes, even if they only embedded it by
-// way of other paragraphs.
+// way of other paragraphs. A quote counts as an embed of its own paragraph, but not of anything
+// that one embeds.
 import ./notices { Change, How, Notice }
 import ./quotas
-import ./state { Address, State }
+import ./state { Address, quoted, State }
 import ./validity { has_same_mentions }
 import ./version_ids { VersionId }
 
@@ -132,7 +133,7 @@ fn Graph.embedders_of(edit self, state: State, at: Position) -> List<Position> {
 
   Address { note, paragraph } = copy @nodes[at].address
   if not @notes.has(note) {
-    by_name = @embedders_by_name(state, state.title_keys(note))
+    by_name = @embedders_by_name(state, state.title_keys(note), with_quotes: false)
     @notes[note] = by_name
   }
 
@@ -142,17 +143,25 @@ fn Graph.embedders_of(edit self, state: State, at: Position) -> List<Position> {
 }
 
 // Finds the paragraphs that embed from these titles, by the name of the paragraph that they embed.
-fn Graph.embedders_by_name(edit self, state: State, title_keys: [Text]) -> EmbeddersByName {
+fn Graph.embedders_by_name(
+  edit self,
+  state: State,
+  title_keys: [Text],
+  with_quotes: Bool = true,
+) -> EmbeddersByName {
   var found = Map<Text, List<Position>>()
   for key in title_keys {
     for row in state.paragraphs.all_by(it => it.embeds).under(key) {
+      (_, name, _, form) = row.walk_key()
+      if form == quoted and not with_quotes { continue }
+
       address = row.key()
       position = @positions.get_or_insert(address, @nodes.size)
       if position == @nodes.size {
         @nodes.push(row.read(it => Node { address, author: it.author, is_private: it.is_private }))
       }
 
-      found.get_or_insert(row.walk_key().1, []).push(position)
+      found.get_or_insert(name, []).push(position)
     }
   }
 

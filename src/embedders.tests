@@ -1,4 +1,4 @@
-import ./desk { as_member, changes_for, create, erase, private, rename, shared, write }
+import ./desk { as_member, changes_for, create, erase, private, quote, read, rename, shared, write }
 import ./notebook
 
 // Cy embeds Bo, who embeds Ann.
@@ -50,6 +50,24 @@ test "a change goes round a loop once, and isn't announced to whoever made it" {
   write(edit state, "ann", "A", shared("p", "![[C#p]]"))
   expect changes_for(state, "ann").is_empty()
   expect changes_for(state, "cy") == ["A#p edited in C#p: ![[C#p]]"]
+}
+
+test "a quote brings notices of its paragraph, and none of what that embeds" {
+  var state = State {}
+  create(edit state, "ann", "Log", [shared("x", "one")])
+  create(edit state, "ann", "A", [shared("a", "See ![[Log#x]].")])
+  first = quote(state, "A", "a")
+  create(edit state, "bo", "B", [shared("p", first)])
+  create(edit state, "cy", "C", [shared("p", "![[B#p]]")])
+  expect read(state, "bo", "B") == "See ![[Log#x]]." and read(state, "cy", "C") == "See ![[Log#x]]."
+
+  write(edit state, "ann", "Log", each(shared("x", "two"), private("x", "one")))
+  expect changes_for(state, "bo").is_empty() and changes_for(state, "cy").is_empty()
+
+  write(edit state, "ann", "A", shared("a", first))
+  expect read(state, "ann", "A") == "See ![[Log#x]]."
+  expect changes_for(state, "bo") == ["A#a edited in B#p: {first}"]
+  expect changes_for(state, "cy") == ["A#a edited in C#p: {first}"]
 }
 
 test "a waiting embed is announced when it connects to a shared paragraph" {

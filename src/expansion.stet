@@ -3,6 +3,7 @@ import json { Json }
 import ./access { Viewer }
 import ./markup { Reference }
 import ./state { Address, State }
+import ./version_ids
 import ./views { Summary }
 
 // Parts are a flat list, so that deep nesting can't overflow a client's JSON parser. What an embed
@@ -13,12 +14,20 @@ pub Part is Json { tag = :member("type") }
 pub data Words { depth: Int, text: Text }
 
 // `text` is the link or embed as it was written, and `note` is where it leads now.
-pub data Resolved { depth: Int, text: Text, status: Status, note: Summary?, paragraph: Text? }
+pub data Resolved {
+  depth: Int,
+  text: Text,
+  status: Status,
+  note: Summary?,
+  paragraph: Text?,
+  version: Text?,   // only for a quote
+  outdated: Bool?,  // only for a quote that's connected
+}
 
 pub type Status =
   | connected
   | waiting      // No note has that title yet.
-  | unavailable  // The paragraph doesn't exist or is private, and the reader can't tell which.
+  | unavailable  // It doesn't exist or is private, and the reader can't tell which.
   | looped       // The embed is inside the paragraph that it would show.
   | too_long     // The reply has no room left for it.
 
@@ -65,6 +74,10 @@ fn add_parts(
     done = reference.end
     match follow(state, viewer, reference, path, edit room) {
       :stop(status) => parts.push(part_for(state, text, reference, depth, status))
+      :quote(words) => {
+        parts.push(part_for(state, text, reference, depth, :connected))
+        add_words(edit parts, depth + 1, words)
+      }
       :enter(address, embedded) => {
         parts.push(part_for(state, text, reference, depth, :connected))
         path.push(address)
@@ -79,7 +92,7 @@ fn add_parts(
   add_words(edit parts, depth, text[done..])
 }
 
-type Step = stop(Status) | enter(Address, Text)
+type Step = stop(Status) | quote(Text) | enter(Address, Text)
 
 spec fn target_of(state: State, reference: Reference) -> Address? {
   naming = try state.titles.row(reference.title_key)
@@ -113,19 +126,26 @@ fn follow(
   note = state.resolve(reference.title_key) else return :stop(:waiting)
   paragraph = reference.paragraph else return :stop(:connected)
   address = Address { note, paragraph }
+  if reference.version is some(id) {
+    words = state.version(address, id)?.text else return :stop(:unavailable)
+    return if take_room(edit room, words.size) { :quote(words) } else { :stop(:too_long) }
+  }
+
   text = state.text_for(viewer, address) else return :stop(:unavailable)
   if reference.kind is :link { return :stop(:connected) }
   if path.has(address) { return :stop(:looped) }
-  if not take_room(edit room, text) { return :stop(:too_long) }
+  if room == 0 or not take_room(edit room, room_for(text)) { return :stop(:too_long) }
 
   :enter(address, text)
 }
 
-// Once one embed doesn't fit, none after it do, so that the rest needn't be parsed.
-fn take_room(edit room: Size, text: Str) -> Bool {
-  if room == 0 { return false }
+fn room_for(text: Str) -> Int {
+  text.size + room_per_reference * markup.references(text).size
+}
 
-  left = Size.of(room - text.size - room_per_reference * markup.references(text).size)
+// Once one embed doesn't fit, none after it do, so that the rest needn't be parsed.
+fn take_room(edit room: Size, needed: Int) -> Bool {
+  left = Size.of(room - needed)
   room = left else 0
   left is not none
 }
@@ -135,18 +155,27 @@ fn add_words(edit parts: List<Part>, depth: Int, text: Str) {
 }
 
 fn part_for(state: State, text: Str, reference: Reference, depth: Int, status: Status) -> Part {
+  note = state.resolve(reference.title_key)
   resolved = Resolved {
     depth,
     text: text[reference.start..reference.end],
     status,
-    note: state.resolve(reference.title_key).map(id => views.summary_of(state, id)),
+    note: note.map(id => views.summary_of(state, id)),
     paragraph: reference.paragraph,
+    version: reference.version.map(id => version_ids.written(id)),
+    outdated: if status is :connected { is_outdated(state, note, reference) } else { none },
   }
 
   match reference.kind {
     :link => :link(resolved)
     :embed => :embed(resolved)
   }
+}
+
+// Returns none unless the reference is a quote.
+fn is_outdated(state: State, note: Text?, reference: Reference) -> Bool? {
+  quoted = try reference.version
+  state.current_id(Address { note: try note, paragraph: try reference.paragraph }) != quoted
 }
 
 // Joins the parts for a client that only shows text. An embed that shows nothing says why.

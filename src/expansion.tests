@@ -1,4 +1,4 @@
-import ./desk { create, private, read, rename, shared, viewer, write }
+import ./desk { create, private, quote, read, rename, shared, viewer, write }
 
 test "an embed shows its paragraph as it is now, with that one's own embeds" {
   var state = State {}
@@ -66,4 +66,16 @@ test "a private paragraph takes no room in someone else's reply" {
   ])
   parts = expand(state, viewer("bo"), Address { note: "A", paragraph: "p" }, edit room)
   expect plain_text(parts else []) == "![[A#hidden]] (unavailable) x ![[A#q]] (too_long)"
+}
+
+test "a quote takes room for its words, and one that shows none takes none" {
+  var state = State {}, room: Size = 9
+  create(edit state, "ann", "A", [shared("q", "[[A]]"), shared("hidden", "secret")])
+  (kept, erased) = (quote(state, "A", "q"), quote(state, "A", "hidden"))
+  write(edit state, "ann", "A", private("hidden", "secret"))
+  write(edit state, "ann", "A", shared("p", "{erased} {kept} {kept}"))
+  reader = viewer(each("ann", "bo"))
+  parts = expand(state, reader, Address { note: "A", paragraph: "p" }, edit room) else []
+  expect plain_text(parts) == "{erased} (unavailable) [[A]] {kept} (too_long)"
+  expect parts.last() is some(:embed(Resolved { version: some(_), outdated: none, .. }))
 }

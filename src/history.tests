@@ -2,7 +2,7 @@
 import tasks
 import server/scenarios { TestClient, power_loss, start, wait }
 import ./main
-import ./team { create, sign_up, sources_of, version_of, write, write_version }
+import ./team { create, rename, sign_up, sources_of, version_of, write, write_version }
 
 test "each change to a shared paragraph's text makes a version, and the newest is listed first"
     with scenarios {
@@ -139,5 +139,73 @@ test "a notice shows all that has changed since the inbox was last read" with sc
     expect_edit(bo, none, "Budget 40.")
     write(ann, plan, "goal", "Budget 70.")
     expect_edit(bo, none, "Budget 70.")
+  })
+}
+
+test "a quote keeps its version's words until that's erased, and never gets others" with scenarios {
+  scenarios.run(main.main, () => {
+    (ann, bo, cy) = (sign_up("ann"), sign_up("bo"), sign_up("cy"))
+    (plan, ids) = edit_budget(ann, bo)
+    [v1, v2, _, v4] = ids else panic("each has a new id")
+    answer = create(cy, "Answer")
+    (agreement, versions) = ("{answer}/paragraphs/a", "{plan}/paragraphs/goal/versions")
+    write(cy, answer, "a", "I agree: ![[Plan#goal@{v4}]]")
+    expect cy.get(agreement).text_at("text") == "I agree: Budget 40."
+    expect cy.get(agreement).text_at("parts.1.type") == "embed"
+    expect cy.get(agreement).text_at("parts.1.version") == v4
+    expect cy.get(agreement).json_at("parts.1.outdated") == "false"
+    expect ann.get("/inbox").text_at("notices.0.event.type") == "embedded"
+    expect ann.get("/inbox").int_at("notices.0.number") == 2
+
+    expect rename(ann, plan, "Roadmap") == 204
+    v5 = write_version(ann, plan, "goal", "Budget 70.")
+    expect cy.get(agreement).text_at("text") == "I agree: Budget 40."
+    expect cy.get(agreement).json_at("parts.1.outdated") == "true"
+    expect_edit(cy, "Budget 40.", "Budget 70.")
+    expect_edit(bo, "Budget 90.", "Budget 70.")
+    write(cy, answer, "a", "I agree: ![[Plan#goal@{v2}]]")
+    expect cy.get(agreement).text_at("text") == "I agree: Budget 60."
+    expect ann.get("/inbox").int_at("notices.0.number") == 2
+
+    inboxes = [ann, bo, cy].map(member => member.get("/inbox").body)
+    expect ann.delete("{versions}/{v2}").status() == 204
+    expect cy.get(agreement).text_at("parts.1.status") == "unavailable"
+    expect not cy.get(agreement).contains("outdated")
+    expect [ann, bo, cy].map(member => member.get("/inbox").body) == inboxes
+    expect ann.delete("{versions}/{v4}").status() == 204
+    expect cy.get("/inbox").int_at("notices.0.number") == 1
+    expect_edit(cy, none, "Budget 70.")
+    expect_edit(bo, "Budget 90.", "Budget 70.")
+
+    write(cy, answer, "a", "I agree: ![[Plan#goal@{v1}]]")
+    for text in ["Budget 70.", "Budget 0."] { write(ann, plan, "goal", text, is_private: true) }
+    expect_unavailable(cy, agreement, "vanished")
+    write(ann, plan, "goal", "Budget 40.")
+    expect_unavailable(cy, agreement, "appeared")
+    expect ann.delete(plan).status() == 204
+    expect cy.get(agreement).text_at("parts.1.status") == "waiting"
+    write(ann, create(ann, "Plan"), "goal", "Budget 40.")
+    expect_unavailable(cy, agreement, "appeared")
+  })
+}
+
+fn expect_unavailable(quoter: TestClient, paragraph: Str, how: Str) {
+  expect quoter.get(paragraph).text_at("parts.1.status") == "unavailable"
+  seen = quoter.get("/inbox")
+  expect seen.text_at("notices.0.event.how") == how and not seen.body.contains(`"was"`)
+}
+
+test "a quote needs its !, a whole id, and the paragraph that has that version" with scenarios {
+  scenarios.run(main.main, () => {
+    ann = sign_up("ann")
+    plan = create(ann, "Plan")
+    id = write_version(ann, plan, "goal", "Budget 40.")
+    write(ann, plan, "risks", "None.")
+    plain = "[[Plan#goal@{id}]] ![[Plan#goal@2]]"
+    write(ann, plan, "a", "{plain}![[Plan#risks@{id}]]![[Nowhere#goal@{id}]]")
+    seen = ann.get("{plan}/paragraphs/a")
+    expect seen.text_at("parts.0.type") == "text" and seen.text_at("parts.0.text") == plain
+    expect seen.text_at("parts.1.status") == "unavailable"
+    expect seen.text_at("parts.2.status") == "waiting"
   })
 }

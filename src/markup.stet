@@ -1,14 +1,16 @@
 // Finds the links and embeds in a paragraph's text:
 //
-//     [[Title]]        links to a note
-//     [[Title#name]]   links to one of its paragraphs
-//     ![[Title#name]]  embeds that paragraph
+//     [[Title]]                links to a note
+//     [[Title#name]]           links to one of its paragraphs
+//     ![[Title#name]]          embeds that paragraph, live
+//     ![[Title#name@version]]  quotes it, which is to embed that one version
 //
 // Anything else is plain text. So is the ! in ![[Title]], as only a paragraph can be embedded.
 import json
 import unicode
 import ./sentences
 import ./titles { ParagraphName, Title }
+import ./version_ids { VersionId }
 
 pub type Kind = link | embed
 pub Kind is json.Json
@@ -19,13 +21,14 @@ pub data Reference {
   title: Text,  // as it was written
   title_key: Text,
   paragraph: Text?,
+  version: VersionId?,  // only for a quote
   start: Size,
   end: Size,
 }
 
 const brackets = ascii_set("[]")
 
-// The longest title and paragraph name fit in this many bytes, with room for stray spaces.
+// The longest title, paragraph name and version fit in this many bytes, with room for stray spaces.
 const max_reference_size = 1_000
 
 // Whether the reference's bytes are `[[…]]` if it's a link, or `![[…]]` if it's an embed.
@@ -66,17 +69,24 @@ fn reference_at(text: Str, open: Size) -> Reference? {
   size = try rest.find_in(brackets)
   if size > max_reference_size or not rest[size..].starts_with("]]") { return none }
 
-  (written_title, written_name) = rest[..size].cut('#')
+  (written_title, after_title) = rest[..size].cut('#')
   title = try Title.of(unicode.words(written_title).join(" "))
-  var paragraph: Text? = none
-  if written_name is some(name) { paragraph = try ParagraphName.of(name.trim().lower_ascii()) }
+  var paragraph: Text? = none, version: VersionId? = none
+  if after_title is some(after) {
+    (name, written_id) = after.cut('@')
+    paragraph = try ParagraphName.of(name.trim().lower_ascii())
+    if written_id is some(id) { version = try version_ids.parse(id.trim()) }
+  }
 
   is_embed = paragraph is not none and text[..open].ends_with("!")
+  if version is not none and not is_embed { return none }
+
   Reference {
     kind: if is_embed { :embed } else { :link },
     title,
     title_key: titles.key(title),
     paragraph,
+    version,
     start: if is_embed { open - 1 } else { open },
     end: open + size + 4,
   }

@@ -15,6 +15,20 @@ test "what isn't a whole reference is plain text" {
 
 expect described("![[{"𝄞".repeat(200)}#{"a".repeat(60)}]]").size == 1
 
+const id = "00000000000001af"
+
+expect references("![[a@b#goal@{id}]] ![[ a # Goal @ {id} ]] ![[a#b]]").map(it => it.version)
+  == [some(0x1af), some(0x1af), none]
+
+expect described("![[{"𝄞".repeat(200)}#{"a".repeat(60)}@{id}]]").size == 1
+expect described("![[a@{id}]]") == ["link a@{id}#"]
+
+test "a quote is plain text without its !, its name or a well-formed id" {
+  expect references(each("[[a#b@{id}]]", "! [[a#b@{id}]]", "![[a#@{id}]]")).is_empty()
+  malformed: Text = each("", "2", "{id}0", "{id}@", id.upper_ascii(), id.replace("a", "g"))
+  expect references("![[a#b@{malformed}]]").is_empty()
+}
+
 test "any title can be linked to" (title: Title) {
   expect described("[[{title}]]") == ["link {titles.key(title)}#"]
 }
@@ -29,12 +43,14 @@ table Token | text: Str {
   accent    | "é"
   space     | " "
   embed     | "![[a#b]]"
+  version   | "@00000000000001af"
+  quote     | "![[a#b@00000000000001af]]"
 }
 
 test "references are in order, and each reads the same on its own" (tokens: List<Token>) {
   text = tokens.map(token => token.text).join("")
   found = references(text)
-  expect found.count(it => it.kind is :embed) >= tokens.count(token => token is :embed)
+  expect found.count(it => it.kind is :embed) >= tokens.count(token => token is :embed | :quote)
   var done = 0
   for it in found {
     expect done <= it.start

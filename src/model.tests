@@ -23,7 +23,14 @@ pub table Word | text: Str       | rank: Int {
   turned_red   | "red‘s\u{200b}" | 3
 }
 
-pub type Piece = words | sentence_end | link(Word) | link_to(Word, Slot) | embed(Word, Slot)
+pub type Piece =
+  | words
+  | sentence_end
+  | link(Word)
+  | link_to(Word, Slot)
+  | embed(Word, Slot)
+  | quote(Word, Slot, Text)
+
 pub data Body { pieces: List<Piece>, is_private: Bool }
 pub data Note { id: Text, author: Member, titles: List<Word>, bodies: Map<Slot, Body> }
 
@@ -31,6 +38,7 @@ pub data Note { id: Text, author: Member, titles: List<Word>, bodies: Map<Slot, 
 pub data Model {
   notes: List<Note> = [],
   is_upgraded: Bool = true,
+  tells_of_quotes: Bool = true,  // Earlier releases took them for plain text.
   versions: List<Version> = [],  // all that were ever made, with the oldest first
 }
 
@@ -43,6 +51,7 @@ fn Piece.written(self) -> Text {
     :link(word) => "[[{word.text}]]"
     :link_to(word, slot) => "[[{word.text}#{slot.name}]]"
     :embed(word, slot) => "![[{word.text}#{slot.name}]]"
+    :quote(word, slot, id) => "![[{word.text}#{slot.name}@{id}]]"
   }
 }
 
@@ -50,9 +59,11 @@ fn Piece.target(self) -> (Word, Slot?)? {
   match self {
     :words | :sentence_end => none
     :link(word) => (word, none)
-    :link_to(word, slot) | :embed(word, slot) => (word, slot)
+    :link_to(word, slot) | :embed(word, slot) | :quote(word, slot, _) => (word, slot)
   }
 }
+
+fn Piece.is_embed(self) -> Bool { self is :embed(_, _) | :quote(_, _, _) }
 
 pub fn Body.written(self) -> Text { "<{@pieces.map(piece => piece.written()).join("")}>" }
 
@@ -98,6 +109,12 @@ fn Model.render(
   inside = path + ["{note.id}#{slot.name}"]
   var text = "<"
   for piece in body.pieces {
+    if piece is :quote(title, quoted, _) {
+      if @tells_of_quotes { met.add((title, quoted, path.size)) }
+      text += @quoted(piece)?.words else "{piece.written()} ({@status(reader, piece, []).name})"
+      continue
+    }
+
     :embed(word, wanted) = piece else {
       text += piece.written()
       continue
@@ -115,6 +132,16 @@ fn Model.render(
   text + ">"
 }
 
+data Quoted { words: Text, is_outdated: Bool }
+
+// Returns none unless the piece is a quote that's connected.
+fn Model.quoted(self, piece: Piece) -> Quoted? {
+  :quote(word, slot, id) = piece else return none
+  kept = @versions_of(Spot { note: (try @find(word)).id, slot })
+  age = try kept.find_where(it => it.version == id)
+  Quoted { words: kept[age].source, is_outdated: age > 0 }
+}
+
 fn Note.title(self) -> Word { @titles[@titles.size - 1] }
 
 fn Note.summary(self) -> Summary {
@@ -128,6 +155,7 @@ fn Model.status(self, reader: Member, piece: Piece, path: [(Text, Slot)]) -> Sta
   note = @find(word) else return :waiting
   slot = wanted else return :connected
   if note.body_for(reader, slot) is none { return :unavailable }
+  if piece is :quote(_, _, _) and @quoted(piece) is none { return :unavailable }
   if piece is :embed(_, _) and path.has((note.id, slot)) { :looped } else { :connected }
 }
 
@@ -151,9 +179,15 @@ fn Model.parts(self, reader: Member, note: Note, slot: Slot, path: [(Text, Slot)
       status: @status(reader, piece, inside),
       note: @find(word)?.summary(),
       paragraph: wanted.map(it => copy it.name),
+      version: if piece is :quote(_, _, id) { id } else { none },
+      outdated: @quoted(piece)?.is_outdated,
     }
 
-    parts.push(if piece is :embed(_, _) { :embed(resolved) } else { :link(resolved) })
+    parts.push(if piece.is_embed() { :embed(resolved) } else { :link(resolved) })
+    if @quoted(piece) is some(it) {
+      parts.push(:text(Words { depth: depth + 1, text: it.words }))
+    }
+
     if piece is :embed(_, next) and resolved.status is :connected and @find(word) is some(target) {
       parts += @parts(reader, target, next, inside)
     }
@@ -256,10 +290,12 @@ pub fn Model.mentions_of(self, member: Member) -> Map<Mention, Text> {
       if body.is_private { continue }
 
       for at, piece in body.pieces {
+        if piece is :quote(_, _, _) and not @tells_of_quotes { continue }
+
         (word, wanted) = piece.target() else continue
         target = @find(word) else continue
         from = Spot { note: note.id, slot }
-        mention = Mention { from, is_embed: piece is :embed(_, _), note: target.id, slot: wanted }
+        mention = Mention { from, is_embed: piece.is_embed(), note: target.id, slot: wanted }
         if target.author == member and not found.has(mention) { found[mention] = body.sentence(at) }
       }
     }
@@ -269,7 +305,7 @@ pub fn Model.mentions_of(self, member: Member) -> Map<Mention, Text> {
 }
 
 // The note and the text that an embed leads this reader to.
-fn Model.quote(self, reader: Member, word: Word, slot: Slot) -> (Note, Text)? {
+fn Model.embedded(self, reader: Member, word: Word, slot: Slot) -> (Note, Text)? {
   note = try @find(word)
   (note, (try note.body_for(reader, slot)).written())
 }
@@ -301,15 +337,17 @@ pub fn Change.target(self) -> Spot { Spot { note: @note.id, slot: @slot } }
 pub fn changes_for(member: Member, before: Model, after: Model) -> List<Change> {
   var found = List<(Change, Int)>()
   for Sighting { word, slot, via, depth } in before.sightings(member) {
-    (note, _) = before.quote(member, word, slot) else continue
-    if after.quote(member, word, slot) is none {
+    (note, _) = before.embedded(member, word, slot) else continue
+    if after.embedded(member, word, slot) is none {
       found.push((Change { note: note.summary(), slot, how: :vanished, via }, depth))
     }
   }
 
-  for Sighting { word, slot, via, depth } in after.sightings(member) {
-    (note, now) = after.quote(member, word, slot) else continue
-    how: How = match before.quote(member, word, slot) {
+  // A paragraph doesn't change because some text begins to read as a quote of it.
+  sightings = Model { ..after, tells_of_quotes: before.tells_of_quotes }.sightings(member)
+  for Sighting { word, slot, via, depth } in sightings {
+    (note, now) = after.embedded(member, word, slot) else continue
+    how: How = match before.embedded(member, word, slot) {
       none => :appeared
       some((_, text)) => if text == now { continue } else { :edited }
     }

@@ -27,26 +27,38 @@ fn any_word() -> Word {
 
 fn any_slot() -> Slot { Slot.all[Sim.below(Slot.all.size)] }
 
-fn any_body() -> Body {
-  pieces = List.filled_by(Sim.below(4), _ => match Sim.below(9) {
+// It's usually of a version that the paragraph has or once had, and otherwise of another's.
+fn any_quote(plain: Model) -> Piece {
+  (word, slot) = (any_word(), any_slot())
+  own = plain.versions.filter(it => it.spot.slot == slot and it.spot.note == plain.find(word)?.id)
+  choices = if own.is_empty() or Sim.below(5) == 0 { plain.versions } else { own }
+  if choices.is_empty() { return :quote(word, slot, "0123456789abcdef") }
+
+  :quote(word, slot, choices[Sim.below(choices.size)].view.version)
+}
+
+fn any_body(plain: Model) -> Body {
+  pieces = List.filled_by(Sim.below(5), _ => match Sim.below(12) {
     0 => Piece.words
     1 => :link(any_word())
     2 => :link_to(any_word(), any_slot())
     3 | 4 => :sentence_end
+    5..=7 => any_quote(plain)
     else => :embed(any_word(), any_slot())
   })
 
   Body { pieces, is_private: Sim.below(4) == 0 }
 }
 
-fn any_step() -> Step {
+fn any_step(plain: Model) -> Step {
   match Sim.below(14) {
-    0..=2 => :create(Member.all[Sim.below(Member.all.size)], any_word(), any_body(), any_body())
+    0..=2 =>
+      :create(Member.all[Sim.below(Member.all.size)], any_word(), any_body(plain), any_body(plain))
     3 => :rename(any_word(), any_word())
     4 => :remove_paragraph(any_word(), any_slot())
     5 => :remove(any_word())
     6 | 7 => :erase(any_word(), any_slot(), Sim.below(6))
-    else => :write(any_word(), any_slot(), any_body())
+    else => :write(any_word(), any_slot(), any_body(plain))
   }
 }
 
@@ -254,7 +266,7 @@ test "every note and inbox agrees with a plain model" (_seed: Int) {
   var state = State {}, plain = Model {}, inboxes = Member.all.map(_ => Expected {})
   for number in 0..48 {
     before = copy plain
-    tx = take_step(edit state, edit plain, any_step(), number) else continue
+    tx = take_step(edit state, edit plain, any_step(plain), number) else continue
     for member in Member.all {
       expect_same_notes(state, plain, member)
       inboxes[Int(member)].check(whole_inbox(state, member), member, before, plain, tx)
@@ -266,13 +278,13 @@ test "every note and inbox agrees with a plain model" (_seed: Int) {
 // match, though two of one note's may.
 fn any_old_data() -> (State, Model, List<Expected>) {
   var state = State {}
-  var plain = Model { is_upgraded: false }
+  var plain = Model { is_upgraded: false, tells_of_quotes: false }
   var inboxes = Member.all.map(_ => Expected {})
   for rank in 0..4 {
     words = Word.all.filter(it => it.rank == rank and Sim.below(3) > 0)
     title = words.last() else continue
     (id, author) = ("n{rank}", Member.all[Sim.below(Member.all.size)])
-    bodies = Map.of_pairs([(Slot.p, any_body()), (Slot.q, any_body())])
+    bodies = Map.of_pairs([(Slot.p, any_body(plain)), (Slot.q, any_body(plain))])
     state.notes.insert(id, Note {
       author: author.name,
       author_name: author.name,
@@ -318,8 +330,7 @@ fn any_old_data() -> (State, Model, List<Expected>) {
 test "after the upgrade, every note and inbox agrees with the model" (_seed: Int) {
   for _ in 0..10 {
     var (state, before, inboxes) = any_old_data()
-    (after, tx) =
-      (Model { ..before, is_upgraded: true }, saved_state.fake_tx("", Moment.epoch() + 1s))
+    (after, tx) = (Model { notes: before.notes }, saved_state.fake_tx("", Moment.epoch() + 1s))
     upgrade.apply(edit state, tx.now)
     for member in Member.all {
       expect_same_notes(state, after, member)
@@ -363,7 +374,7 @@ test "whatever happens, the others see what they would if Ann kept nothing priva
   set_time_limit(120s)
   var state = State {}, plain = Model {}, other_state = State {}, other_plain = Model {}
   for number in 0..48 {
-    step = any_step()
+    step = any_step(plain)
     _ = take_step(edit state, edit plain, step, number)
     take_without_secrets(edit other_state, edit other_plain, step, number)
     copy_order(edit other_state, plain, number)
@@ -407,7 +418,7 @@ test "wherever the limit falls, a private paragraph doesn't decide whether there
   set_time_limit(120s)
   var state = State {}, plain = Model {}, other_state = State {}, other_plain = Model {}
   for number in 0..24 {
-    step = any_step()
+    step = any_step(plain)
     _ = take_step(edit state, edit plain, step, number)
     take_without_secrets(edit other_state, edit other_plain, step, number)
   }

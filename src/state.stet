@@ -43,13 +43,17 @@ pub Address is Ordered
 pub data ParagraphIndexes {
   author: store.Index<Text>,    // with its weight as the amount
   mentions: store.Index<Text>,  // the key of each title that it links to or embeds from
-  // For each embed: the title's key, the paragraph's name, and who may read the embed, which is
-  // `whole_team` or its author's id.
-  embeds: store.Index<(Text, Text, Text)>,
+  // For each embed: the title's key, the paragraph's name, who may read the embed, which is
+  // `whole_team` or its author's id, and whether it's `live` or `quoted`.
+  embeds: store.Index<(Text, Text, Text, Int)>,
 }
 
 // This sorts before every member's id.
 pub const whole_team = ""
+
+// A reader's live embeds sort before their quotes.
+pub const live = 0
+pub const quoted = 1
 
 pub ParagraphIndexes is store.Indexes<Address, Paragraph> {
   fn add_keys(edit self, _address: Address, paragraph: Paragraph) {
@@ -62,7 +66,8 @@ pub ParagraphIndexes is store.Indexes<Address, Paragraph> {
     for reference in paragraph.references() {
       @mentions.add(reference.title_key)
       if reference.kind is :embed and reference.paragraph is some(name) {
-        @embeds.add((reference.title_key, name, reader))
+        form = if reference.version is none { live } else { quoted }
+        @embeds.add((reference.title_key, name, reader, form))
       }
     }
   }

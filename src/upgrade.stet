@@ -117,12 +117,14 @@ fn clash(state: State, a: Naming, b: Naming) -> error.Error {
   )
 }
 
-// For each paragraph, those with an embed of it that was waiting under the old titles.
+// For each paragraph, those with an embed of it that was waiting under the old titles. A quote
+// wasn't, since it was plain text.
 fn newly_connected(state: State, old_titles: Titles) -> Map<Address, Set<Address>> {
   var found = Map<Address, Set<Address>>()
   for row in state.paragraphs.all() {
     for reference in row.read(it => it.references()) {
       if reference.kind is :embed
+          and reference.version is none
           and reference.paragraph is some(paragraph)
           and state.resolve(reference.title_key) is some(note)
           and not old_titles.has(old_key(reference.title)) {

@@ -11,7 +11,7 @@ import server/http
 import server/jobs
 import server/saved_state { Tx }
 import ./embedders { Audience }
-import ./state { Address, database, State, whole_team }
+import ./state { Address, database, live, quoted, State, whole_team }
 import ./validity { has_same_mentions, is_valid }
 
 // Work is counted in lookups of an index. The limit is about a tenth of what a change has the time
@@ -60,18 +60,21 @@ fn audience_within(state: State, target: Address, max_work: Int) -> Audience? {
   var queue = Deque<Address>(), seen = Set.of([target])
   queue.push_back(target)
   while queue.pop_front() is some(embedded) {
+    forms: List<Int> = if embedded == target { [live, quoted] } else { [live] }
     for key in state.title_keys(embedded.note) {
-      shared = (key, embedded.paragraph, whole_team)
-      count = state.paragraphs.count_by(it => it.embeds, shared)
+      shared = forms.map(form => (key, embedded.paragraph, whole_team, form))
+      count = shared.sum(embed => state.paragraphs.count_by(it => it.embeds, embed))
       work += (1 + key.size / 100) * (1 + authors + count * work_per_shared_embed)
       if work > max_work { return none }
 
-      for row in state.paragraphs.all_with_key(it => it.embeds, shared) {
-        _ = audience.get_or_insert(row.read(it => it.author), row.key())
-        if seen.add(row.key()) { queue.push_back(row.key()) }
+      for embed in shared {
+        for row in state.paragraphs.all_with_key(it => it.embeds, embed) {
+          _ = audience.get_or_insert(row.read(it => it.author), row.key())
+          if seen.add(row.key()) { queue.push_back(row.key()) }
+        }
       }
 
-      add_private_embedders(state, key, embedded.paragraph, edit audience)
+      add_private_embedders(state, key, embedded.paragraph, forms, edit audience)
     }
   }
 
@@ -79,13 +82,21 @@ fn audience_within(state: State, target: Address, max_work: Int) -> Audience? {
 }
 
 // Nothing shows through a private paragraph except to its author, so one of each author's will do.
-fn add_private_embedders(state: State, title_key: Str, name: Str, edit audience: Audience) {
+// Their first is a live embed, if they have any.
+fn add_private_embedders(
+  state: State,
+  title_key: Str,
+  name: Str,
+  forms: [Int],
+  edit audience: Audience,
+) {
   var reader: Text = whole_team
   loop {
     embeds = state.paragraphs.all_by(it => it.embeds).under((title_key, name))
     row = embeds.after((title_key, name, reader)).first() else return
-    reader = row.walk_key().2
-    _ = audience.get_or_insert(reader, row.key())
+    (_, _, author, form) = row.walk_key()
+    if forms.has(form) { _ = audience.get_or_insert(author, row.key()) }
+    reader = author
   }
 }
 
