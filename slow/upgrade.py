@@ -1,8 +1,8 @@
 #!/usr/bin/env python3
-"""Upgrades data that the last release with the old title keys really wrote.
+"""Upgrades data that earlier releases really wrote.
 
-Run it from the project's top, after `stet build`. It builds that release from git, unless
-OLD_PROGRAM names a build of it.
+Run it from the project's top, after `stet build`. It builds those releases from git, unless
+OLD_PROGRAM and UNVERSIONED_PROGRAM name builds of them.
 """
 import os
 import subprocess
@@ -12,12 +12,14 @@ import tempfile
 sys.path.insert(0, os.path.abspath("test"))
 from driver import MAX_REFERENCES, Member, running_server, timed
 
-OLD_COMMIT = "25ab8ea"
+OLD_COMMIT = "25ab8ea"  # the last with the old title keys
+UNVERSIONED_COMMIT = "f8788da"  # the last without versions
 NEW = os.path.abspath("tmp/main")
 
 
-def build_old(folder):
-    subprocess.run(f"git archive {OLD_COMMIT} | tar -x -C {folder}", shell=True, check=True)
+def build(commit, top):
+    folder = tempfile.mkdtemp(dir=top)
+    subprocess.run(f"git archive {commit} | tar -x -C {folder}", shell=True, check=True)
     subprocess.run(["stet", "build"], cwd=folder, check=True)
     return f"{folder}/tmp/main"
 
@@ -97,10 +99,52 @@ def waiting_crowd(old):
             assert all(inbox(member) == [(1, False, "Ann's budget")] for member in crowd)
 
 
+def first_versions(old):
+    with running_server(PROGRAM=old):
+        ann, bo = Member("ann"), Member("bo")
+        plan = ann.create("Plan", ["May."])
+        bo.create("Reply", ["![[Plan#p0]]", "![[Plan#p0@0123456789abcdef]]"])
+        ann.write(plan, "p0", "June.")
+        bo.call("POST", "/inbox/read", {"through": 1})
+        told = get(bo, "/inbox")
+        assert inbox(ann) == [(1, False, "Plan")]
+    assert "bob" in refusal(NEW, FORMER_MEMBERS='["bob"]')
+    with running_server(PROGRAM=old):
+        assert get(bo, "/inbox") == told
+    with running_server(PROGRAM=NEW):
+        versions = get(bo, f"{plan}/paragraphs/p0/versions")["versions"]
+        assert [it["source"] for it in versions] == ["June."]
+    refusal(old)  # Its edits would change a version's words.
+    with running_server(PROGRAM=NEW):
+        assert get(bo, f"{plan}/paragraphs/p0/versions")["versions"] == versions
+        assert get(bo, "/inbox") == told and inbox(ann) == [(2, False, "Plan"), (1, False, "Plan")]
+        ann.write(plan, "p0", "July.")
+        assert get(bo, "/inbox")["notices"][0]["event"]["was"] == "June."
+
+
+def quoting_crowd(old):
+    with running_server(PROGRAM=old):
+        ann = Member("ann")
+        ann.create("Plan", ["x"])
+        for n in range(30):
+            quoter = Member(f"quoter{n}")
+            for i in range(MAX_REFERENCES // 200):
+                note = quoter.create(f"Quotes {n} {i}", ["![[Plan#p0@0123456789abcdef]]"] * 200)
+    for _ in range(2):
+        with running_server(PROGRAM=NEW):
+            assert get(ann, "/inbox")["unread"] == 30 * MAX_REFERENCES and inbox(quoter) == []
+            assert len({it["version"] for it in get(ann, note)["paragraphs"]}) == 200
+
+
 os.environ.setdefault("PORT", "8091")
 os.environ["DATA"] = "data"
 with tempfile.TemporaryDirectory() as top:
-    old_program = os.environ.get("OLD_PROGRAM") or build_old(top)
-    for case in (waiting_link, clashing_titles, deepest_embeds, waiting_crowd):
-        os.chdir(tempfile.mkdtemp(dir=top))
-        timed(case.__name__, lambda: case(old_program))
+    old_program = os.environ.get("OLD_PROGRAM") or build(OLD_COMMIT, top)
+    unversioned_program = os.environ.get("UNVERSIONED_PROGRAM") or build(UNVERSIONED_COMMIT, top)
+    for program, cases in [
+        (old_program, [waiting_link, clashing_titles, deepest_embeds, waiting_crowd, first_versions]),
+        (unversioned_program, [first_versions, quoting_crowd]),
+    ]:
+        for case in cases:
+            os.chdir(tempfile.mkdtemp(dir=top))
+            timed(case.__name__, lambda: case(program))

@@ -5,6 +5,7 @@ import ./history { VersionView }
 import ./inbox { InboxView, NoticeView }
 import ./model { About, Body, Member, Model, Piece, Slot, Spot, Word }
 import ./pages
+import ./state { title_upgrade }
 import ./upgrade
 import ./version_ids
 import ./views
@@ -274,12 +275,13 @@ test "every note and inbox agrees with a plain model" (_seed: Int) {
   }
 }
 
-// Notes as the previous release saved them, with the notices of their links. No two notes' titles
+// Notes as an earlier release saved them, with the notices of their links. No two notes' titles
 // match, though two of one note's may.
-fn any_old_data() -> (State, Model, List<Expected>) {
+fn any_old_data(has_new_keys: Bool) -> (State, Model, List<Expected>) {
   var state = State {}
-  var plain = Model { is_upgraded: false, tells_of_quotes: false }
+  var plain = Model { is_upgraded: has_new_keys, tells_of_quotes: false }
   var inboxes = Member.all.map(_ => Expected {})
+  if has_new_keys { state.upgrades.insert(title_upgrade, Moment.epoch()) }
   for rank in 0..4 {
     words = Word.all.filter(it => it.rank == rank and Sim.below(3) > 0)
     title = words.last() else continue
@@ -293,7 +295,8 @@ fn any_old_data() -> (State, Model, List<Expected>) {
     })
 
     for word in words {
-      state.titles.insert(word.text, Naming { note: id, author: author.name, title: word.text })
+      key: Text = if has_new_keys { titles.key(word.text) } else { word.text }
+      state.titles.put(key, Naming { note: id, author: author.name, title: word.text })
     }
 
     for slot, body in bodies {
@@ -328,10 +331,13 @@ fn any_old_data() -> (State, Model, List<Expected>) {
 }
 
 test "after the upgrade, every note and inbox agrees with the model" (_seed: Int) {
-  for _ in 0..10 {
-    var (state, before, inboxes) = any_old_data()
-    (after, tx) = (Model { notes: before.notes }, saved_state.fake_tx("", Moment.epoch() + 1s))
+  set_time_limit(120s)
+  for round in 0..20 {
+    var (state, before, inboxes) = any_old_data(has_new_keys: round % 2 == 0)
+    var after = Model { notes: before.notes }
+    tx = saved_state.fake_tx("", Moment.epoch() + 1s)
     upgrade.apply(edit state, tx.now)
+    update_versions(state, edit after, tx.now)
     for member in Member.all {
       expect_same_notes(state, after, member)
       inboxes[Int(member)].check(whole_inbox(state, member), member, before, after, tx)

@@ -96,8 +96,9 @@ pub State is store.Tables
 
 pub const database = saved_state.Database<State>.new()
 
-// The name of the upgrade in src/upgrade.stet.
+// The names of the upgrades in src/upgrade.stet.
 pub const title_upgrade = "look-alike titles"
+pub const version_upgrade = "versions"
 
 pub fn State.is_upgraded(self) -> Bool { @upgrades.has(title_upgrade) }
 

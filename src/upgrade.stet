@@ -1,5 +1,6 @@
-// Upgrades the data of the releases in which quotation marks and invisible characters told titles
-// apart. It's one change, made before the server listens, so it's saved whole or not at all.
+// Upgrades the data of the releases that had no versions. In the earliest of those, quotation marks
+// and invisible characters also told titles apart. It's one change, made before the server listens,
+// so it's saved whole or not at all.
 import error
 import system
 import unicode
@@ -7,18 +8,19 @@ import server/rules
 import server/saved_state
 import ./embedders
 import ./mentions
-import ./state { Address, database, Naming, State, title_upgrade }
+import ./state { Address, database, Naming, State, title_upgrade, version_upgrade }
 import ./titles
 import ./validity {
   is_in_step, is_told_once, is_told_to_authors, is_valid, repeats_nothing, rows_have_notes, Titles,
 }
+import ./versions
 import ./views
 
 // The upgrade would write more than the open store lets one change.
 pub data TooLarge {}
 
 pub fn run() {
-  if database.state().is_upgraded() { return }
+  if database.state().upgrades.has(version_upgrade) { return }
 
   database.change(rules.no_caller(), (state, tx) => {
     tx.allow_when_full()
@@ -41,7 +43,8 @@ pub fn run_without_limit() {
 // What `titles.key` was in those releases.
 fn old_key(title: Str) -> Text { unicode.name_key(unicode.words(title).join(" ")) }
 
-// The part of `is_valid` that doesn't depend on which titles match, and so holds of the old data.
+// The part of `is_valid` that doesn't depend on which titles match or on what counts as a link, and
+// so holds of the old data.
 spec fn is_upgradable(state: State) -> Bool {
   rows_have_notes(state)
     and is_told_once(state.notices)
@@ -65,10 +68,17 @@ pub fn apply(edit state: State, now: Moment) {
   claim if succeeds { lead_to_same_notes((old state).titles, state.titles) }
   claim if succeeds { repeats_nothing((old state).notices, state) }
 
+  state.upgrades.insert(version_upgrade, now)
+  addresses = Set.of(state.paragraphs.all().keys())
+  for address in addresses { versions.update(edit state, now, address, none) }
+
+  // This announces the text that now reads as a quote.
+  if state.is_upgraded() { return mentions.update_each(edit state, now, addresses) }
+
   state.upgrades.insert(title_upgrade, now)
   old_titles = copy state.titles
   rekey_titles(edit state)
-  mentions.update_each(edit state, now, Set.of(state.paragraphs.all().keys()))
+  mentions.update_each(edit state, now, addresses)
   embedders.announce_connected(edit state, now, newly_connected(state, old_titles))
 }
 

@@ -5,11 +5,11 @@ import ./desk { inbox_of, private, read, shared, viewer }
 import ./main
 import ./markup
 import ./notebook { Draft }
-import ./notices { Inbox, Mention, Notice }
+import ./notices { Change, Inbox, Mention, Notice }
 import ./pages
 import ./paragraphs { Paragraph }
 import ./state { Note }
-import ./team { log_in }
+import ./team { log_in, sources_of, version_of, write }
 import ./waiting
 
 test "titles that matched still match" (title: Text) {
@@ -30,7 +30,7 @@ test "titles that matched still match, with any character beside an invisible on
   }
 }
 
-// Saves a note as the previous release did, if no link was waiting for it. Its id is its first
+// Saves a note as an earlier release did, if no link was waiting for it. Its id is its first
 // title. slow/upgrade.py runs that release itself.
 fn old_create(edit state: State, author: Str, names: [Text], drafts: [Draft] = []) {
   (id, title) = (names[0], names[names.size - 1])
@@ -45,7 +45,7 @@ fn old_create(edit state: State, author: Str, names: [Text], drafts: [Draft] = [
     state.paragraphs.insert(source, Paragraph(author, draft.private, draft.text))
     for it in markup.references(draft.text) {
       naming = state.titles.get(old_key(it.title)) else continue
-      if draft.private or naming.author == author { continue }
+      if draft.private or naming.author == author or it.version is not none { continue }
 
       mention = Mention { source, kind: it.kind, note: naming.note, paragraph: it.paragraph }
       state.deliver(naming.author, Notice { at: Moment.epoch(), event: :mention(mention) })
@@ -179,5 +179,72 @@ test "the server doesn't start if two notes' titles now match, even an old one" 
       expect ended.exit_code == 1
       expect ended.stderr.contains("Ann's budget") and ended.stderr.contains("Ann’s budget")
     }
+  })
+}
+
+// Ann has edited a paragraph that Bo and Cy embed, and only Bo has read his notice. Cy also has
+// text that looks like a quote.
+fn save_data_without_versions() {
+  store = database.open()
+  operator = store.operator()
+  with saved_state.Store = take store {
+    database.change(rules.no_caller(), (state, tx) => state.upgrades.insert(title_upgrade, tx.now))
+    ann = add_member("ann")
+    database.change(rules.no_caller(), (state, tx) => {
+      tx.act_for(operator, ann)
+      old_create(edit state, ann, ["Plan"], [shared("goal", "June.")])
+    })
+
+    for (name, text, read_through) in [
+      ("bo", "Hi.", 1),
+      ("cy", "![[Plan#goal@0123456789abcdef]]", 0),
+    ] {
+      member = add_member(name)
+      database.change(rules.no_caller(), (state, tx) => {
+        tx.act_for(operator, member)
+        old_create(edit state, member, [name], [shared("a", "![[Plan#goal]]"), shared("b", text)])
+        target = Address { note: "Plan", paragraph: "goal" }
+        via = Address { note: name, paragraph: "a" }
+        change = Change { target, title: "Plan", author_name: "ann", how: :edited, via }
+        state.deliver(member, Notice { at: tx.now, event: :change(change) })
+        state.inboxes.put(member, Inbox { latest: 1, read_through })
+      })
+    }
+
+    database.close()
+  }
+}
+
+// With an argument, this saves that data.
+fn release_with_or_without_versions() -> u8 {
+  if Env.args().is_empty() { return main.main() }
+
+  save_data_without_versions() catch _ { return 1 }
+  0
+}
+
+test "whatever fails, saved text gets one version, and a saved quote one notice" with scenarios {
+  set_time_limit(120s)
+  scenarios.run(release_with_or_without_versions, autostart: false, () => {
+    expect run_command("without").exit_code == 0
+    simulate(() => start([]))
+    expect becomes_true(1m, () => anonymous().get("/healthz").end is :status(200))
+    (ann, bo, cy, plan) = (log_in("ann"), log_in("bo"), log_in("cy"), "/notes/Plan")
+    first = version_of(bo, plan, "goal")
+
+    power_loss()
+    start([])
+    expect version_of(bo, plan, "goal") == first and sources_of(bo, plan, "goal") == ["June."]
+    told = ann.get("/inbox")
+    expect told.int_at("notices.size") == 3 and told.int_at("notices.0.number") == 3
+    expect told.text_at("notices.0.event.from.paragraph") == "b"
+    seen = bo.get("/inbox")
+    expect seen.int_at("notices.0.number") == 1 and seen.json_at("notices.0.read") == "true"
+    expect not seen.body.contains(`"was"`)
+
+    write(ann, plan, "goal", "July.")
+    expect bo.get("/inbox").text_at("notices.0.event.was") == "June."
+    expect cy.get("/inbox").int_at("notices.0.number") == 2
+    expect not cy.get("/inbox").body.contains(`"was"`)
   })
 }
