@@ -49,7 +49,10 @@ pub fn view(state: State, viewer: Viewer, address: Address, wanted: Wanted) -> V
 fn newest_ids(state: State, address: Address, before: VersionId?, count: Int) -> List<VersionId> {
   current = state.current_versions.get(address) else return []
   var ids: List<VersionId> = if before is some(id) and id <= current.id { [] } else { [current.id] }
-  earlier = state.earlier_versions.all().under(address).before((address, before else current.id))
+  earlier = state.earlier_versions.all()
+    .under(address)
+    .from((address, current.first_id))
+    .before((address, before else current.id))
   for (_, id) in earlier.reversed().limit(count - ids.size).keys() { ids.push(id) }
   ids
 }

@@ -14,6 +14,7 @@ import ./inbox
 import ./notes
 import ./state { database }
 import ./upgrade
+import ./versions
 import ./waiting
 import ./withdrawals
 
@@ -23,6 +24,7 @@ fn add_routes(edit router: http.Router<Text>) {
   history.add_routes(edit router)
   inbox.add_routes(edit router)
   waiting.add_routes(edit router)
+  versions.add_job(edit router)
   withdrawals.add_job(edit router)
   router.health("/healthz", () => true)
 }

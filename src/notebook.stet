@@ -125,7 +125,7 @@ pub fn remove_note(edit state: State, tx: Tx, id: Str) {
 
     address = Address { note: id, paragraph: name }
     state.paragraphs.remove(address)
-    versions.erase_all(edit state, address)
+    versions.erase_all(edit state, tx.now, note.author, address)
     mentions.update(edit state, tx.now, address)
   }
 

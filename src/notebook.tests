@@ -170,10 +170,6 @@ fn expect_same_notes(state: State, plain: Model, member: Member) {
   for spot in plain.spots() {
     expect all_versions(state, member, spot) == plain.versions_for(member, spot)
   }
-
-  // An erased version isn't just hidden.
-  expect state.current_versions.size() + state.earlier_versions.size()
-    == plain.versions.count(it => not it.is_erased)
 }
 
 fn all_versions(state: State, member: Member, spot: Spot) -> List<VersionView>? {
@@ -271,6 +267,14 @@ test "every note and inbox agrees with a plain model" (_seed: Int) {
     for member in Member.all {
       expect_same_notes(state, plain, member)
       inboxes[Int(member)].check(whole_inbox(state, member), member, before, plain, tx)
+      if Sim.below(8) == 0 { inboxes[Int(member)].read_some(edit state, member) }
+    }
+
+    // The job may run at any time, and then an erased version isn't just hidden.
+    if Sim.below(8) == 0 {
+      versions.sweep_all(edit state)
+      expect state.current_versions.size() + state.earlier_versions.size()
+        == plain.versions.count(it => not it.is_erased)
     }
   }
 }

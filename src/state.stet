@@ -9,7 +9,7 @@ import ./quotas
 import ./titles { Title }
 import ./validity { is_shared, is_valid }
 import ./version_ids { VersionId }
-import ./versions { Current, Earlier, EarlierIndexes, VersionKey }
+import ./versions { Current, Earlier, EarlierIndexes, SweepIndexes, SweepKey, VersionKey }
 
 pub data Note {
   author: Text,  // a member's id
@@ -86,8 +86,10 @@ pub type State {
   // field that isn't a table would shut it out as soon as the store was opened.
   pub upgrades: store.Table<Text, Moment> = store.Table(),
   pub current_versions: store.Table<Address, Current> = store.Table(),
+  // This may still have erased versions' rows, so read it by `State.version`.
   pub earlier_versions: store.Table<VersionKey, Earlier, store.InMemory, EarlierIndexes> =
     store.Table(),
+  pub sweeps: store.Table<SweepKey, Moment, store.InMemory, SweepIndexes> = store.Table(),
   // Its one row has the last id that a version was given. It's a table, as `upgrades` is.
   pub last_ids: store.Table<Text, VersionId> = store.Table(),
 }
@@ -142,6 +144,8 @@ pub data Version { at: Moment, text: Text }
 
 // Returns none if the paragraph has no such version, current or earlier.
 pub fn State.version(self, address: Address, id: VersionId) -> Version? {
+  if not @is_since_shared(address, id) { return none }
+
   text = try @shared_text(address)
   if @earlier_versions.get((address, id)) is some(earlier) {
     return Version { at: earlier.at, text: try earlier.paragraph.shared_text() }
@@ -149,6 +153,11 @@ pub fn State.version(self, address: Address, id: VersionId) -> Version? {
 
   current = try @current_versions.get(address)
   if current.id == id { Version { at: current.at, text } } else { none }
+}
+
+// Returns false if the paragraph has been private or deleted since it had a version with this id.
+pub fn State.is_since_shared(self, address: Address, id: VersionId) -> Bool {
+  @current_versions.get(address) is some(current) and current.first_id <= id
 }
 
 pub fn State.current_id(self, address: Address) -> VersionId? { @current_versions.get(address)?.id }
@@ -195,6 +204,7 @@ pub State is saved_state.Stored {
       upgrades,
       current_versions,
       earlier_versions,
+      sweeps: _,
       last_ids: _,
     } = after
 
@@ -261,14 +271,15 @@ pub State is saved_state.Stored {
 
     tx.guard_rule("an author's changes take a bounded part of each inbox", changes_fit)
 
-    only_own_versions = current_versions.all_changes(before.current_versions, (address, was, _) => {
+    only_own_current = current_versions.all_changes(before.current_versions, (address, was, _) => {
       was is none or before.notes.read(address.note, note => note.author) == tx.user_id
     })
-      and earlier_versions.all_old_rows(
-        before.earlier_versions,
-        it => it.paragraph.author == tx.user_id,
-      )
 
+    only_own_earlier = earlier_versions.all_changes(before.earlier_versions, (key, was, _) => {
+      was is none or was?.paragraph.author == tx.user_id or not before.is_since_shared(key.0, key.1)
+    })
+
+    only_own_versions = only_own_current and only_own_earlier
     tx.guard_rule("only its author replaces or erases a version", only_own_versions)
 
     versions_fit = earlier_versions.all_new_values(

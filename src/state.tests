@@ -21,7 +21,7 @@ fn is_allowed(user_id: Str, is_upgraded: Bool = true, make_edit: fn(edit State))
   before.notes.insert("n1", note_by("ann", "Plan"))
   before.titles.insert("plan", Naming { note: "n1", author: "ann", title: "Plan" })
   before.inboxes.put("ann", Inbox { latest: 3, read_through: 2 })
-  before.current_versions.put(intro, Current { id: 2, at: Moment.epoch() })
+  before.current_versions.put(intro, Current { id: 2, at: Moment.epoch(), first_id: 1 })
   add_earlier(edit before, 1)
   var after = copy before, tx = saved_state.fake_tx(user_id, Moment.epoch())
   make_edit(edit after)
@@ -103,7 +103,7 @@ test "an author's changes take a bounded part of each inbox" {
 
 test "only its author replaces or erases a version" {
   user = each("ann", "bo", "")
-  later = Current { id: 3, at: Moment.epoch() }
+  later = Current { id: 3, at: Moment.epoch(), first_id: 1 }
   expect is_allowed(user, state => state.earlier_versions.remove((intro, 1))) == (user == "ann")
   expect is_allowed(user, state => state.current_versions.remove(intro)) == (user == "ann")
   expect is_allowed(user, state => state.current_versions.put(intro, later)) == (user == "ann")

@@ -2,13 +2,18 @@
 //
 // A current version's words are just its paragraph's. An edit moves that row to the earlier
 // versions, so no text is stored twice.
+import server/http
+import server/jobs
+import server/saved_state { Tx }
 import server/store
 import ./paragraphs { Paragraph }
 import ./quotas
-import ./state { Address, State }
+import ./state { Address, database, State }
 import ./version_ids { VersionId }
 
-pub data Current { id: VersionId, at: Moment }
+// `first_id` is the version that the paragraph was last shared with. All before it are erased.
+pub data Current { id: VersionId, at: Moment, first_id: VersionId }
+
 pub data Earlier { at: Moment, paragraph: Paragraph, replaced_by: VersionId }
 pub type VersionKey = (Address, VersionId)
 
@@ -21,31 +26,72 @@ pub EarlierIndexes is store.Indexes<VersionKey, Earlier> {
   }
 }
 
+// A member, and a paragraph of theirs whose erased versions still have rows.
+pub type SweepKey = (Text, Address)
+pub data SweepIndexes { due: store.Due }
+
+pub SweepIndexes is store.Indexes<SweepKey, Moment> {
+  fn add_keys(edit self, _key: SweepKey, due: Moment) { @due.add(due) }
+}
+
 // Call this when a paragraph has been saved or removed, with the row that it had before.
 pub fn update(edit state: State, now: Moment, address: Address, before: Paragraph?) {
-  text = state.shared_text(address) else return erase_all(edit state, address)
-  if before?.shared_text() == text { return }
-
-  new_id = state.new_version_id(now)
-  if before is some(paragraph) and not paragraph.is_private {
-    Current { id, at } =
-      state.current_versions.get(address) else panic("a shared paragraph has a version")
-    state.earlier_versions.insert((address, id), Earlier { at, paragraph, replaced_by: new_id })
-    keep_to_quota(edit state, paragraph.author)
+  text = state.shared_text(address)
+  if before is some(paragraph) and paragraph.shared_text() is some(old_text) {
+    new_text = text else return erase_all(edit state, now, paragraph.author, address)
+    if new_text != old_text { add_next(edit state, now, address, paragraph) }
+  } else if text is not none {
+    id = state.new_version_id(now)
+    state.current_versions.insert(address, Current { id, at: now, first_id: id })
   }
+}
 
-  state.current_versions.put(address, Current { id: new_id, at: now })
+fn add_next(edit state: State, now: Moment, address: Address, replaced: Paragraph) {
+  was = state.current_versions.get(address) else panic("a shared paragraph has a version")
+  id = state.new_version_id(now)
+  state.current_versions.put(address, Current { ..was, id, at: now })
+  earlier = Earlier { at: was.at, paragraph: replaced, replaced_by: id }
+  state.earlier_versions.insert((address, was.id), earlier)
+  keep_to_quota(edit state, replaced.author)
 }
 
 fn keep_to_quota(edit state: State, member: Str) {
   if state.count_earlier_versions(member) <= quotas.max_earlier_versions { return }
+
+  // The rows of erased versions go first, so they never cost the member one that's kept.
+  if state.sweeps.all().under(member).limit(1).keys() is [key] { return sweep(edit state, key) }
 
   by_age = state.earlier_versions.all_by(it => it.replaced).under(member)
   [oldest] = by_age.limit(1).keys() else panic("they were just counted")
   state.earlier_versions.remove(oldest)
 }
 
-pub fn erase_all(edit state: State, address: Address) {
+// Removing thousands of rows takes more memory than a full store has left, and that mustn't keep a
+// paragraph shared. So this only puts them out of reach, and a job removes them.
+pub fn erase_all(edit state: State, now: Moment, author: Str, address: Address) {
   state.current_versions.remove(address)
-  _ = state.earlier_versions.remove_range(:under(address))
+  if state.earlier_versions.count_under(address) > 0 { state.sweeps.put((author, address), now) }
+}
+
+const rows_per_sweep = 100
+
+pub fn add_job(edit router: http.Router<Text>) {
+  router.background(() => jobs.when_due(database, state => state.sweeps.times(it => it.due), step))
+}
+
+fn step(edit state: State, edit tx: Tx, key: SweepKey) {
+  tx.allow_when_full()
+  sweep(edit state, key)
+}
+
+// Removes some of the rows of a paragraph's erased versions. It may have been shared again since.
+fn sweep(edit state: State, key: SweepKey) {
+  oldest = state.earlier_versions.all().under(key.1).limit(rows_per_sweep + 1).keys()
+  erased = oldest.filter(((address, id)) => not state.is_since_shared(address, id))
+  for row in erased.first_items(rows_per_sweep) { state.earlier_versions.remove(row) }
+  if erased.size > rows_per_sweep {
+    _ = state.sweeps.update(key, due => { due += 1ms })
+  } else {
+    state.sweeps.remove(key)
+  }
 }

@@ -1,5 +1,10 @@
-import ./desk { as_member, create, inbox_of, shared, write }
+import ./desk { as_member, create, inbox_of, private, shared, write }
 import ./notebook
+
+// Does what the job would.
+pub fn sweep_all(edit state: State) {
+  while state.sweeps.all().limit(1).keys() is [key] { sweep(edit state, key) }
+}
 
 fn earlier_texts(state: State, note: Str, paragraph: Str) -> List<Text> {
   keys = state.earlier_versions.all().under(Address { note, paragraph }).keys()
@@ -30,5 +35,20 @@ test "past a member's quota, the version that was replaced longest ago is erased
   expect earlier_texts(state, "B", "p") == ["old"] and inbox_of(state, "bo") == told
 
   notebook.remove_note(edit state, as_member("ann"), "Busy")
+  sweep_all(edit state)
   expect state.earlier_versions.size() == 1
+}
+
+test "erased versions that haven't been swept yet take none of the quota" {
+  set_time_limit(120s)
+  var state = State {}
+  create(edit state, "ann", "A", [shared("p", "old")])
+  write(edit state, "ann", "A", shared("p", "new"))
+  for i in 0..=2 * rows_per_sweep { write(edit state, "ann", "A", shared("q", "erased {i}")) }
+  write(edit state, "ann", "A", private("q", "x"))
+  for i in 0..20_000 { write(edit state, "ann", "A", shared("q", "{i}")) }
+  expect earlier_texts(state, "A", "p") == ["old"] and earlier_texts(state, "A", "q").size == 19_999
+
+  write(edit state, "ann", "A", shared("q", "one more"))
+  expect earlier_texts(state, "A", "p").is_empty() and state.earlier_versions.size() == 20_000
 }

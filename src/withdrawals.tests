@@ -1,6 +1,7 @@
 import ./desk { as_member, changes_for, create, private, rename, shared, write }
 import ./notebook
 import ./paragraphs { Paragraph }
+import ./versions
 
 const withdrawal = Withdrawal { note: "A", paragraph: "p" }
 
@@ -11,6 +12,7 @@ fn just_hidden() -> State {
   create(edit state, "bo", "B", [shared("p", "![[A#p]]")])
   create(edit state, "cy", "C", [shared("p", "![[B#p]]")])
   state.paragraphs.put(withdrawal.address(), Paragraph("ann", true, "one"))
+  versions.erase_all(edit state, Moment.epoch(), "ann", withdrawal.address())
   state
 }
 

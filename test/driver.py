@@ -1,12 +1,14 @@
 """What the scripts need to run the built server and call it."""
 import contextlib
 import http.client
+import itertools
 import json
 import os
 import subprocess
 import time
 
 MAX_REFERENCES = 20_000
+numbers = itertools.count()
 
 
 class Member:
@@ -35,6 +37,17 @@ class Member:
     def write(self, note, name, text, private=False, status=None):
         body = {"text": text, "private": private}
         return self.call("PUT", f"{note}/paragraphs/{name}", body, status)
+
+
+def fill(member):
+    """Adds smaller and smaller notes, until there's no room for even an empty one."""
+    for count in (200, 20, 2, 0):
+        paragraphs = [{"name": f"p{i}", "text": "x" * 8_000, "private": True} for i in range(count)]
+        status = 201
+        while status == 201:
+            note = {"title": f"Filler {next(numbers)}", "paragraphs": paragraphs}
+            status, reply = member.send("POST", "/notes", note)
+    assert status == 507, (status, reply)
 
 
 def timed(label, action):

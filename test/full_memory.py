@@ -1,22 +1,6 @@
 #!/usr/bin/env python3
 """Fills the store's memory, and then has an author take her paragraphs back."""
-import itertools
-
-from driver import Member, running_server
-
-numbers = itertools.count()
-
-
-def fill(member):
-    """Adds smaller and smaller notes, until there's no room for even an empty one."""
-    for count in (200, 20, 2, 0):
-        paragraphs = [{"name": f"p{i}", "text": "x" * 8_000, "private": True} for i in range(count)]
-        status = 201
-        while status == 201:
-            note = {"title": f"Filler {next(numbers)}", "paragraphs": paragraphs}
-            status, reply = member.send("POST", "/notes", note)
-    assert status == 507, (status, reply)
-
+from driver import Member, fill, running_server
 
 with running_server(STET_MEMORY="512M"):
     ann, bo = Member("ann"), Member("bo")

@@ -1,0 +1,89 @@
+#!/usr/bin/env python3
+"""Gives a paragraph the most versions and quotes, and takes it back when the store's memory is full."""
+import os
+import shutil
+import time
+
+from driver import MAX_REFERENCES, Member, fill, running_server, timed
+
+MAX_EARLIER = 20_000
+NAME = "n" * 60
+
+
+def text(number):
+    return f"{number:05} " + "x" * 7_994
+
+
+def all_ids(member, paragraph):
+    """Checks each version's words too. They count down to 1, since the first is erased."""
+    ids, cursor = [], ""
+    while cursor is not None:
+        page = member.call("GET", f"{paragraph}/versions?limit=200&from={cursor}")
+        for version in page["versions"]:
+            assert version["source"] == text(MAX_EARLIER + 1 - len(ids))
+            ids.append(version["version"])
+        cursor = page["next"]
+    return ids
+
+
+def reconnect():
+    for member in (ann, bo, cy):
+        member.connection.close()
+
+
+def edit_past_quota():
+    for number in range(MAX_EARLIER + 2):
+        ann.write(plan, NAME, text(number), status=204)
+
+
+def wait_for_room():
+    """Saves half as much text as was erased, which only fits once those rows are gone."""
+    deadline = time.monotonic() + 120
+    paragraphs = [{"name": f"p{i}", "text": text(i), "private": True} for i in range(200)]
+    for n in range(MAX_EARLIER // 400):
+        while cy.send("POST", "/notes", {"title": f"Room {n}", "paragraphs": paragraphs})[0] != 201:
+            assert time.monotonic() < deadline
+            time.sleep(0.2)
+
+
+with running_server():
+    ann, bo, cy = Member("ann"), Member("bo"), Member("cy")
+    plan = ann.create("Plan", [])
+    paragraph = f"{plan}/paragraphs/{NAME}"
+    timed("edit it past the quota", edit_past_quota)
+    reconnect()
+    ids = timed("list its versions", lambda: all_ids(bo, paragraph))
+    assert len(set(ids)) == MAX_EARLIER + 1
+
+    quotes = [f"![[Plan#{NAME}@{id}]]" for id in ids]
+    for start in range(0, MAX_REFERENCES, 200):
+        reply = bo.create(f"Quotes {start}", quotes[start : start + 200])
+    dense = cy.create("Dense", ["".join(quotes[:80])] * 200)
+    seen = timed("read the densest quotes", lambda: cy.call("GET", dense))["paragraphs"]
+    statuses = [part["status"] for it in seen for part in it["parts"] if part["type"] == "embed"]
+    assert statuses == ["connected"] * 250 + ["too_long"] * 15_750
+
+for label, take_back in [
+    ("make it private", lambda: ann.write(plan, NAME, text(0), private=True, status=204)),
+    ("delete it", lambda: ann.call("DELETE", paragraph, status=204)),
+]:
+    copy = shutil.copytree(os.environ.get("DATA", "data"), os.path.abspath("copy"))
+    with running_server(DATA=copy, STET_MEMORY="512M"):
+        reconnect()
+        fill(cy)
+        ann.call("DELETE", f"{paragraph}/versions/{ids[1]}", status=204)
+        fill(cy)
+        reconnect()
+        timed(label, take_back)
+        bo.call("GET", f"{paragraph}/versions", status=404)
+        assert "xxx" not in str(bo.call("GET", reply))
+        for member in (bo, cy):
+            assert [it["event"]["how"] for it in member.call("GET", "/inbox")["notices"]] == ["vanished"]
+        timed("get the room back", wait_for_room)
+    shutil.rmtree(copy)
+
+# This withdraws each quote's notice too, which is more than a full store's reserve is for.
+with running_server():
+    reconnect()
+    timed("delete its note", lambda: ann.call("DELETE", plan, status=204))
+    assert "xxx" not in str(bo.call("GET", reply))
