@@ -36,14 +36,23 @@ def edit_past_quota():
         ann.write(plan, NAME, text(number), status=204)
 
 
+def told(member):
+    return [it["event"]["how"] for it in member.call("GET", "/inbox")["notices"]]
+
+
+def wait_until(is_done):
+    deadline = time.monotonic() + 120
+    while not is_done():
+        assert time.monotonic() < deadline
+        time.sleep(0.2)
+
+
 def wait_for_room():
     """Saves half as much text as was erased, which only fits once those rows are gone."""
-    deadline = time.monotonic() + 120
     paragraphs = [{"name": f"p{i}", "text": text(i), "private": True} for i in range(200)]
     for n in range(MAX_EARLIER // 400):
-        while cy.send("POST", "/notes", {"title": f"Room {n}", "paragraphs": paragraphs})[0] != 201:
-            assert time.monotonic() < deadline
-            time.sleep(0.2)
+        note = {"title": f"Room {n}", "paragraphs": paragraphs}
+        wait_until(lambda: cy.send("POST", "/notes", note)[0] == 201)
 
 
 with running_server():
@@ -58,6 +67,7 @@ with running_server():
     quotes = [f"![[Plan#{NAME}@{id}]]" for id in ids]
     for start in range(0, MAX_REFERENCES, 200):
         reply = bo.create(f"Quotes {start}", quotes[start : start + 200])
+        ann.create(f"Own quotes {start}", quotes[start : start + 200])
     dense = cy.create("Dense", ["".join(quotes[:80])] * 200)
     seen = timed("read the densest quotes", lambda: cy.call("GET", dense))["paragraphs"]
     statuses = [part["status"] for it in seen for part in it["parts"] if part["type"] == "embed"]
@@ -77,8 +87,7 @@ for label, take_back in [
         timed(label, take_back)
         bo.call("GET", f"{paragraph}/versions", status=404)
         assert "xxx" not in str(bo.call("GET", reply))
-        for member in (bo, cy):
-            assert [it["event"]["how"] for it in member.call("GET", "/inbox")["notices"]] == ["vanished"]
+        wait_until(lambda: told(bo) == told(cy) == ["vanished"])  # So many quotes take a job.
         timed("get the room back", wait_for_room)
     shutil.rmtree(copy)
 
