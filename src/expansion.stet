@@ -4,6 +4,7 @@ import ./access { Viewer }
 import ./markup { Reference }
 import ./state { Address, State }
 import ./version_ids
+import ./version_rules { has_valid_versions, words_of }
 import ./views { Summary }
 
 // Parts are a flat list, so that deep nesting can't overflow a client's JSON parser. What an embed
@@ -107,19 +108,37 @@ fn follow(
   edit room: Size,
 ) -> Step {
   spec target = target_of(state, reference)
-  spec is_readable_embed =
-    reference.kind is :embed and target is some(it) and state.may_read(viewer, it)
+  spec is_readable_embed = reference.kind is :embed
+    and reference.version is none
+    and target is some(it)
+    and state.may_read(viewer, it)
   spec is_repeat = target is some(it) and path.has(it)
 
   // A reference waits only while no note has its title.
   claim (result is :stop(:waiting)) == (state.titles.row(reference.title_key) is none)
 
   // A private paragraph gets the same mark as a missing one.
-  claim (result is :stop(:unavailable)) == (target is some(it) and not state.may_read(viewer, it))
+  spec is_unreadable = target is some(it) and not state.may_read(viewer, it)
+  claim if is_unreadable { result is :stop(:unavailable) }
+  claim if result is :stop(:unavailable) { is_unreadable or reference.version is not none }
 
-  // An embed is marked as a loop at the first repeat. Otherwise it's shown, if there's room.
+  // A quote shows its version's words if there's room, and is unavailable if there are none.
+  claim if result is :quote(_) { target is not none and reference.version is not none }
+  claim if has_valid_versions(state) and target is some(it) and reference.version is some(id) {
+    match words_of(state, it, id) {
+      some(words) => result is :stop(:too_long) or (result is :quote(shown) and shown == words)
+      none => result is :stop(:unavailable)
+    }
+  }
+
+  // A live embed is marked as a loop at the first repeat. Otherwise it's shown, if there's room.
   claim (result is :stop(:looped)) == (is_readable_embed and is_repeat)
-  claim (result is :enter(_, _) | :stop(:too_long)) == (is_readable_embed and not is_repeat)
+  claim if reference.version is none {
+    (result is :enter(_, _) | :stop(:too_long)) == (is_readable_embed and not is_repeat)
+  } else {
+    result is not :enter(_, _)
+  }
+
   claim if result is :enter(address, text) { target == address and state.has_text(address, text) }
   claim if result is :enter(_, _) { room < old room } else { room <= old room }
 

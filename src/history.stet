@@ -8,6 +8,7 @@ import ./notebook
 import ./pages { Wanted }
 import ./state { Address, database, State }
 import ./version_ids { VersionId }
+import ./version_rules { has_valid_versions, words_of }
 
 pub fn add_routes(edit router: http.Router<Text>) {
   router.read("GET /notes/:id/paragraphs/:name/versions", list)
@@ -33,6 +34,15 @@ fn list(
 
 // Returns none if the paragraph doesn't exist, or the viewer may not read it.
 pub fn view(state: State, viewer: Viewer, address: Address, wanted: Wanted) -> VersionList? {
+  claim (result is not none) == state.may_read(viewer, address)
+  claim if has_valid_versions(state) and result is some(listed) {
+    every shown in listed.versions {
+      any id: VersionId {
+        shown.version == version_ids.written(id) and words_of(state, address, id) == shown.source
+      }
+    }
+  }
+
   _ = try state.text_for(viewer, address)
 
   // The cursor is the last id on the page before. Anything else gets the first page, as in /notes.

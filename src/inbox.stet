@@ -9,6 +9,7 @@ import ./notices { Change, Event, How, Mention, NoticeKey }
 import ./pages { PageSize }
 import ./state { database, State }
 import ./validity { is_made, is_valid, leads_to, rows_have_notes }
+import ./version_rules { has_valid_versions, words_of }
 import ./views { Place, Summary }
 
 pub fn add_routes(edit router: http.Router<Text>) {
@@ -119,6 +120,15 @@ fn change_view(state: State, viewer: Viewer, change: Change) -> ChangeView? {
   }
 
   claim if result?.source is some(text) { state.has_text(change.target, text) }
+
+  // It has `was` for just as long as that version has words.
+  claim if has_valid_versions(state) and result is some(shown) {
+    if change.was is some(id) {
+      shown.was == words_of(state, change.target, id)
+    } else {
+      shown.was is none
+    }
+  }
 
   Change { target, title, author_name, how, via, was } = change
   current_title = state.notes.read(target.note, note => note.title)

@@ -15,6 +15,7 @@ import ./validity {
   mention_in, tells_nobody, recipient, repeats_nothing, rows_have_notes, uses_titles,
 }
 import ./version_ids
+import ./version_rules { keeps_words, words_of }
 import ./versions
 import ./withdrawals
 
@@ -36,6 +37,7 @@ spec fn keeps_others(before: Paragraphs, after: Paragraphs, changed: Address) ->
 
 pub fn create_note(edit state: State, tx: Tx, id: Str, author_name: Str, new: NewNote) {
   claim if succeeds and is_valid(old state) { is_valid(state) }
+  claim if succeeds { keeps_words(old state, state) }
   claim if succeeds {
     every draft in new.paragraphs { is_saved(state.paragraphs, id, draft) }
   }
@@ -54,6 +56,7 @@ pub fn create_note(edit state: State, tx: Tx, id: Str, author_name: Str, new: Ne
   state.notes.insert(id, Note { author: tx.user_id, author_name, title: new.title, order })
   for done, draft in new.paragraphs {
     invariant if is_valid(old state) { is_valid(state) }
+    invariant keeps_words(old state, state)
     invariant every i in 0..done { is_saved(state.paragraphs, id, new.paragraphs[i]) }
 
     address = Address { note: id, paragraph: draft.name }
@@ -69,6 +72,7 @@ pub fn create_note(edit state: State, tx: Tx, id: Str, author_name: Str, new: Ne
 // The note keeps its old title too, so no link has to be rewritten.
 pub fn rename_note(edit state: State, tx: Tx, id: Str, title: NewTitle) {
   claim if succeeds and is_valid(old state) { is_valid(state) }
+  claim if succeeds { keeps_words(old state, state) }
   claim if succeeds { state.notes.row(id)?.title == title }
   claim if succeeds { state.titles.row(titles.key(title))?.note == id }
 
@@ -109,6 +113,7 @@ pub fn rename_note(edit state: State, tx: Tx, id: Str, title: NewTitle) {
 // The note's titles are freed, and the links to it go back to waiting.
 pub fn remove_note(edit state: State, tx: Tx, id: Str) {
   claim if succeeds and is_valid(old state) { is_valid(state) }
+  claim if succeeds { keeps_words(old state, state) }
 
   // In a valid State, its titles and paragraphs are then gone too.
   claim if succeeds { state.notes.row(id) is none }
@@ -119,6 +124,7 @@ pub fn remove_note(edit state: State, tx: Tx, id: Str) {
   embedders.announce(edit state, tx.now, id, keys, shared_names(state, id), :vanished)
   for done, name in note.order {
     invariant if is_valid(old state) { is_valid(state) }
+    invariant keeps_words(old state, state)
     invariant every i in 0..done {
       state.paragraphs.row(Address { note: id, paragraph: note.order[i] }) is none
     }
@@ -160,6 +166,7 @@ pub fn remove_note(edit state: State, tx: Tx, id: Str) {
 // goes last, and an old one stays where it is.
 pub fn put_paragraph(edit state: State, edit tx: Tx, id: Str, draft: Draft, before: Text?) {
   claim if succeeds and is_valid(old state) { is_valid(state) }
+  claim if succeeds { keeps_words(old state, state) }
   claim if succeeds { is_saved(state.paragraphs, id, draft) }
 
   spec target = Address { note: id, paragraph: draft.name }
@@ -211,6 +218,7 @@ pub fn put_paragraph(edit state: State, edit tx: Tx, id: Str, draft: Draft, befo
 
 pub fn remove_paragraph(edit state: State, edit tx: Tx, address: Address) {
   claim if succeeds and is_valid(old state) { is_valid(state) }
+  claim if succeeds { keeps_words(old state, state) }
   claim if succeeds { state.paragraphs.row(address) is none }
   claim if succeeds {
     keeps_others((old state).paragraphs, state.paragraphs, address)
@@ -233,6 +241,11 @@ pub fn remove_paragraph(edit state: State, edit tx: Tx, address: Address) {
 // Only the author gets past the first check, so the others learn nothing about the paragraph.
 pub fn erase_version(edit state: State, edit tx: Tx, address: Address, version: Str) {
   claim if succeeds and is_valid(old state) { is_valid(state) }
+  claim if succeeds { keeps_words(old state, state) }
+  claim if succeeds {
+    version_ids.parse(version) is some(erased) and words_of(state, address, erased) is none
+  }
+
   claim tells_nobody(old state, state)
   claim if succeeds { Tx.allow_when_full called }
 
@@ -249,6 +262,7 @@ pub fn erase_version(edit state: State, edit tx: Tx, address: Address, version: 
 
 // Saves or removes a paragraph, and tells whoever that concerns.
 fn set_paragraph(edit state: State, edit tx: Tx, address: Address, new: Paragraph?) {
+  claim if succeeds { keeps_words(old state, state) }
   claim if succeeds and is_told_once((old state).notices) { is_told_once(state.notices) }
   claim if succeeds and is_told_to_authors(old state) { is_told_to_authors(state) }
   claim every source: Address {

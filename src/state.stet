@@ -9,6 +9,7 @@ import ./quotas
 import ./titles { Title }
 import ./validity { is_shared, is_valid }
 import ./version_ids { VersionId }
+import ./version_rules { has_valid_versions, keeps_words, words_of }
 import ./versions { Current, Earlier, EarlierIndexes, SweepIndexes, SweepKey, VersionKey }
 
 pub data Note {
@@ -144,6 +145,9 @@ pub data Version { at: Moment, text: Text }
 
 // Returns none if the paragraph has no such version, current or earlier.
 pub fn State.version(self, address: Address, id: VersionId) -> Version? {
+  claim if result is not none { is_shared(@paragraphs, address) }
+  claim if has_valid_versions(self) { result?.text == words_of(self, address, id) }
+
   if not @is_since_shared(address, id) { return none }
 
   text = try @shared_text(address)
@@ -289,9 +293,10 @@ pub State is saved_state.Stored {
     )
     tx.guard_rule("a member keeps a bounded number of versions", versions_fit)
 
-    // This one is only proved, since testing it would parse a paragraph again for each notice.
+    // These are only proved. Testing the first would parse a paragraph again for each notice.
     if not tx.skips_proof {
       proved require if is_valid(before) { is_valid(after) }
+      proved require keeps_words(before, after)
     }
   }
 }

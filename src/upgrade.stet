@@ -13,6 +13,7 @@ import ./titles
 import ./validity {
   is_in_step, is_told_once, is_told_to_authors, is_valid, repeats_nothing, rows_have_notes, Titles,
 }
+import ./version_rules { keeps_words }
 import ./versions
 import ./views
 
@@ -65,12 +66,21 @@ spec fn lead_to_same_notes(before: Titles, after: Titles) -> Bool {
 pub fn apply(edit state: State, now: Moment) {
   claim if succeeds { state.is_upgraded() }
   claim if succeeds and is_upgradable(old state) { is_valid(state) }
-  claim if succeeds { lead_to_same_notes((old state).titles, state.titles) }
+  claim if (old state).is_upgraded() { identical(state.titles, (old state).titles) }
+  claim if succeeds and not (old state).is_upgraded() {
+    lead_to_same_notes((old state).titles, state.titles)
+  }
+
   claim if succeeds { repeats_nothing((old state).notices, state) }
+  claim if succeeds { keeps_words(old state, state) }
 
   state.upgrades.insert(version_upgrade, now)
   addresses = Set.of(state.paragraphs.all().keys())
-  for address in addresses { versions.update(edit state, now, address, none) }
+  for address in addresses {
+    invariant keeps_words(old state, state)
+
+    versions.update(edit state, now, address, none)
+  }
 
   // This announces the text that now reads as a quote.
   if state.is_upgraded() { return mentions.update_each(edit state, now, addresses) }

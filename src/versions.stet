@@ -9,7 +9,9 @@ import server/store
 import ./paragraphs { Paragraph }
 import ./quotas
 import ./state { Address, database, State }
+import ./validity { is_valid }
 import ./version_ids { VersionId }
+import ./version_rules { keeps_words }
 
 // `first_id` is the version that the paragraph was last shared with. All before it are erased.
 pub data Current { id: VersionId, at: Moment, first_id: VersionId }
@@ -80,12 +82,23 @@ pub fn add_job(edit router: http.Router<Text>) {
 }
 
 fn step(edit state: State, edit tx: Tx, key: SweepKey) {
+  claim if is_valid(old state) { is_valid(state) }
+  claim keeps_words(old state, state)
+
   tx.allow_when_full()
   sweep(edit state, key)
 }
 
 // Removes some of the rows of a paragraph's erased versions. It may have been shared again since.
 fn sweep(edit state: State, key: SweepKey) {
+  claim every address: Address {
+    every id: VersionId {
+      state.earlier_versions.row((address, id)) == (old state).earlier_versions.row((address, id))
+        or (state.earlier_versions.row((address, id)) is none
+          and not state.is_since_shared(address, id))
+    }
+  }
+
   oldest = state.earlier_versions.all().under(key.1).limit(rows_per_sweep + 1).keys()
   erased = oldest.filter(((address, id)) => not state.is_since_shared(address, id))
   for row in erased.first_items(rows_per_sweep) { state.earlier_versions.remove(row) }
