@@ -1,7 +1,9 @@
 # Notes
 
 ## Open questions
-None.
+- Does rule 11 have to hold on a full store of under about 1 GB, when thousands of the paragraphs that
+  embed mine are each embedded in turn? That may get 507 today. Sending those notices by a job much
+  sooner would close the gap, but more of them would then come a moment late.
 
 ## Rules that must always hold
 1. Nobody but me sees my private paragraph, or can tell it from one that doesn't exist: not in my

@@ -11,12 +11,30 @@ paragraph's text:
 | `[[Title]]` | link to a note, by its title or an old one. The note needn't exist yet |
 | `[[Title#name]]` | link to one of its paragraphs |
 | `![[Title#name]]` | embed that paragraph, live, along with whatever it embeds |
+| `![[Title#name@version]]` | quote one version of that paragraph, whose words never change |
 
 Titles match whatever their case or spacing, and however their accents were typed. `‘` and `’` count
 as `'`, `“` and `”` count as `"`, and the invisible U+00AD, U+200B, U+2060 and U+FEFF are ignored.
 Titles and text still show as typed. Creating or renaming a note gets 400 if the title has only those
 four characters and spaces. **Other look-alikes stay different,** such as `-` and `–`, a Latin and a
 Cyrillic a, and any other quotation mark or invisible character.
+
+## Versions and quotes
+Each write that shares a paragraph, or changes a shared one's text, makes a version, which the whole
+team can list and quote. Its id is 16 characters from `0-9` and `a-f`, and is never used again. A private
+paragraph has no versions.
+
+**Editing words out no longer takes them back.** To take back something like a pasted password:
+- Edit it out, list the paragraph's versions, and `DELETE` each one that has it. That tells nobody.
+- Or make the paragraph private, or delete it or its note, which erases all its versions for good.
+
+No reply shows an erased version. Its words can stay in the files in `DATA` for about a day, and in any
+backup. A member keeps at most 20,000 earlier versions over all their paragraphs. Past that, an edit
+erases the one that was replaced longest ago, even if it's quoted.
+
+A quote shows its version's source as plain text, so links and embeds in it aren't followed. Its author
+is told as of any embed. Whoever has it in their notes is told when that paragraph changes, but not when
+something that the paragraph embeds does.
 
 ## Running it
 
@@ -46,10 +64,14 @@ as $bo '/lookup?title=reply' # "… It says: Ship in May."
 ```
 
 ### Upgrading
-Earlier releases told titles apart by those quotation marks and invisible characters. The first start
-on their data connects the waiting links and embeds that now match, and sends the notices that
-creating their note would. **Copy `DATA` first,** since an earlier release won't start on upgraded data.
+The first start on an earlier release's data gives each shared paragraph one version, dated then, and
+announces any saved text that now reads as a quote. Saved notices have no `was`.
+**Copy `DATA` first,** since an earlier release won't start on upgraded data.
 The upgrade is saved whole or not at all, so if it runs out of memory, raise `STET_MEMORY`.
+
+The earliest releases also told titles apart by the quotation marks and invisible characters above. The
+first start on their data connects the waiting links and embeds that now match, and sends the notices
+that creating their note would.
 
 If two notes' titles, current or old, now match, the server names them, changes nothing and doesn't
 start. Run the previous release, and have one of the two notes deleted by its author. Renaming it won't
@@ -93,6 +115,8 @@ need `Authorization: Bearer TOKEN`.
 | `GET /notes/:id/paragraphs/:name` | | shows one paragraph |
 | `PUT /notes/:id/paragraphs/:name` | `text`, `private`, `before?` | adds or replaces it, in front of the one named `before` |
 | `DELETE /notes/:id/paragraphs/:name` | | deletes it |
+| `GET /notes/:id/paragraphs/:name/versions` | | lists its `versions`, newest first, each with `version`, `at` and `source` |
+| `DELETE /notes/:id/paragraphs/:name/versions/:version` | | erases an earlier version of your own. The current one gets 409 `current_version` |
 | `GET /waiting` | | lists the titles that are linked to and that no note has |
 | `GET /inbox` | | lists your notices, newest first. `?unread=true` leaves out the rest |
 | `POST /inbox/read` | `through` | marks your notices as read, up to that `number` |
@@ -103,19 +127,23 @@ items may end early, so go on until `next` is null. An error looks like
 
 **A paragraph** comes with its `source` as written, its `text` with embeds expanded, and the same as
 a flat list of `parts`. A part's `type` is `text`, `link` or `embed`, and what an embed shows follows
-it at the next `depth`. A link or an embed has the `note` that it leads to now, and a `status`:
+it at the next `depth`. A shared paragraph also has its current `version`. A quote is an `embed` with a
+`version` and, if it's connected, `outdated`: whether the paragraph has a later one. A link or an embed
+has the `note` that it leads to now, and a `status`:
 
 | Status | Meaning |
 |-|-|
 | `connected` | It leads to its note or paragraph |
 | `waiting` | No note has that title yet |
-| `unavailable` | The paragraph is missing, or is someone else's private one |
-| `looped` | The embed is inside the paragraph that it would show |
+| `unavailable` | The paragraph is missing, is someone else's private one, or has no such version |
+| `looped` | The live embed is inside the paragraph that it would show |
 | `too_long` | The reply has no more room for embeds |
 
 **A notice's** `event` is about a `note` and perhaps a `paragraph`. If its `type` is `linked` or
 `embedded`, it says where `from`, and has the `sentence`. If it's `changed`, it says `how`
 (`appeared`, `edited` or `vanished`) and `via` which paragraph of yours, and has the new `source`.
+An `edited` one also has `was`, the source before the edit, until that version is erased. If it replaces an
+unread `edited` notice, it keeps that one's `was`.
 
 ## Where a sentence ends
 A notice's `sentence` is one unbroken piece of the linking paragraph as it was written, and holds
@@ -140,6 +168,9 @@ The rule has limits. Any other abbreviation before a capital still ends a senten
 - A crowd's links may get a write refused as too large, unless it makes a paragraph private or deletes
   one. One member's slowest links hold up all writers for over a second, and four members' get the
   write refused.
+- A full store's reserve is about 2% of `STET_MEMORY`. It's enough to take a paragraph back however many
+  versions it has, and however many paragraphs quote or embed it. But with less than about 1 GB, that may
+  get 507 if thousands of those are each embedded in turn. The reserve isn't for deleting a whole note.
 - An inbox keeps 20,000 notices of any one author's changes, and then drops the oldest, even if unread.
 
 ## What's proved
@@ -155,7 +186,7 @@ that a request is accepted.
 - A paragraph's text is given out for a reader only if it's shared or theirs, in a note or in a
   notice. At every depth of embedding, only such paragraphs are expanded, and a private one gets the
   same status as a missing one.
-- No paragraph is expanded inside itself. An embed gets the status `looped` exactly when it repeats
+- No paragraph is expanded inside itself. A live embed gets the status `looped` exactly when it repeats
   one above it, and expansion always ends. That an embed is `too_long` only when the reply is full is
   only tested.
 - A link is `waiting` only while no note has its title.
@@ -167,8 +198,9 @@ that a request is accepted.
   the privacy that it was given.
 - A note or a paragraph that's deleted is gone. Writing or deleting one paragraph changes no other.
 - After a rename, every title that led to a note still leads to it.
-- Making a paragraph private without lengthening its text, or deleting it, asks to use a full store's
-  reserve. That the store then accepts it is only tested (test/full_memory.py).
+- Making a paragraph private without lengthening its text, deleting it, or erasing a version, asks to use
+  a full store's reserve. That the store then accepts it is only tested (test/full_memory.py and
+  test/most_versions.py).
 
 **For every route and job,** and also checked on every write:
 - Nobody changes someone else's note or its paragraphs, or gives it a title.
@@ -188,13 +220,28 @@ have to mend the saved notices. These rest on them:
   note before. Going back to an old title changes no inbox at all.
 - Adding, editing or deleting a private paragraph on its own changes no inbox.
 
+**Versions,** for every route and job, starting from data that has none (src/version_rules.stet):
+- A version's words never change, and one that's erased never comes back. A new version's id is above
+  those of every earlier write. That one write's ids differ from each other is only tested.
+- A private or deleted paragraph has no versions. Erasing one version takes its words away, and changes
+  no inbox.
+- A quote is given exactly its version's words, unless it's `too_long`, and is `unavailable` if there are
+  none. It's never `looped`, and nothing inside it is expanded.
+- A list of versions is given out only for a paragraph that the reader may read, and each item has the
+  words of a version that isn't erased. A notice's `was` is the words of the version that it was saved
+  with, for just as long as that isn't erased.
+
+That each edit makes a version and keeps the others, and which version a notice is saved with, are only
+tested.
+
 **The upgrade** is the one change that may move or merge titles. That it runs before any route or job
 is only tested.
-- If it finishes, each saved title leads to the same note under its new key. That a link which matched
-  a title still matches it is only tested.
+- If it finishes, each saved title leads to the same note, under its new key if it had an old one. That a
+  link which matched a title still matches it is only tested.
 - The notice of a link that still leads to its note stays as it was, and no link gets a second one.
-- Afterwards, the two rules in src/validity.stet hold, so every shared link that now matches has its
-  notice. That assumes the old data kept the parts of them that don't depend on which titles match.
+- Afterwards, the two rules in src/validity.stet hold, so every shared link that now matches, and each
+  saved quote, has its notice. That assumes the old data kept the parts of them that don't depend on
+  which titles match, or on what counts as a link.
 - Its record is never removed.
 
 ## What's only tested
@@ -202,19 +249,22 @@ is only tested.
 - Where a sentence ends. Sentences are compared with those of random paragraphs whose ends are known.
 - Who is told of a change to what they've embedded, including after a rename, and that notices stay
   as they were through other writes. After each of many random steps, every field of each note, each
-  inbox and the waiting list is compared with a plain model.
+  inbox, each list of versions and the waiting list is compared with a plain model.
 - That no reply, count or inbox gives away that a private paragraph exists. Scenes are run in two
   worlds that differ in adding, editing or deleting one, in making one private or deleting it, and in
   creating, renaming or deleting a note that has one. Random steps are compared in the same way,
   including whether notices are sent at once or by a job.
 - Who the upgrade tells of embeds that connect, compared with the same model. Also that it runs once,
   whatever fails, and refuses only two notes' titles that match. slow/upgrade.py, which is run by hand,
-  tries it on the previous release's own data, up to 600,000 embeds, and goes back after a refusal.
+  tries it on earlier releases' own data, up to 600,000 embeds, and goes back after a refusal.
 - Which names may join, and that a former member gets 401 from every route that needs a token.
 - Signing in, writes at the same time, and that a change and its notices survive a crash together.
 - That an inbox keeps at most 20,000 notices of one author's changes. That's checked on every write.
+- That only its author replaces or erases a version, and that a member keeps at most 20,000 earlier ones.
+  Those are checked on every write.
 - That each list's pages add up to the whole list.
-- The quotas, and each route with the most work that one member can give it (test/largest.py).
+- The quotas, and each route with the most work that one member can give it (test/largest.py and
+  test/most_versions.py).
 - That a write that's refused as too large leaves its note and every inbox as they were. And that an
   author can make private or delete a paragraph that 600,000 others embed, whose members are all told,
   even after a crash (test/crowd.py). test/private_crowd.py makes one private that 240,000 private
