@@ -32,9 +32,9 @@ No reply shows an erased version. Its words can stay in the files in `DATA` for 
 backup. A member keeps at most 20,000 earlier versions over all their paragraphs. Past that, an edit
 erases the one that was replaced longest ago, even if it's quoted.
 
-A quote shows its version's source as plain text, so links and embeds in it aren't followed. Its author
-is told as of any embed. Whoever has it in their notes is told when that paragraph changes, but not when
-something that the paragraph embeds does.
+A quote shows its version's source as plain text, so links and embeds in it aren't followed. The quoted
+author is told as of any embed. Whoever has a quote in their notes is told when its paragraph changes, but
+not when something that the paragraph embeds does.
 
 ## Running it
 
