@@ -5,7 +5,8 @@ from driver import Member, fill, running_server
 with running_server(STET_MEMORY="512M"):
     ann, bo = Member("ann"), Member("bo")
     plans = [ann.create(f"Plan {n}", ["Ship in May."] * 4) for n in range(10)]
-    bo.create("Reply", [f"![[Plan {n}#p{i}]]" for n in range(10) for i in range(4)])
+    for number, embedder in enumerate([bo] + [Member(name) for name in ("cy", "di", "ed")]):
+        embedder.create(f"Reply {number}", [f"![[Plan {n}#p{i}]]" for n in range(10) for i in range(4)])
 
     # The server sometimes frees a little memory, so a round only counts if it's full at the end.
     for plan in plans:
@@ -13,7 +14,7 @@ with running_server(STET_MEMORY="512M"):
         for member in (ann, bo):
             member.connection.close()  # The server may have dropped it as idle.
 
-        # Bo's notices take more room than these free.
+        # The four embedders' notices take more room than these free.
         told = bo.call("GET", "/inbox")["unread"]
         ann.write(plan, "p0", "Ship.", private=True, status=204)
         ann.write(plan, "p1", "Ship in May.", private=True, status=204)
