@@ -1,9 +1,7 @@
 # Notes
 
 ## Open questions
-- Does rule 11 have to hold on a full store of under about 1 GB, when thousands of the paragraphs that
-  embed mine are each embedded in turn? That may get 507 today. Sending those notices by a job much
-  sooner would close the gap, but more of them would then come a moment late.
+None.
 
 ## Rules that must always hold
 1. Nobody but me sees my private paragraph, or can tell it from one that doesn't exist: not in my
@@ -80,3 +78,5 @@
 - When the store's memory is full, a small reserve still lets me erase a version, delete a paragraph,
   or make it private if its text doesn't grow. It isn't for editing a shared one, which keeps the old
   words too. When the disk is full, all of those get 507, and the paragraph stays shared.
+- If the reserve has no room for the notices of that, as with three or more members to tell, they're sent
+  later, as they are for many embeds.

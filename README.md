@@ -169,8 +169,8 @@ The rule has limits. Any other abbreviation before a capital still ends a senten
   one. One member's slowest links hold up all writers for over a second, and four members' get the
   write refused.
 - A full store's reserve is about 2% of `STET_MEMORY`. It's enough to take a paragraph back however many
-  versions it has, and however many paragraphs quote or embed it. But with less than about 1 GB, that may
-  get 507 if thousands of those are each embedded in turn. The reserve isn't for deleting a whole note.
+  versions, quotes and embeds it has, though a crowd's notices may wait until there's room. It isn't for
+  deleting a whole note.
 - An inbox keeps 20,000 notices of any one author's changes, and then drops the oldest, even if unread.
 
 ## What's proved

@@ -209,3 +209,19 @@ test "a quote needs its !, a whole id, and the paragraph that has that version" 
     expect seen.text_at("parts.2.status") == "waiting"
   })
 }
+
+test "a repeated request to take a paragraph back doesn't erase its later versions" with scenarios {
+  deletes = each(false, true)
+  scenarios.run(main.main, () => {
+    ann = sign_up("ann")
+    (plan, repeater) = (create(ann, "Plan"), ann.with_header("idempotency-key", "once"))
+    (goal, hidden) = ("{plan}/paragraphs/goal", `{"text":"x","private":true}`)
+    for text in ["One.", "Two."] {
+      write(ann, plan, "goal", text)
+      reply = if deletes { repeater.delete(goal) } else { repeater.put(goal, hidden) }
+      expect reply.status() == 204
+    }
+
+    expect sources_of(ann, plan, "goal") == ["Two."]
+  })
+}

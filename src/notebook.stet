@@ -17,7 +17,7 @@ import ./validity {
 import ./version_ids
 import ./version_rules { keeps_words, words_of }
 import ./versions
-import ./withdrawals
+import ./withdrawals { max_work_in_change }
 
 // `private` has no default, so that nothing is shared by leaving it out.
 pub data Draft { name: ParagraphName, text: ParagraphText, private: Bool }
@@ -163,8 +163,15 @@ pub fn remove_note(edit state: State, tx: Tx, id: Str) {
 }
 
 // Adds or replaces a paragraph. It goes in front of the one named `before`. Without that, a new one
-// goes last, and an old one stays where it is.
-pub fn put_paragraph(edit state: State, edit tx: Tx, id: Str, draft: Draft, before: Text?) {
+// goes last, and an old one stays where it is. `max_work` is for `withdrawals.announce`.
+pub fn put_paragraph(
+  edit state: State,
+  edit tx: Tx,
+  id: Str,
+  draft: Draft,
+  before: Text?,
+  max_work: Int = max_work_in_change,
+) {
   claim if succeeds and is_valid(old state) { is_valid(state) }
   claim if succeeds { keeps_words(old state, state) }
   claim if succeeds { is_saved(state.paragraphs, id, draft) }
@@ -213,10 +220,21 @@ pub fn put_paragraph(edit state: State, edit tx: Tx, id: Str, draft: Draft, befo
     tx.allow_when_full()
   }
 
-  set_paragraph(edit state, edit tx, address, Paragraph(tx.user_id, draft.private, draft.text))
+  set_paragraph(
+    edit state,
+    edit tx,
+    address,
+    Paragraph(tx.user_id, draft.private, draft.text),
+    max_work,
+  )
 }
 
-pub fn remove_paragraph(edit state: State, edit tx: Tx, address: Address) {
+pub fn remove_paragraph(
+  edit state: State,
+  edit tx: Tx,
+  address: Address,
+  max_work: Int = max_work_in_change,
+) {
   claim if succeeds and is_valid(old state) { is_valid(state) }
   claim if succeeds { keeps_words(old state, state) }
   claim if succeeds { state.paragraphs.row(address) is none }
@@ -235,7 +253,7 @@ pub fn remove_paragraph(edit state: State, edit tx: Tx, address: Address) {
   _ = note.order.remove(error.found(note.order.find(address.paragraph)))
   state.notes.put(address.note, note)
   tx.allow_when_full()  // Its notices may take more room than it frees.
-  set_paragraph(edit state, edit tx, address, none)
+  set_paragraph(edit state, edit tx, address, none, max_work)
 }
 
 // Only the author gets past the first check, so the others learn nothing about the paragraph.
@@ -261,7 +279,7 @@ pub fn erase_version(edit state: State, edit tx: Tx, address: Address, version: 
 }
 
 // Saves or removes a paragraph, and tells whoever that concerns.
-fn set_paragraph(edit state: State, edit tx: Tx, address: Address, new: Paragraph?) {
+fn set_paragraph(edit state: State, edit tx: Tx, address: Address, new: Paragraph?, max_work: Int) {
   claim if succeeds { keeps_words(old state, state) }
   claim if succeeds and is_told_once((old state).notices) { is_told_once(state.notices) }
   claim if succeeds and is_told_to_authors(old state) { is_told_to_authors(state) }
@@ -287,7 +305,9 @@ fn set_paragraph(edit state: State, edit tx: Tx, address: Address, new: Paragrap
   versions.update(edit state, tx.now, address, replaced)
   mentions.update(edit state, tx.now, address)
   how = notices.how_changed(before, state.shared_text(address)) else return
-  if how is :vanished { return withdrawals.announce(edit state, edit tx, address) }
+  if how is :vanished {
+    return withdrawals.announce(edit state, edit tx, address, max_work)
+  }
 
   keys = state.title_keys(address.note)
   embedders.announce(edit state, tx.now, address.note, keys, [address.paragraph], how, was)

@@ -16,7 +16,7 @@ import ./validity { has_same_mentions, is_valid }
 
 // Work is counted in lookups of an index. The limit is about a tenth of what a change has the time
 // and memory for. test/crowd.py goes past both.
-const max_work_in_change = 500_000
+pub const max_work_in_change = 500_000
 const work_per_shared_embed = 10
 const work_per_notice = 100
 
@@ -58,29 +58,19 @@ fn audience_within(state: State, target: Address, max_work: Int) -> Audience? {
   authors = count_authors(state)
   var audience = Map<Text, Address>(), work = authors * work_per_notice
   var queue = Deque<Address>(), seen = Set.of([target])
-  work += (1 + authors) * state.title_keys(target.note).sum(it => work_per_lookup(it))
   queue.push_back(target)
   while queue.pop_front() is some(embedded) {
     forms: List<Int> = if embedded == target { [live, quoted] } else { [live] }
     for key in state.title_keys(embedded.note) {
       shared = forms.map(form => (key, embedded.paragraph, whole_team, form))
       count = shared.sum(embed => state.paragraphs.count_by(it => it.embeds, embed))
-      work += work_per_lookup(key) * count * work_per_shared_embed
+      work += (1 + key.size / 100) * (1 + authors + count * work_per_shared_embed)
       if work > max_work { return none }
 
       for embed in shared {
         for row in state.paragraphs.all_with_key(it => it.embeds, embed) {
-          embedder = row.key()
-          its_keys = state.title_keys(embedder.note)
-          work += (1 + authors) * its_keys.sum(it => work_per_lookup(it))
-          if work > max_work { return none }
-
-          _ = audience.get_or_insert(row.read(it => it.author), embedder)
-
-          // A full store has no room to remember a crowd of paragraphs that lead no further.
-          if is_embedded(state, its_keys, embedder.paragraph) and seen.add(embedder) {
-            queue.push_back(embedder)
-          }
+          _ = audience.get_or_insert(row.read(it => it.author), row.key())
+          if seen.add(row.key()) { queue.push_back(row.key()) }
         }
       }
 
@@ -89,12 +79,6 @@ fn audience_within(state: State, target: Address, max_work: Int) -> Audience? {
   }
 
   audience
-}
-
-fn work_per_lookup(title_key: Str) -> Int { 1 + title_key.size / 100 }
-
-fn is_embedded(state: State, title_keys: [Text], name: Str) -> Bool {
-  title_keys.any(key => state.paragraphs.all_by(it => it.embeds).under((key, name)).count() > 0)
 }
 
 // Nothing shows through a private paragraph except to its author, so one of each author's will do.

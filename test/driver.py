@@ -50,6 +50,13 @@ def fill(member):
     assert status == 507, (status, reply)
 
 
+def wait_until(is_done):
+    deadline = time.monotonic() + 120
+    while not is_done():
+        assert time.monotonic() < deadline
+        time.sleep(0.2)
+
+
 def timed(label, action):
     start = time.monotonic()
     result = action()

@@ -2,9 +2,8 @@
 """Gives a paragraph the most versions and quotes, and takes it back when the store's memory is full."""
 import os
 import shutil
-import time
 
-from driver import MAX_REFERENCES, Member, fill, running_server, timed
+from driver import MAX_REFERENCES, Member, fill, running_server, timed, wait_until
 
 MAX_EARLIER = 20_000
 NAME = "n" * 60
@@ -38,13 +37,6 @@ def edit_past_quota():
 
 def told(member):
     return [it["event"]["how"] for it in member.call("GET", "/inbox")["notices"]]
-
-
-def wait_until(is_done):
-    deadline = time.monotonic() + 120
-    while not is_done():
-        assert time.monotonic() < deadline
-        time.sleep(0.2)
 
 
 def wait_for_room():
