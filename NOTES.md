@@ -1,7 +1,9 @@
 # Notes
 
 ## Open questions
-None.
+- Should a quote in a private paragraph spare a version from pruning? Pruning spares what's "quoted in
+  the team's notes", but everyone can list the versions that are left, so one with no quote in sight would
+  give that paragraph away, against rule 1. So for now it spares nothing, even if it's the pruning author's own.
 
 ## Rules that must always hold
 1. Nobody but me sees my private paragraph, or can tell it from one that doesn't exist: not in my
@@ -27,6 +29,9 @@ None.
     created. A version's id is never used again.
 16. No list of versions, quote or notice shows an erased version. Making a paragraph private, or
     deleting it or its note, erases all its versions for good.
+17. Pruning never changes my paragraph's text or current version, or any other paragraph's versions.
+18. A version that pruning erases is gone for good, just as if I'd erased it on its own.
+19. Pruning happens whole or not at all.
 
 ## Other rules
 - Whoever knows the server's `JOIN_CODE` may sign up, or anyone if it has none.
@@ -44,6 +49,9 @@ None.
   the `!` in `![[Title]]`. There's no way to escape a link.
 - A quote's id may have spaces around it, as its title and name may. One with capitals is malformed.
 - A version's id isn't a secret, and can be guessed from its time.
+- Pruning my own private paragraph gives 200 with both counts 0, since it has no versions.
+- A former member's shared quotes still spare versions from pruning, and so does a paragraph's quote of
+  its own earlier version, or one that a reply shows as `too_long`.
 - Renaming a note to a title that links are waiting for connects them, as creating it would.
 - Deleting a note frees all its titles. Links to it wait again, and connect to whichever note takes
   the title next.
