@@ -13,6 +13,11 @@ import ./version_rules { has_valid_versions, words_of }
 pub fn add_routes(edit router: http.Router<Text>) {
   router.read("GET /notes/:id/paragraphs/:name/versions", list)
   router.write("DELETE /notes/:id/paragraphs/:name/versions/:version", erase)
+
+  // This parses each paragraph that quotes it, so it has as long as the writes in src/notes.stet.
+  router.with(http.Options { cpu: 5s }, group => {
+    group.write("POST /notes/:id/paragraphs/:name/prune", prune)
+  })
 }
 
 pub data VersionView { version: Text, at: Moment, source: Text }
@@ -71,5 +76,12 @@ fn erase(caller: SignedIn<Text>, request: Request, id: Str, name: Str, version: 
   database.write(request, caller, (state, tx) => {
     notebook.erase_version(edit state, edit tx, Address { note: id, paragraph: name }, version)
     http.empty(204)
+  })
+}
+
+fn prune(caller: SignedIn<Text>, request: Request, id: Str, name: Str) -> Response {
+  address = Address { note: id, paragraph: name }
+  database.write(request, caller, (state, tx) => {
+    http.json_of(200, notebook.prune_versions(edit state, tx, address))
   })
 }

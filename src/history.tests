@@ -1,8 +1,8 @@
 // These tests run the real server on a simulated network, disk and clock.
 import tasks
-import server/scenarios { TestClient, power_loss, start, wait }
+import server/scenarios { TestClient, anonymous, kill, power_loss, start, wait }
 import ./main
-import ./team { create, rename, sign_up, sources_of, version_of, write, write_version }
+import ./team { create, rename, sign_up, sources_of, try_prune, version_of, write, write_version }
 
 test "each change to a shared paragraph's text makes a version, and the newest is listed first"
     with scenarios {
@@ -223,5 +223,125 @@ test "a repeated request to take a paragraph back doesn't erase its later versio
     }
 
     expect sources_of(ann, plan, "goal") == ["Two."]
+  })
+}
+
+// Returns the versions that this gives `goal`.
+fn write_budgets(author: TestClient, note: Str, budgets: [Int]) -> List<Text> {
+  budgets.map(budget => write_version(author, note, "goal", "Budget {budget}."))
+}
+
+fn prune_goal(author: TestClient, note: Str) -> Text {
+  reply = try_prune(author, note, "goal")
+  expect reply.status() == 200
+  reply.body
+}
+
+test "pruning spares the versions that are quoted now, by any title" with scenarios {
+  scenarios.run(main.main, () => {
+    (ann, bo, cy) = (sign_up("ann"), sign_up("bo"), sign_up("cy"))
+    (plan, reply, answer) = (create(ann, "Plan"), create(bo, "Reply"), create(cy, "Answer"))
+    versions = "{plan}/paragraphs/goal/versions"
+    write(ann, plan, "goal", "Budget 10.")
+    write(cy, answer, "live", "![[Plan#goal]]")
+    [v2, _, _, v5] = write_budgets(ann, plan, [20, 30, 40, 50]) else panic("each has an id")
+    write(bo, reply, "a", "![[Plan#goal@{v2}]]")
+    expect_edit(cy, "Budget 10.", "Budget 50.")
+    (listed, inboxes) = (bo.get(versions), [ann, bo].map(member => member.get("/inbox").body))
+    expect prune_goal(ann, plan) == `{"erased":3,"kept":1}`
+    expect bo.get(versions).json_at("versions")
+      == "[{listed.json_at("versions.0")},{listed.json_at("versions.3")}]"
+    expect bo.get(reply).text_at("paragraphs.0.text") == "Budget 20."
+    expect_edit(cy, none, "Budget 50.")
+    expect cy.get("/inbox").int_at("notices.0.number") == 4
+    expect [ann, bo].map(member => member.get("/inbox").body) == inboxes
+    expect prune_goal(ann, plan) == `{"erased":0,"kept":1}`
+
+    expect rename(ann, plan, "Roadmap") == 204
+    v6 = write_budgets(ann, plan, [60, 70, 80])[0]
+    quotes = write_version(bo, reply, "a", "![[Plan#goal@{v2}]] and then ![[roadmap#goal@{v5}]]")
+    write(ann, plan, "history", "![[Roadmap#goal@{v6}]]")
+    expect prune_goal(ann, plan) == `{"erased":1,"kept":3}`
+    expect sources_of(bo, plan, "goal") == ["Budget 80.", "Budget 60.", "Budget 50.", "Budget 20."]
+
+    expect ann.delete("{versions}/{v6}").status() == 204
+    write(cy, answer, "quote", "![[Reply#a@{quotes}]]")
+    write(bo, reply, "a", "Never mind.")
+    expect prune_goal(ann, plan) == `{"erased":2,"kept":0}`
+    expect sources_of(bo, reply, "a").size == 3
+    write(bo, reply, "a", "![[Plan#goal@{v2}]]")
+    expect bo.get(reply).text_at("paragraphs.0.parts.0.status") == "unavailable"
+  })
+}
+
+test "a link, or a quote that leads elsewhere or nowhere, spares nothing" with scenarios {
+  more = each("", " ![[Reply#goal@V1]]")
+  scenarios.run(main.main, () => {
+    (ann, bo) = (sign_up("ann"), sign_up("bo"))
+    plan = create(ann, "Plan")
+    ids = write_budgets(ann, plan, [10, 20])
+    for text in ["None.", "Some."] { write(ann, plan, "risks", text) }
+    misses =
+      "[[Plan#goal]] [[Plan#goal@V1]] ![[Plan#risks@V1]] ![[Nowhere#goal@V1]] ![[Plan#goal@V2]]"
+    text = (misses + more).replace("V1", ids[0]).replace("V2", ids[1])
+    write(bo, create(bo, "Reply"), "goal", text)
+    expect prune_goal(ann, plan) == `{"erased":1,"kept":0}`
+    expect sources_of(bo, plan, "risks") == ["Some.", "None."]
+  })
+}
+
+test "only its author prunes a paragraph, and only one that exists" with scenarios {
+  scenarios.run(main.main, () => {
+    (ann, bo) = (sign_up("ann"), sign_up("bo"))
+    plan = create(ann, "Plan")
+    _ = write_budgets(ann, plan, [10, 20])
+    write(ann, plan, "doubt", "Many.", is_private: true)
+    for name in ["goal", "doubt", "never", "No!"] {
+      expect try_prune(bo, plan, name).status() == 403
+      expect try_prune(anonymous(), plan, name).status() == 401
+    }
+
+    for name in ["never", "No!"] { expect try_prune(ann, plan, name).status() == 404 }
+    expect try_prune(bo, "/notes/nothing", "goal").status() == 404
+    expect sources_of(bo, plan, "goal") == ["Budget 20.", "Budget 10."]
+  })
+}
+
+test "a private paragraph has nothing to prune, and nor does one that's just shared"
+    with scenarios {
+  scenarios.run(main.main, () => {
+    ann = sign_up("ann")
+    plan = create(ann, "Plan")
+    write(ann, plan, "history", "![[Plan#goal@{write_budgets(ann, plan, [10, 20, 30])[0]}]]")
+    for is_private in [true, false] {
+      write(ann, plan, "goal", "Budget 30.", is_private)
+      expect prune_goal(ann, plan) == `{"erased":0,"kept":0}`
+    }
+  })
+}
+
+test "a former member's quote spares a version, and pruning outlasts a kill" with scenarios {
+  scenarios.run(main.main, () => {
+    (ann, bo) = (sign_up("ann"), sign_up("bo"))
+    plan = create(ann, "Plan")
+    ids = write_budgets(ann, plan, [10, 20, 30])
+    write(bo, create(bo, "Reply"), "a", "![[Plan#goal@{ids[0]}]]")
+    start([`FORMER_MEMBERS=["bo"]`])
+    expect prune_goal(ann, plan) == `{"erased":1,"kept":1}`
+
+    kill()
+    start([`FORMER_MEMBERS=["bo"]`])
+    expect sources_of(ann, plan, "goal") == ["Budget 30.", "Budget 10."]
+  })
+}
+
+test "a quote in a private paragraph spares nothing, whoever wrote it" with scenarios {
+  scenarios.run(main.main, () => {
+    (ann, bo) = (sign_up("ann"), sign_up("bo"))
+    plan = create(ann, "Plan")
+    ids = write_budgets(ann, plan, [10, 20, 30])
+    write(bo, create(bo, "Reply"), "doubt", "![[Plan#goal@{ids[0]}]]", is_private: true)
+    write(ann, plan, "doubt", "![[Plan#goal@{ids[1]}]]", is_private: true)
+    expect prune_goal(ann, plan) == `{"erased":2,"kept":0}`
   })
 }

@@ -7,7 +7,9 @@ import server/scenarios { Reply, TestClient, anonymous, power_loss, start }
 import server/two_worlds
 import ./desk { private, shared }
 import ./notebook { Draft, NewNote }
-import ./team { create, log_in, rename, sign_up, try_create, version_of, write, write_version }
+import ./team {
+  create, log_in, rename, sign_up, try_create, try_prune, version_of, write, write_version,
+}
 import ./titles { Title }
 
 fn with_server(scenario: fn()) { scenarios.run(main, scenario) }
@@ -517,6 +519,7 @@ fn set_up_customer(name: Str) -> Customer {
   drafts = ["may ship", "will ship"].map(it => write_version(owner, plan, "goal", "{name} {it}."))
   _ = owner.delete("{plan}/paragraphs/goal/versions/{drafts[0]}")
   write(owner, plan, "goal", "{name} ships [[{name} later]].")
+  _ = try_prune(owner, plan, "end")
   write(owner, plan, "doubt", "{name} doubts it.", is_private: true)
   _ = owner.put("{plan}/paragraphs/why", `{"text":"Why.","private":false,"before":"end"}`)
   _ = rename(owner, plan, "{name} roadmap")

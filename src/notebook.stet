@@ -16,7 +16,7 @@ import ./validity {
 }
 import ./version_ids
 import ./version_rules { keeps_words, words_of }
-import ./versions
+import ./versions { Pruned }
 import ./withdrawals { max_work_in_change }
 
 // `private` has no default, so that nothing is shared by leaving it out.
@@ -276,6 +276,15 @@ pub fn erase_version(edit state: State, edit tx: Tx, address: Address, version: 
   _ = error.found(state.version(address, id))
   tx.allow_when_full()
   state.earlier_versions.remove((address, id))
+}
+
+pub fn prune_versions(edit state: State, tx: Tx, address: Address) -> Pruned {
+  claim if succeeds and is_valid(old state) { is_valid(state) }
+  claim if succeeds { keeps_words(old state, state) }
+
+  _ = own_note(state, tx, address.note)
+  _ = error.found(state.paragraphs.get(address))
+  versions.prune(edit state, address)
 }
 
 // Saves or removes a paragraph, and tells whoever that concerns.

@@ -45,3 +45,7 @@ pub fn sources_of(reader: TestClient, note: Str, name: Str) -> List<Text> {
   listed = reader.get("{note}/paragraphs/{name}/versions")
   List.filled_by(listed.int_at("versions.size"), i => listed.text_at("versions.{i}.source"))
 }
+
+pub fn try_prune(author: TestClient, note: Str, name: Str) -> Reply {
+  author.post("{note}/paragraphs/{name}/prune", "")
+}

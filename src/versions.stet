@@ -2,13 +2,14 @@
 //
 // A current version's words are just its paragraph's. An edit moves that row to the earlier
 // versions, so no text is stored twice.
+import json
 import server/http
 import server/jobs
 import server/saved_state { Tx }
 import server/store
 import ./paragraphs { Paragraph }
 import ./quotas
-import ./state { Address, database, State }
+import ./state { Address, database, quoted, State, whole_team }
 import ./validity { is_valid }
 import ./version_ids { VersionId }
 import ./version_rules { keeps_words }
@@ -66,6 +67,49 @@ fn keep_to_quota(edit state: State, member: Str) {
   by_age = state.earlier_versions.all_by(it => it.replaced).under(member)
   [oldest] = by_age.limit(1).keys() else panic("they were just counted")
   state.earlier_versions.remove(oldest)
+}
+
+// These count a paragraph's earlier versions.
+pub data Pruned { erased: Int, kept: Int }
+pub Pruned is json.Json
+
+// Erases the paragraph's earlier versions, apart from those that a shared paragraph quotes.
+pub fn prune(edit state: State, address: Address) -> Pruned {
+  spared = quoted_ids(state, address)
+  rows = state.earlier_versions.all().under(address).keys()
+  earlier = rows.filter(((_, id)) => state.is_since_shared(address, id))
+  unquoted = earlier.filter(((_, id)) => not spared.has(id))
+  for row in unquoted { state.earlier_versions.remove(row) }
+  Pruned { erased: unquoted.size, kept: earlier.size - unquoted.size }
+}
+
+// Everyone can see which versions were spared. So a private paragraph's quotes would give it away,
+// and don't count even if it has the same author.
+fn quoted_ids(state: State, target: Address) -> Set<VersionId> {
+  var ids = Set<VersionId>()
+  for source in quoters_of(state, target) {
+    references = state.paragraphs.get(source)?.shared_references() else panic("it's shared")
+    for reference in references {
+      if reference.version is some(id)
+          and reference.paragraph == target.paragraph
+          and state.resolve(reference.title_key) == target.note {
+        ids.add(id)
+      }
+    }
+  }
+
+  ids
+}
+
+// The shared paragraphs that quote this one, by any of its note's titles.
+fn quoters_of(state: State, target: Address) -> Set<Address> {
+  var sources = Set<Address>()
+  for key in state.title_keys(target.note) {
+    quote = (key, target.paragraph, whole_team, quoted)
+    sources.extend(state.paragraphs.all_with_key(it => it.embeds, quote).keys())
+  }
+
+  sources
 }
 
 // Removing thousands of rows takes more memory than a full store has left, and that mustn't keep a
