@@ -1,8 +1,10 @@
 // These tests run the real server on a simulated network, disk and clock.
+import json
 import tasks
 import server/scenarios { TestClient, anonymous, kill, power_loss, start, wait }
 import ./main
 import ./team { create, rename, sign_up, sources_of, try_prune, version_of, write, write_version }
+import ./versions { Pruned }
 
 test "each change to a shared paragraph's text makes a version, and the newest is listed first"
     with scenarios {
@@ -343,5 +345,50 @@ test "a quote in a private paragraph spares nothing, whoever wrote it" with scen
     write(bo, create(bo, "Reply"), "doubt", "![[Plan#goal@{ids[0]}]]", is_private: true)
     write(ann, plan, "doubt", "![[Plan#goal@{ids[1]}]]", is_private: true)
     expect prune_goal(ann, plan) == `{"erased":2,"kept":0}`
+  })
+}
+
+// This runs many times, each with a crash, a power loss, a full disk or a failed sync.
+test "whatever fails, pruning happens whole or not at all, and only once" with scenarios {
+  scenarios.run(main.main, () => {
+    ann = sign_up("ann")
+    (plan, repeater) = (create(ann, "Plan"), ann.with_header("idempotency-key", "once"))
+    ids = write_budgets(ann, plan, [10, 20, 30, 40])
+    write(ann, plan, "history", "![[Plan#goal@{ids[1]}]]")
+    before = sources_of(ann, plan, "goal")
+    reply = simulate(() => try_prune(repeater, plan, "goal"))
+
+    after = sources_of(ann, plan, "goal")
+    if reply.end is :status(200) or after != before { expect after == ["Budget 40.", "Budget 20."] }
+
+    // A client that got no reply tries again, perhaps after another edit.
+    for budget in [50, 60] {
+      expect prune_goal(repeater, plan) == `{"erased":2,"kept":1}`
+      write(ann, plan, "goal", "Budget {budget}.")
+    }
+
+    power_loss()
+    start([])
+    expect sources_of(ann, plan, "goal") == ["Budget 60.", "Budget 50.", "Budget 40.", "Budget 20."]
+  })
+}
+
+test "a quote and an edit that race with pruning each come wholly before or after it"
+    with scenarios {
+  scenarios.run(main.main, () => {
+    (ann, bo) = (sign_up("ann"), sign_up("bo"))
+    (plan, reply) = (create(ann, "Plan"), create(bo, "Reply"))
+    ids = write_budgets(ann, plan, [10, 20])
+    bodies = simulate(only: [], () => tasks.map_index(3, i => {
+      if i == 0 { return prune_goal(ann, plan) }
+      if i == 1 { write(bo, reply, "a", "![[Plan#goal@{ids[0]}]]") }
+      if i == 2 { write(ann, plan, "goal", "Budget 30.") }
+      ""
+    }))
+
+    (pruned, left) = (json.decode<Pruned>(bodies[0]), sources_of(bo, plan, "goal"))
+    expect left[0] == "Budget 30." and left.size == 3 - pruned.erased
+    is_connected = bo.get(reply).text_at("paragraphs.0.text") == "Budget 10."
+    expect pruned.kept == if is_connected { 1 } else { 0 }
   })
 }

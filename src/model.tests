@@ -278,6 +278,30 @@ pub fn Model.update_versions(edit self, now: Moment, id_of: fn(Spot) -> Text) {
   }
 }
 
+// The earlier versions that no shared paragraph quotes.
+pub fn Model.unquoted_versions(self, spot: Spot) -> List<Text> {
+  var ids: List<Text> = @versions_of(spot).map(it => it.version)
+  if not ids.is_empty() { _ = ids.remove(0) }
+  for note in @notes {
+    for _, body in note.bodies {
+      if body.is_private { continue }
+
+      for piece in body.pieces {
+        :quote(word, slot, id) = piece else continue
+        if @find(word)?.id == spot.note and slot == spot.slot { ids.retain(it => it != id) }
+      }
+    }
+  }
+
+  ids
+}
+
+pub fn Model.erase(edit self, ids: [Text]) {
+  for edit it in @versions {
+    if ids.has(it.view.version) { it.is_erased = true }
+  }
+}
+
 pub data Mention { from: Spot, is_embed: Bool, note: Text, slot: Slot? }
 
 fn Model.with_id(self, id: Str) -> Note? { try @notes.first_where(note => note.id == id) }

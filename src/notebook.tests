@@ -19,6 +19,7 @@ type Step =
   | remove_paragraph(Word, Slot)
   | remove(Word)
   | erase(Word, Slot, Int)  // The number picks one of the paragraph's earlier versions.
+  | prune(Word, Slot)
 
 fn any_word() -> Word {
   rank = Sim.below(4)
@@ -52,13 +53,14 @@ fn any_body(plain: Model) -> Body {
 }
 
 fn any_step(plain: Model) -> Step {
-  match Sim.below(14) {
+  match Sim.below(15) {
     0..=2 =>
       :create(Member.all[Sim.below(Member.all.size)], any_word(), any_body(plain), any_body(plain))
     3 => :rename(any_word(), any_word())
     4 => :remove_paragraph(any_word(), any_slot())
     5 => :remove(any_word())
     6 | 7 => :erase(any_word(), any_slot(), Sim.below(6))
+    8 => :prune(any_word(), any_slot())
     else => :write(any_word(), any_slot(), any_body(plain))
   }
 }
@@ -114,7 +116,8 @@ fn change_notes(edit state: State, edit plain: Model, step: Step, number: Int) -
       | :write(it, _, _)
       | :remove_paragraph(it, _)
       | :remove(it)
-      | :erase(it, _, _) => it
+      | :erase(it, _, _)
+      | :prune(it, _) => it
   }
 
   at = try plain.notes.find_where(note => note.has_title(word))
@@ -151,13 +154,23 @@ fn change_notes(edit state: State, edit plain: Model, step: Step, number: Int) -
 
       version = kept[1 + pick % (kept.size - 1)].version
       erase_version(edit state, edit tx, address_of(spot), version)
-      for edit it in plain.versions {
-        if it.view.version == version { it.is_erased = true }
-      }
+      plain.erase([version])
+    }
+    :prune(_, slot) => {
+      if not plain.notes[at].bodies.has(slot) { return none }
+
+      prune_both(edit state, edit plain, tx, Spot { note: id, slot })
     }
   }
 
   tx
+}
+
+fn prune_both(edit state: State, edit plain: Model, tx: Tx, spot: Spot) {
+  unquoted = plain.unquoted_versions(spot)
+  plain.erase(unquoted)
+  kept = max(plain.versions_of(spot).size - 1, 0)  // A private paragraph has no current one.
+  expect prune_versions(edit state, tx, address_of(spot)) == Pruned { erased: unquoted.size, kept }
 }
 
 fn expect_same_notes(state: State, plain: Model, member: Member) {
@@ -275,6 +288,23 @@ test "every note and inbox agrees with a plain model" (_seed: Int) {
       versions.sweep_all(edit state)
       expect state.current_versions.size() + state.earlier_versions.size()
         == plain.versions.count(it => not it.is_erased)
+    }
+  }
+}
+
+// A random step seldom prunes a paragraph whose earlier version is quoted, so this prunes them all.
+test "pruning any paragraph agrees with the model" (_seed: Int) {
+  set_time_limit(120s)
+  var state = State {}, plain = Model {}
+  for number in 0..96 {
+    _ = take_step(edit state, edit plain, any_step(plain), number) else continue
+    var pruned = copy state, expected = copy plain
+    for note in plain.notes {
+      for slot, _ in note.bodies {
+        spot = Spot { note: note.id, slot }
+        prune_both(edit pruned, edit expected, in_step(number, note.author), spot)
+        expect all_versions(pruned, note.author, spot) == expected.versions_of(spot)
+      }
     }
   }
 }

@@ -1,4 +1,4 @@
-import ./desk { as_member, create, inbox_of, private, shared, write }
+import ./desk { as_member, create, inbox_of, private, quote, shared, write }
 import ./notebook
 
 // Does what the job would.
@@ -51,4 +51,37 @@ test "erased versions that haven't been swept yet take none of the quota" {
 
   write(edit state, "ann", "A", shared("q", "one more"))
   expect earlier_texts(state, "A", "p").is_empty() and state.earlier_versions.size() == 20_000
+}
+
+fn prune_as_ann(edit state: State, paragraph: Str) -> Pruned {
+  notebook.prune_versions(edit state, as_member("ann"), Address { note: "A", paragraph })
+}
+
+test "pruning frees the quota, and a spared version is still the first to go past it" {
+  set_time_limit(120s)
+  var state = State {}
+  create(edit state, "ann", "A", [shared("p", "oldest")])
+  create(edit state, "bo", "B", [shared("p", quote(state, "A", "p"))])
+  for i in 0..20_000 { write(edit state, "ann", "A", shared("p", "{i}")) }
+  expect prune_as_ann(edit state, "p") == Pruned { erased: 19_999, kept: 1 }
+
+  write(edit state, "ann", "A", shared("p", "one more"))
+  expect earlier_texts(state, "A", "p") == ["oldest", "19999"]
+  for i in 0..19_999 { write(edit state, "ann", "A", shared("q", "{i}")) }
+  expect desk.read(state, "bo", "B") == "oldest"
+
+  write(edit state, "ann", "A", shared("q", "too many"))
+  expect earlier_texts(state, "A", "p") == ["19999"]
+}
+
+test "pruning doesn't count erased versions that haven't been swept yet" {
+  var state = State {}
+  create(edit state, "ann", "A", [shared("p", "quoted")])
+  create(edit state, "bo", "B", [shared("p", quote(state, "A", "p"))])
+  for text in ["unquoted", "last"] { write(edit state, "ann", "A", shared("p", text)) }
+  write(edit state, "ann", "A", private("p", "x"))
+  expect prune_as_ann(edit state, "p") == Pruned { erased: 0, kept: 0 }
+
+  for text in ["again", "current"] { write(edit state, "ann", "A", shared("p", text)) }
+  expect prune_as_ann(edit state, "p") == Pruned { erased: 1, kept: 0 }
 }
