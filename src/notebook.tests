@@ -292,12 +292,21 @@ test "every note and inbox agrees with a plain model" (_seed: Int) {
   }
 }
 
-// A random step seldom prunes a paragraph whose earlier version is quoted, so this prunes them all.
+// In the test above, a note seldom lasts until an earlier version is quoted by a second title. So
+// here none is deleted, and after each step a copy has all its paragraphs pruned.
 test "pruning any paragraph agrees with the model" (_seed: Int) {
   set_time_limit(120s)
   var state = State {}, plain = Model {}
+  first_steps: List<Step> = [
+    :create(:ann, :blue, any_body(plain), any_body(plain)),
+    :rename(:blue, :red),
+  ]
+
   for number in 0..96 {
-    _ = take_step(edit state, edit plain, any_step(plain), number) else continue
+    step = first_steps.get(number) else any_step(plain)
+    if step is :remove(_) { continue }
+
+    _ = take_step(edit state, edit plain, step, number) else continue
     var pruned = copy state, expected = copy plain
     for note in plain.notes {
       for slot, _ in note.bodies {
