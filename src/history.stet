@@ -14,8 +14,9 @@ pub fn add_routes(edit router: http.Router<Text>) {
   router.read("GET /notes/:id/paragraphs/:name/versions", list)
   router.write("DELETE /notes/:id/paragraphs/:name/versions/:version", erase)
 
-  // This parses each paragraph that quotes it, so it has as long as the writes in src/notes.stet.
-  router.with(http.Options { cpu: 5s }, group => {
+  // Pruning parses the quoting paragraphs, and one member's can take over 3 s. This leaves time for
+  // the author's and any other member's, so that it takes a crowd to get it refused.
+  router.with(http.Options { cpu: 10s }, group => {
     group.write("POST /notes/:id/paragraphs/:name/prune", prune)
   })
 }
