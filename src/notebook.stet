@@ -14,8 +14,8 @@ import ./validity {
   is_in_step, is_told_once, is_told_to_authors, is_made, Paragraphs, is_shared, is_valid,
   mention_in, tells_nobody, recipient, repeats_nothing, rows_have_notes, uses_titles,
 }
-import ./version_ids
-import ./version_rules { keeps_words, words_of }
+import ./version_ids { VersionId }
+import ./version_rules { is_quoted, keeps_words, words_of }
 import ./versions { Pruned }
 import ./withdrawals { max_work_in_change }
 
@@ -281,6 +281,24 @@ pub fn erase_version(edit state: State, edit tx: Tx, address: Address, version: 
 pub fn prune_versions(edit state: State, tx: Tx, address: Address) -> Pruned {
   claim if succeeds and is_valid(old state) { is_valid(state) }
   claim if succeeds { keeps_words(old state, state) }
+  claim succeeds
+    == ((old state).notes.row(address.note)?.author == tx.user_id
+      and (old state).paragraphs.row(address) is not none)
+  claim if fails { identical(state, old state) }
+
+  // No paragraph's text or current version changes, and nobody is told.
+  claim identical(state, State { ..old state, earlier_versions: state.earlier_versions })
+
+  // It erases just this paragraph's earlier versions that no shared paragraph quotes.
+  claim every at: Address {
+    every id: VersionId {
+      stays =
+        at != address or state.current_versions.row(at)?.id == id or is_quoted(old state, at, id)
+      if succeeds {
+        words_of(state, at, id) == if stays { words_of(old state, at, id) } else { none }
+      }
+    }
+  }
 
   _ = own_note(state, tx, address.note)
   _ = error.found(state.paragraphs.get(address))

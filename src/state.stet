@@ -62,6 +62,14 @@ pub ParagraphIndexes is store.Indexes<Address, Paragraph> {
       every reference in references { @mentions.has(reference.title_key) }
     }
 
+    claim if paragraph.shared_references() is some(references) {
+      every it in references {
+        if it.kind is :embed and it.paragraph is some(name) and it.version is not none {
+          @embeds.has((it.title_key, name, whole_team, quoted))
+        }
+      }
+    }
+
     @author.add_amount(paragraph.author, paragraph.weight())
     reader: Str = if paragraph.is_private { paragraph.author } else { whole_team }
     for reference in paragraph.references() {

@@ -1,7 +1,8 @@
 // What every change does to versions. `State.rules` has this proved for every route and job, and
 // none of it runs.
+import ./markup { Reference }
 import ./state { Address, State }
-import ./validity { is_shared }
+import ./validity { is_shared, Paragraphs, shared_references, Titles }
 import ./version_ids { VersionId }
 
 // The words of that version of that paragraph, or none if it's erased or never was.
@@ -50,4 +51,22 @@ pub spec fn keeps_words(before: State, after: State) -> Bool {
 pub proof fn only_shared_paragraphs_have_versions(state: State, address: Address, id: VersionId) {
   require has_valid_versions(state), not is_shared(state.paragraphs, address)
   claim words_of(state, address, id) is none
+}
+
+// Whether a shared paragraph quotes that version now, by any of its note's titles.
+pub spec fn is_quoted(state: State, target: Address, id: VersionId) -> Bool {
+  any source: Address { quotes(state, source, target, id) }
+}
+
+pub spec fn quotes(state: State, source: Address, target: Address, id: VersionId) -> Bool {
+  any reference in shared_references(state.paragraphs, source) {
+    is_quote_of(state.titles, reference, target, id)
+  }
+}
+
+pub spec fn is_quote_of(titles: Titles, it: Reference, target: Address, id: VersionId) -> Bool {
+  it.kind is :embed
+    and it.version == id
+    and it.paragraph == target.paragraph
+    and titles.row(it.title_key)?.note == target.note
 }

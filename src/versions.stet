@@ -10,9 +10,9 @@ import server/store
 import ./paragraphs { Paragraph }
 import ./quotas
 import ./state { Address, database, quoted, State, whole_team }
-import ./validity { is_valid }
+import ./validity { is_valid, shared_references }
 import ./version_ids { VersionId }
-import ./version_rules { keeps_words }
+import ./version_rules { is_quote_of, is_quoted, keeps_words, quotes }
 
 // `first_id` is the version that the paragraph was last shared with. All before it are erased.
 pub data Current { id: VersionId, at: Moment, first_id: VersionId }
@@ -75,26 +75,69 @@ pub Pruned is json.Json
 
 // Erases the paragraph's earlier versions, apart from those that a shared paragraph quotes.
 pub fn prune(edit state: State, address: Address) -> Pruned {
+  claim every at: Address {
+    every id: VersionId {
+      goes = at == address and state.is_since_shared(at, id) and not is_quoted(old state, at, id)
+      state.earlier_versions.row((at, id))
+        == if goes { none } else { (old state).earlier_versions.row((at, id)) }
+    }
+  }
+
   spared = quoted_ids(state, address)
   rows = state.earlier_versions.all().under(address).keys()
   earlier = rows.filter(((_, id)) => state.is_since_shared(address, id))
   unquoted = earlier.filter(((_, id)) => not spared.has(id))
-  for row in unquoted { state.earlier_versions.remove(row) }
+  prove every key: VersionKey {
+    rows.has(key) == (key.0 == address and state.earlier_versions.row(key) is not none)
+  }
+
+  for done, row in unquoted {
+    invariant every key: VersionKey {
+      state.earlier_versions.row(key)
+        == if unquoted[..done].has(key) { none } else { (old state).earlier_versions.row(key) }
+    }
+
+    state.earlier_versions.remove(row)
+  }
+
   Pruned { erased: unquoted.size, kept: earlier.size - unquoted.size }
 }
 
 // Everyone can see which versions were spared. So a private paragraph's quotes would give it away,
 // and don't count even if it has the same author.
 fn quoted_ids(state: State, target: Address) -> Set<VersionId> {
+  claim every id: VersionId { result.has(id) == is_quoted(state, target, id) }
+
   var ids = Set<VersionId>()
-  for source in quoters_of(state, target) {
-    references = state.paragraphs.get(source)?.shared_references() else panic("it's shared")
-    for reference in references {
-      if reference.version is some(id)
-          and reference.paragraph == target.paragraph
-          and state.resolve(reference.title_key) == target.note {
-        ids.add(id)
+  sources = quoters_of(state, target)
+  for source in sources {
+    invariant every it: Address {
+      every id: VersionId {
+        if quotes(state, it, target, id) { _rest.has(it) or ids.has(id) }
       }
+    }
+
+    ids.add_all(ids_quoted_by(state, source, target))
+  }
+
+  ids
+}
+
+fn ids_quoted_by(state: State, source: Address, target: Address) -> Set<VersionId> {
+  claim every id: VersionId { result.has(id) == quotes(state, source, target, id) }
+
+  references = state.paragraphs.get(source)?.shared_references() else panic("it's shared")
+  var ids = Set<VersionId>()
+  for done, reference in references {
+    invariant every id: VersionId {
+      ids.has(id) == any i in 0..done { is_quote_of(state.titles, references[i], target, id) }
+    }
+
+    if reference.kind is :embed
+        and reference.version is some(id)
+        and reference.paragraph == target.paragraph
+        and state.resolve(reference.title_key) == target.note {
+      ids.add(id)
     }
   }
 
@@ -103,10 +146,40 @@ fn quoted_ids(state: State, target: Address) -> Set<VersionId> {
 
 // The shared paragraphs that quote this one, by any of its note's titles.
 fn quoters_of(state: State, target: Address) -> Set<Address> {
+  claim every source: Address {
+    every id: VersionId {
+      if quotes(state, source, target, id) { result.has(source) }
+    }
+  }
+
   var sources = Set<Address>()
-  for key in state.title_keys(target.note) {
+  keys = state.title_keys(target.note)
+  for done, key in keys {
+    invariant every source: Address {
+      every it in shared_references(state.paragraphs, source) {
+        if it.kind is :embed
+            and it.version is not none
+            and it.paragraph == target.paragraph
+            and keys[..done].has(it.title_key) {
+          sources.has(source)
+        }
+      }
+    }
+
     quote = (key, target.paragraph, whole_team, quoted)
-    sources.extend(state.paragraphs.all_with_key(it => it.embeds, quote).keys())
+    found = state.paragraphs.all_with_key(it => it.embeds, quote).keys()
+    prove every source: Address {
+      every it in shared_references(state.paragraphs, source) {
+        if it.kind is :embed
+            and it.version is not none
+            and it.paragraph == target.paragraph
+            and it.title_key == key {
+          found.has(source)
+        }
+      }
+    }
+
+    sources.extend(found)
   }
 
   sources
