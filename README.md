@@ -36,6 +36,16 @@ A quote shows its version's source as plain text, so links and embeds in it aren
 author is told as of any embed. Whoever has a quote in their notes is told when its paragraph changes, but
 not when something that the paragraph embeds does.
 
+**To clear out a paragraph's drafts,** prune it. That erases its earlier versions for good, but spares
+those that a shared paragraph quotes now, by any of the note's titles. It tells nobody, and happens whole or
+not at all. The reply counts the earlier versions that it erased and that are left, as in
+`{"erased":22,"kept":2}`. The current version stays, and is in neither count.
+- **Pruning doesn't take back a pasted password that's in a spared version,** and any member can spare one
+  by quoting it. `DELETE` that version on its own. The limit of 20,000 can still erase it too.
+- **A quote in a private paragraph spares nothing, even your own,** since the versions that were left would
+  give that paragraph away.
+- Nor does a live embed, a link, a notice's `was`, or a quote that leads elsewhere or has been edited out.
+
 ## Running it
 
     stet build
@@ -117,6 +127,7 @@ need `Authorization: Bearer TOKEN`.
 | `DELETE /notes/:id/paragraphs/:name` | | deletes it |
 | `GET /notes/:id/paragraphs/:name/versions` | | lists its `versions`, newest first, each with `version`, `at` and `source` |
 | `DELETE /notes/:id/paragraphs/:name/versions/:version` | | erases an earlier version of your own. The current one gets 409 `current_version` |
+| `POST /notes/:id/paragraphs/:name/prune` | | erases your paragraph's earlier versions that no shared paragraph quotes, and counts those `erased` and `kept` |
 | `GET /waiting` | | lists the titles that are linked to and that no note has |
 | `GET /inbox` | | lists your notices, newest first. `?unread=true` leaves out the rest |
 | `POST /inbox/read` | `through` | marks your notices as read, up to that `number` |
@@ -168,9 +179,11 @@ The rule has limits. Any other abbreviation before a capital still ends a senten
 - A crowd's links may get a write refused as too large, unless it makes a paragraph private or deletes
   one. One member's slowest links hold up all writers for over a second, and four members' get the
   write refused.
+- A crowd's shared quotes of a paragraph may get pruning it refused as too large, after holding up all
+  writers for up to 10 seconds. That takes three or four members' slowest quotes. Nothing is erased then.
 - A full store's reserve is about 2% of `STET_MEMORY`. It's enough to take a paragraph back however many
   versions, quotes and embeds it has, though a crowd's notices may wait until there's room. It isn't for
-  deleting a whole note.
+  deleting a whole note, or for pruning.
 - An inbox keeps 20,000 notices of any one author's changes, and then drops the oldest, even if unread.
 
 ## What's proved
@@ -234,6 +247,14 @@ have to mend the saved notices. These rest on them:
 That each edit makes a version and keeps the others, and which version a notice is saved with, are only
 tested.
 
+**Pruning**
+- It erases exactly that paragraph's earlier versions that no shared paragraph quotes, by any of its note's
+  titles. Every other version keeps its id and its words.
+- It changes no note, paragraph, current version or inbox.
+- It fails unless the caller is the note's author and the paragraph exists.
+
+Its counts and statuses, and that it's saved whole or not at all, are only tested.
+
 **The upgrade** is the one change that may move or merge titles. That it runs before any route or job
 is only tested.
 - If it finishes, each saved title leads to the same note, under its new key if it had an old one. That a
@@ -263,8 +284,8 @@ is only tested.
 - That only its author replaces or erases a version, and that a member keeps at most 20,000 earlier ones.
   Those are checked on every write.
 - That each list's pages add up to the whole list.
-- The quotas, and each route with the most work that one member can give it (test/largest.py and
-  test/most_versions.py).
+- The quotas, and each route with the most work that one member can give it (test/largest.py,
+  test/most_versions.py and test/largest_prune.py).
 - That a write that's refused as too large leaves its note and every inbox as they were. And that an
   author can make private or delete a paragraph that 600,000 others embed, whose members are all told,
   even after a crash (test/crowd.py). test/private_crowd.py makes one private that 240,000 private
