@@ -2,7 +2,7 @@
 // none of it runs.
 import ./markup { Reference }
 import ./state { Address, State }
-import ./validity { is_shared, Paragraphs, shared_references, Titles }
+import ./validity { is_shared, shared_references, Titles }
 import ./version_ids { VersionId }
 
 // The words of that version of that paragraph, or none if it's erased or never was.
@@ -65,8 +65,12 @@ pub spec fn quotes(state: State, source: Address, target: Address, id: VersionId
 }
 
 pub spec fn is_quote_of(titles: Titles, it: Reference, target: Address, id: VersionId) -> Bool {
-  it.kind is :embed
+  quotes_name(it, target.paragraph)
     and it.version == id
-    and it.paragraph == target.paragraph
     and titles.row(it.title_key)?.note == target.note
+}
+
+// Whether it quotes some version of a paragraph with this name.
+pub spec fn quotes_name(it: Reference, name: Str) -> Bool {
+  it.kind is :embed and it.version is not none and it.paragraph == name
 }

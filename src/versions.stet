@@ -12,7 +12,7 @@ import ./quotas
 import ./state { Address, database, quoted, State, whole_team }
 import ./validity { is_valid, shared_references }
 import ./version_ids { VersionId }
-import ./version_rules { is_quote_of, is_quoted, keeps_words, quotes }
+import ./version_rules { is_quote_of, is_quoted, keeps_words, quotes, quotes_name }
 
 // `first_id` is the version that the paragraph was last shared with. All before it are erased.
 pub data Current { id: VersionId, at: Moment, first_id: VersionId }
@@ -157,10 +157,7 @@ fn quoters_of(state: State, target: Address) -> Set<Address> {
   for done, key in keys {
     invariant every source: Address {
       every it in shared_references(state.paragraphs, source) {
-        if it.kind is :embed
-            and it.version is not none
-            and it.paragraph == target.paragraph
-            and keys[..done].has(it.title_key) {
+        if quotes_name(it, target.paragraph) and keys[..done].has(it.title_key) {
           sources.has(source)
         }
       }
@@ -170,12 +167,7 @@ fn quoters_of(state: State, target: Address) -> Set<Address> {
     found = state.paragraphs.all_with_key(it => it.embeds, quote).keys()
     prove every source: Address {
       every it in shared_references(state.paragraphs, source) {
-        if it.kind is :embed
-            and it.version is not none
-            and it.paragraph == target.paragraph
-            and it.title_key == key {
-          found.has(source)
-        }
+        if quotes_name(it, target.paragraph) and it.title_key == key { found.has(source) }
       }
     }
 
