@@ -187,9 +187,11 @@ The rule has limits. Any other abbreviation before a capital still ends a senten
 - An inbox keeps 20,000 notices of any one author's changes, and then drops the oldest, even if unread.
 
 ## What's proved
-The proofs take the store library's word for how its tables work. They also take the links that the
-parser finds, and which titles match, as given. Most are about calls that finish, so they don't say
-that a request is accepted.
+The proofs take the store library's word for how its tables work. They also take the links, embeds
+and quotes that are found in a text, and which titles match, as given. Passing on what a request asks for,
+and putting its reply together, are only tested. No proof says that a request is accepted, since the server
+may refuse it at its limits. "Gone" and "erased" mean that nobody can read it through the server, though
+it may still be in `DATA`.
 
 **Signing in**
 - No token signs in a member who was found in `FORMER_MEMBERS`. Finding them by name, refusing their
@@ -211,9 +213,10 @@ that a request is accepted.
   the privacy that it was given.
 - A note or a paragraph that's deleted is gone. Writing or deleting one paragraph changes no other.
 - After a rename, every title that led to a note still leads to it.
-- Making a paragraph private without lengthening its text, deleting it, or erasing a version, asks to use
-  a full store's reserve. That the store then accepts it is only tested (test/full_memory.py and
-  test/most_versions.py).
+- With memory full, you should still be able to erase a version, delete a paragraph, or make it private
+  without lengthening its text. It's only proved that these ask to use the reserve. **The store can still
+  refuse, and then the paragraph stays shared.** REVIEWS.md has two such cases. test/full_memory.py and
+  test/most_versions.py try some that work.
 
 **For every route and job,** and also checked on every write:
 - Nobody changes someone else's note or its paragraphs, or gives it a title.
@@ -221,16 +224,17 @@ that a request is accepted.
 - An inbox's latest number and its read mark never go back, and only its owner moves the mark.
 
 **For every route and job,** starting from an empty store (src/validity.stet):
-- A shared paragraph's links to, or embeds of, the same thing in someone else's note have exactly one
-  notice, in that author's inbox. That includes a link that was waiting. No such notice outlives its
-  link, or stays once its paragraph is private.
+- When someone else's shared paragraph links to your note or paragraph, you have exactly one notice of
+  that, however often it repeats the link, and even if the link was waiting. Its embeds and quotes of your
+  paragraph make one more. No such notice outlives its link, or stays once the linking paragraph is private.
 - Every title and paragraph belongs to a note.
 
 Nothing checks those two as the server runs, so a release that changed what counts as a link would
 have to mend the saved notices. These rest on them:
 - Reading an inbox finds the link, the paragraph and the notes that each notice needs.
 - A rename leaves each link's notice as it was, and only announces links that didn't lead to their
-  note before. Going back to an old title changes no inbox at all.
+  note before. If it connects a waiting embed, that can replace an unread notice of a change. Going back
+  to an old title changes no inbox at all.
 - Adding, editing or deleting a private paragraph on its own changes no inbox.
 
 **Versions,** for every route and job, starting from data that has none (src/version_rules.stet):
@@ -244,8 +248,9 @@ have to mend the saved notices. These rest on them:
   words of a version that isn't erased. A notice's `was` is the words of the version that it was saved
   with, for just as long as that isn't erased.
 
-That each edit makes a version and keeps the others, and which version a notice is saved with, are only
-tested.
+Those rules would allow a version to be lost. That each edit makes one, and that editing, erasing or
+deleting takes no more versions than it should, are only tested. So are that a list leaves none out, whether
+a quote is `outdated`, and which version a notice is saved with.
 
 **Pruning**
 - It erases exactly that paragraph's earlier versions that no shared paragraph quotes, by any of its note's
@@ -255,15 +260,15 @@ tested.
 
 Its counts and statuses, and that it's saved whole or not at all, are only tested.
 
-**The upgrade** is the one change that may move or merge titles. That it runs before any route or job
-is only tested.
-- If it finishes, each saved title leads to the same note, under its new key if it had an old one. That a
-  link which matched a title still matches it is only tested.
+**The upgrade** is the one change that may move or merge titles. That it runs before any route or job,
+and gives each shared paragraph a version, are only tested.
+- If it finishes, each saved title still belongs to the same note. That a link which matched a title
+  still matches it is only tested.
 - The notice of a link that still leads to its note stays as it was, and no link gets a second one.
-- Afterwards, the two rules in src/validity.stet hold, so every shared link that now matches, and each
-  saved quote, has its notice. That assumes the old data kept the parts of them that don't depend on
-  which titles match, or on what counts as a link.
-- Its record is never removed.
+- Afterwards, each shared link, embed or quote that leads to someone else's note has its notice. That
+  assumes sound old data: every title and paragraph had a note, and no link's notice was repeated, in the
+  wrong inbox, or from a deleted paragraph.
+- Once the data is marked as upgraded, nothing removes the mark.
 
 ## What's only tested
 - Finding links in text, matching titles, and putting replies together.
