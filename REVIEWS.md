@@ -70,3 +70,68 @@ README.md or NOTES.md allows most of these. Each was seen, and could hurt a user
   writes, and the log says that it was torn.
 
 Not tried: upgrading earlier releases' data, a full disk, and whether erased words leave `DATA` in a day.
+
+## 2027-01-08, a second review, of d9c0338
+The code is the same, so this looks where the review above didn't. Two more bugs, each seen on the built server.
+
+### Bugs
+**1. Retrying a write that was made with memory full destroys later work.**
+- Input: Ann's `Plan` has shared paragraphs `p0` and `p1`, which both say `Budget 40.` Three other members
+  each embed both. Fill the store, as above. She deletes `p0`, and makes `p1` private with the same text, each
+  under its own `idempotency-key`. Both get 204. Bo deletes 20 of his large notes. She writes a new `p0`,
+  `New work.`, and changes the private `p1` to `New private work.` Her client then sends the first two
+  requests again, with the same keys, as it would if their replies had been lost.
+- Right: 204 for both, and nothing changes. The server treats repeats that way when the first request had
+  room, and `stet doc IDEMPOTENCY` says that it does. README.md doesn't mention the header.
+- Got: 204 for both, but the new `p0` was deleted, and `p1` was back to `Budget 40.` Neither has versions to
+  get the words back from. That was four runs of four, one with three embedders and the rest with ten. A
+  repeat of the `DELETE` straight after the first gets 404.
+
+**2. A crowd is never told that a paragraph has vanished, although the store isn't full.** It takes a very
+large crowd for the memory.
+- Input: run with `STET_MEMORY=512M`, and don't fill the store. Ann has `Plan`, with a shared `p0`. Thirty
+  members each have 100 notes of 200 shared paragraphs that say `![[Plan#p0]]`. She makes `p0` private.
+- Right: 204, and they're told "a moment later", as NOTES.md says. README.md gives this very size, 600,000
+  embeds, as tested, and lets notices wait only when the store is full.
+- Got: 204, but after three minutes the inbox that was watched was still empty, and deleting her note got 409
+  `announcing`. The store then took another 116 MB of notes. In a second run, none of the 30 had been told
+  three minutes after a restart. The log repeats "it ran out of memory". It was the same with 25, 35 and 40
+  members, and with 20 the notice came. After a restart with 1G, all 30 were told in about a minute.
+
+### For the owner to decide
+- **One member can keep everyone's writes slow for as long as they like.** Bo wrote 1,800 paragraphs, each
+  with `[[Hard]]` and nine links to a title of 200 U+1D1C0, and then kept creating and deleting his own `Hard`.
+  Each of Ann's 28 writes to make a paragraph private took 1.6 to 4.2 s. Nothing held him back.
+- **With memory full, a long note can't be read.** One with 150 paragraphs of 8,000 bytes got 503 with no
+  other callers, and one with 100 got 200. A paragraph could still be read by its name. README.md doesn't say so.
+- **A leaked password can't be changed,** as there's no route for it, and logging out leaves the member's other
+  tokens working. Only `FORMER_MEMBERS` stops the thief, and then nobody can change or take back those notes.
+- **With the disk full, nobody can log in or out.** Both got 507, and the token went on working.
+  `GET /healthz` still said `ok`.
+- **A notice can contradict itself.** Bo was told that a paragraph had `vanished`, and removed his embed. Ann
+  shared it again. His notice still said `vanished`, but had the `source` "Budget 90."
+- **One write can bury an inbox.** A note with `[[Plan#0]]` to `[[Plan#599]]` in each of 30 paragraphs gave
+  Ann 18,000 unread notices, about paragraphs that don't exist. She can't mark them read without the earlier ones.
+- **After 100,000 writes with an `idempotency-key` in a day,** making a paragraph private with a new key got
+  429. Without a key it got 204.
+- **More look-alikes:** "Cy Lee" with two spaces joins beside "Cy Lee", and "O’Neil" beside "O'Neil". The
+  title "❤ Love" can coexist with the same plus U+FE0F, and a title may be just U+200D or U+3164.
+- **A long title doesn't match in its decomposed spelling,** if that's over 200 characters. With a note titled
+  70 of `한`, or 101 of `é`, such a link was plain text, and looking it up got 400.
+- **A closing `」` goes to the next sentence.** `「行く。」[[Plan]]を見て。` gives `」[[Plan]]を見て。`
+
+### Tried, with nothing wrong
+- Upgrading 18 random notebooks that were written by builds of 5361c27, 25ab8ea and f8788da, with accents,
+  quotation marks and invisible characters in their titles. Titles, links, saved notices' numbers and read
+  marks, first versions and the new notices of links were right.
+- Upgrading 1,500,000 paragraphs from each of those. With 512M it was refused, and the old release still
+  started. With 2G it worked. The two earliest releases also still started after a clash of titles.
+- A full disk and a failing sync, by injecting errors into the server's system calls. No refused write took
+  effect, even after a kill. Reads went on, and writes came back without a restart.
+- A deleted note's words were gone from `DATA` five seconds after a restart.
+- Restarting and logging in with memory full, and 32 of the largest reads or bodies at once. Some of those got
+  500 or 503, and the server stayed up.
+- Invisible characters in names, a former member's login with odd spellings and passwords, and paging past the
+  longest titles.
+
+Not tried: whether erased words leave `DATA` in a day without a restart, restoring a backup, and changing the clock.
