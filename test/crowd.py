@@ -2,17 +2,11 @@
 """Has more members embed one paragraph than a single change can announce it to."""
 import time
 
-from driver import MAX_REFERENCES, Member, running_server, timed
+from driver import MAX_REFERENCES, Member, reconnect, running_server, timed
 
 # With full quotas, about 27 members use up a request's memory. But that cap is loose, and a request
 # may finish with up to three times as much. So the crowd grows until the writes are refused.
 CROWD_SIZES = [30, 45, 65, 100]
-
-
-def reconnect(members):
-    """The server may have dropped their connections as idle."""
-    for member in members:
-        member.connection.close()
 
 
 def vanished(member):

@@ -18,14 +18,15 @@ class Member:
         token = self.call("POST", "/join", {"name": name, "password": "a long password"})["token"]
         self.headers["authorization"] = f"Bearer {token}"
 
-    def send(self, method, path, body=None):
-        self.connection.request(method, path, body and json.dumps(body), self.headers)
+    def send(self, method, path, body=None, key=None):
+        headers = {**self.headers, "idempotency-key": key} if key else self.headers
+        self.connection.request(method, path, body and json.dumps(body), headers)
         response = self.connection.getresponse()
         data = response.read()
         return response.status, json.loads(data) if data else None
 
-    def call(self, method, path, body=None, status=None):
-        got, reply = self.send(method, path, body)
+    def call(self, method, path, body=None, status=None, key=None):
+        got, reply = self.send(method, path, body, key)
         assert got == status if status else got < 300, (method, path, got, str(reply)[:200])
         return reply
 
@@ -39,15 +40,25 @@ class Member:
         return self.call("PUT", f"{note}/paragraphs/{name}", body, status)
 
 
+def reconnect(members):
+    """The server may have dropped their connections as idle."""
+    for member in members:
+        member.connection.close()
+
+
 def fill(member):
-    """Adds smaller and smaller notes, until there's no room for even an empty one."""
+    """Adds smaller and smaller notes, until there's no room for even an empty one. Returns them."""
+    notes = []
     for count in (200, 20, 2, 0):
         paragraphs = [{"name": f"p{i}", "text": "x" * 8_000, "private": True} for i in range(count)]
         status = 201
         while status == 201:
             note = {"title": f"Filler {next(numbers)}", "paragraphs": paragraphs}
             status, reply = member.send("POST", "/notes", note)
+            if status == 201:
+                notes.append(f"/notes/{reply['id']}")
     assert status == 507, (status, reply)
+    return notes
 
 
 def wait_until(is_done):
