@@ -11,3 +11,5 @@ limits src/main.stet
   only src/state, src/upgrade may use src/paragraphs.Paragraph.references
   only src/state may use src/paragraphs.Paragraph.weight
   only src/main may use src/upgrade.stet
+  // It ignores a request's idempotency-key, so a route has to use `write`.
+  only src/upgrade, src/withdrawals may use saved_state.Database.change

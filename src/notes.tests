@@ -1,0 +1,63 @@
+import runtime
+import server/scenarios { TestClient, power_loss, start, wait }
+import ./main
+import ./team { sign_up, write, write_version }
+
+// All that a write could change.
+fn seen_by(members: [TestClient], note: Str) -> List<Text> {
+  paths: List<Text> = ["/notes", "/inbox", note, "{note}/paragraphs/p/versions"]
+  members.flat_map(member => paths.map(path => member.get(path).body))
+}
+
+test "with or without room, a write under a key is done once, or refused with nothing saved"
+    with scenarios {
+  set_time_limit(120s)
+  (is_full, pick) = (each(false, true), each(0..9))
+  scenarios.run(main.main, () => {
+    members = ["ann", "bo", "cy", "di", "eve"].map(name => sign_up(name))
+    (ann, plan) = (members[0], team.create(members[0], "Plan"))
+    first_version = write_version(ann, plan, "p", "Budget 30.")
+    write(ann, plan, "p", "Budget 40.")
+    for n, member in members[1..] {
+      write(member, team.create(member, "Reply {n}"), "a", "![[Plan#p]]")
+    }
+
+    writes: List<(Str, Text, Str)> = [
+      ("POST", "/notes", `{"title":"Menu"}`),
+      ("DELETE", plan, ""),
+      ("PUT", "{plan}/title", `{"title":"Roadmap"}`),
+      ("PUT", "{plan}/paragraphs/p", `{"text":"Budget 90.","private":false}`),
+      ("PUT", "{plan}/paragraphs/p", `{"text":"Budget 40.","private":true}`),
+      ("DELETE", "{plan}/paragraphs/p", ""),
+      ("DELETE", "{plan}/paragraphs/p/versions/{first_version}", ""),
+      ("POST", "{plan}/paragraphs/p/prune", ""),
+      ("POST", "/inbox/read", `{"through":1}`),
+    ]
+
+    (method, path, body) = writes[pick]
+    keyed = ann.with_header("idempotency-key", "once")
+    before = seen_by(members, plan)
+    runtime.simulate_memory_shortage(is_full)
+    first = keyed.call(method, path, body)
+    runtime.simulate_memory_shortage(false)
+    wait(1m)
+    if is_full and first.status() == 507 {
+      expect seen_by(members, plan) == before
+      return
+    }
+
+    // She goes on working, unless she has deleted the note.
+    expect first.status() < 300
+    _ = ann.put("{plan}/paragraphs/p", `{"text":"New work.","private":false}`)
+    _ = ann.put("{plan}/title", `{"title":"New title"}`)
+    later = seen_by(members, plan)
+    power_loss()
+    start([])
+
+    runtime.simulate_memory_shortage(is_full)
+    repeat = keyed.call(method, path, body)
+    expect (repeat.status(), repeat.body) == (first.status(), first.body)
+    expect seen_by(members, plan) == later
+    expect keyed.post("/notes", `{"title":"Other"}`).text_at("error") == "key_reused"
+  })
+}
