@@ -32,6 +32,8 @@
 17. Pruning never changes my paragraph's text or current version, or any other paragraph's versions.
 18. A version that pruning erases is gone for good, just as if I'd erased it on its own.
 19. Pruning happens whole or not at all.
+20. A write that succeeded under an `idempotency-key` is never done again by a repeat within a day. If
+    the key can't be remembered, the write is refused and nothing is saved.
 
 ## Other rules
 - Whoever knows the server's `JOIN_CODE` may sign up, or anyone if it has none.

@@ -156,6 +156,16 @@ has the `note` that it leads to now, and a `status`:
 An `edited` one also has `was`, the source before the edit, until that version is erased. If it replaces an
 unread `edited` notice, it keeps that one's `was`.
 
+### Repeating a write
+If a reply is lost, you can't tell whether the write was saved. So send each write with an
+`idempotency-key` header of its own, such as a UUID, and retry with the same one. For a day, a repeat of a
+write that succeeded gets the first reply and changes nothing, even after a restart or with memory full.
+- A write that was refused runs again. If the key can't be remembered, the write is refused and nothing is saved.
+- Each member has their own keys. Another method, path or body under a used one gets 409 `key_reused`.
+- A member may use 100,000 keys in a day, and then a new one gets 429. When memory is nearly full, it may get
+  507 once they have 1,000. Neither limit holds back a write with no key.
+- Joining, logging in and logging out ignore the header.
+
 ## Where a sentence ends
 A notice's `sentence` is one unbroken piece of the linking paragraph as it was written, and holds
 the whole link or embed. A sentence ends at a line break, at `。`, `！` or `？`, or at `.`, `!` or `?`

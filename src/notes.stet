@@ -4,7 +4,6 @@ import error
 import json { Json }
 import tasks
 import server/http { Created, Reply, Request, Response, SignedIn }
-import server/saved_state { Tx }
 import server/verbs { Verbs }
 import ./access
 import ./expansion
@@ -104,7 +103,7 @@ fn put_paragraph(
     error.check_field("name", ParagraphName.of(name), "must be 1 to 60 of a to z, 0 to 9, - and _")
   draft = Draft { name: valid_name, text: new.text, private: new.private }
   if draft.private {
-    return take_back(caller, request, (state, tx, max_work) => {
+    return withdrawals.take_back(caller, request, (state, tx, max_work) => {
       notebook.put_paragraph(edit state, edit tx, id, draft, new.before, max_work)
     })
   }
@@ -116,31 +115,7 @@ fn put_paragraph(
 }
 
 fn remove_paragraph(caller: SignedIn<Text>, request: Request, id: Str, name: Str) -> Response {
-  take_back(caller, request, (state, tx, max_work) => {
+  withdrawals.take_back(caller, request, (state, tx, max_work) => {
     notebook.remove_paragraph(edit state, edit tx, Address { note: id, paragraph: name }, max_work)
   })
-}
-
-// A full store's reserve has room for only a notice or two, and for only a short search for whom to
-// tell. That mustn't keep a paragraph shared, so then this tries again, and leaves both to the job.
-inline fn take_back(
-  caller: SignedIn<Text>,
-  request: Request,
-  change: concurrent fn(edit State, edit Tx, Int) fails error.Error,
-) -> Response {
-  first_try = tasks.isolated(count_frozen: false, f: () => {
-    some(database.write(request, caller, (state, tx) => {
-      change(edit state, edit tx, withdrawals.max_work_in_change)
-      http.empty(204)
-    })) catch e {
-      if e.status == 507 and e.had_no_effect() { none } else { fail e }
-    }
-  }) catch tasks.StopReport(stop) {
-    if stop.reason is :memory and stop.in_change { none } else { fail error.other("{stop}") }
-  }
-
-  if first_try is some(response) { return response }
-
-  database.change(caller, (state, tx) => change(edit state, edit tx, 0))
-  http.empty(204)
 }

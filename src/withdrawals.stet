@@ -7,7 +7,7 @@ import cores
 import error
 import json { Json }
 import tasks
-import server/http
+import server/http { Request, Response, SignedIn }
 import server/jobs
 import server/saved_state { Tx }
 import ./embedders { Audience }
@@ -32,6 +32,46 @@ Withdrawals is jobs.Queue {
   name = "withdrawals"
   Value = Withdrawal
 }
+
+// Makes a route's change that may take a paragraph back, and passes it the `max_work` for
+// `announce`. A full store may have no room for the notices, or for the search for whom to tell.
+// That mustn't keep a paragraph shared, so then this tries again, and leaves both to the job.
+pub inline fn take_back(
+  caller: SignedIn<Text>,
+  request: Request,
+  change: concurrent fn(edit State, edit Tx, Int) fails error.Error,
+) -> Response {
+  claim before saved_state.Database.change(_, _, _) { has_key(request) returned false }
+
+  first_try = tasks.isolated(count_frozen: false, f: () => {
+    some(database.write(request, caller, (state, tx) => {
+      change(edit state, edit tx, max_work_in_change)
+      http.empty(204)
+    })) catch e {
+      if e.status == 507 and e.had_no_effect() { none } else { fail e }
+    }
+  }) catch tasks.StopReport(stop) {
+    if stop.reason is not :memory or not stop.in_change { fail error.other("{stop}") }
+
+    // A write that's stopped, unlike one that's refused, counts as the request's only one. All
+    // that's left is `change`, which can't remember a key.
+    if has_key(request) {
+      fail error.new(507, "memory ran out under a key", code: "memory")
+    }
+
+    database.change(caller, (state, tx) => change(edit state, edit tx, 0))
+    some(http.empty(204))
+  }
+
+  if first_try is some(response) { return response }
+
+  database.write(request, caller, (state, tx) => {
+    change(edit state, edit tx, 0)
+    http.empty(204)
+  })
+}
+
+fn has_key(request: Request) -> Bool { request.header("idempotency-key") is not none }
 
 pub fn announce(
   edit state: State,
