@@ -39,6 +39,15 @@ class Member:
         body = {"text": text, "private": private}
         return self.call("PUT", f"{note}/paragraphs/{name}", body, status)
 
+    def changes(self):
+        """The note, the paragraph and the `how` of each change in the inbox, newest first."""
+        events, cursor = [], ""
+        while cursor is not None:
+            page = self.call("GET", f"/inbox?limit=200&from={cursor}")
+            events += [it["event"] for it in page["notices"] if it["event"]["type"] == "changed"]
+            cursor = page["next"]
+        return [(f"/notes/{it['note']['id']}", it["paragraph"], it["how"]) for it in events]
+
 
 def reconnect(members):
     """The server may have dropped their connections as idle."""
