@@ -1,0 +1,59 @@
+#!/usr/bin/env python3
+"""Takes back all sorts of paragraphs when memory is so full that even the store's reserve is gone."""
+import random
+
+from driver import Member, fill, reconnect, running_server, wait_until
+
+rng = random.Random(29)
+
+
+def add_paragraph(note, title, name):
+    """Gives it some versions and embedders, and returns its text and who has embedded it."""
+    for draft in range(rng.choice([0, 0, 1, 2, 3, 120])):
+        ann.write(note, name, str(draft))
+    text = "x" * rng.choice([1, 100, 8_000])
+    ann.write(note, name, text)
+    version = ann.call("GET", f"{note}/paragraphs/{name}/versions")["versions"][0]["version"]
+    ann.create(f"Hub {name}", [f"![[{title}#{name}]]"])
+
+    embedders = rng.sample(crowd, rng.choice([0, 1, 2, 3, len(crowd)]))
+    for n, member in enumerate(embedders):
+        embed = rng.choice([f"![[{title}#{name}]]", f"![[{title}#{name}@{version}]]", f"![[Hub {name}#p0]]"])
+        member.create(f"Reply {n} {name}", [embed], private=rng.random() < 0.3)
+    return text, embedders
+
+
+with running_server(STET_MEMORY="512M"):
+    ann, bo = Member("ann"), Member("bo")
+    crowd = [Member(f"embedder{n}") for n in range(8)]
+    paragraphs = {}
+    for title in ["Plan", "é" * 200]:
+        note = ann.create(title, [])
+        for _ in range(150):
+            name = str(len(paragraphs)).rjust(rng.choice([1, 60]), "n")
+            paragraphs[note, name] = add_paragraph(note, title, name)
+    spare = ann.create("Spare", ["x"])
+    fillers = fill(bo)
+
+# The same data is over 80% of this, and from there the store refuses any change that adds a byte.
+with running_server(STET_MEMORY="465M"):
+    reconnect([ann, bo])
+    kept = {}
+    for (note, name), (text, _) in paragraphs.items():
+        if rng.random() < 0.3:
+            ann.call("DELETE", f"{note}/paragraphs/{name}", status=204)
+        else:
+            ann.write(note, name, text, private=True, status=204)
+            kept[note, name] = text
+        bo.call("GET", f"{note}/paragraphs/{name}", status=404)
+    ann.write(spare, "p0", "x" * 200, private=True, status=507)
+
+with running_server(STET_MEMORY="512M"):
+    reconnect([ann, bo] + crowd)
+    for note in fillers[:20]:
+        bo.call("DELETE", note)
+    for (note, name), text in kept.items():
+        assert ann.call("GET", f"{note}/paragraphs/{name}")["source"] == text
+    for member in crowd:
+        expected = sorted((*at, "vanished") for at, (_, embedders) in paragraphs.items() if member in embedders)
+        wait_until(lambda: sorted(member.changes()) == expected)
