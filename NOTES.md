@@ -34,6 +34,9 @@
 19. Pruning happens whole or not at all.
 20. A write that succeeded under an `idempotency-key` is never done again by a repeat within a day. If
     the key can't be remembered, the write is refused and nothing is saved.
+21. Full memory never stops me from deleting my paragraph, or making it private with the same text, if
+    I send no key.
+22. Once there's room for the notices, everyone who embeds a paragraph that I've taken back is told.
 
 ## Other rules
 - Whoever knows the server's `JOIN_CODE` may sign up, or anyone if it has none.
@@ -85,8 +88,7 @@
   shared embeds lead to it, those who embed it are told a moment later, going by the embeds as they
   are then. Until that's done, deleting its note gets 409 `announcing`. "Many" is some 24,000 if 10
   members have notes and 4,400 if 100 do, or fewer by way of very long titles or renamed notes.
-- When the store's memory is full, a small reserve still lets me erase a version, delete a paragraph,
-  or make it private if its text doesn't grow. It isn't for editing a shared one, which keeps the old
-  words too. When the disk is full, all of those get 507, and the paragraph stays shared.
-- If the reserve has no room for the notices of that, as with three or more members to tell, they're sent
-  later, as they are for many embeds.
+- When the store's memory is full, I can also erase a version. Editing a shared paragraph needs room, since
+  it keeps the old words too. When the disk is full, every write gets 507, and a paragraph stays shared.
+- If full memory has no room for the notices of taking a paragraph back, as with three or more members to
+  tell, they're sent later, as they are for many embeds.

@@ -119,7 +119,7 @@ pub fn remove_note(edit state: State, tx: Tx, id: Str) {
   claim if succeeds { state.notes.row(id) is none }
 
   note = own_note(state, tx, id)
-  withdrawals.check_finished(tx, id)
+  withdrawals.check_finished(state, tx, id)
   keys = state.title_keys(id)
   embedders.announce(edit state, tx.now, id, keys, shared_names(state, id), :vanished)
   for done, name in note.order {

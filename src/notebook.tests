@@ -449,7 +449,7 @@ fn limit_needed(state: State, target: Address) -> Int {
     var scratch = copy state, tx = in_step(0, :ann)
     limit = (low + high) / 2
     withdrawals.announce(edit scratch, edit tx, target, limit)
-    withdrawals.check_finished(tx, target.note) catch _ {
+    withdrawals.check_finished(scratch, tx, target.note) catch _ {
       low = limit + 1
       continue
     }

@@ -101,6 +101,10 @@ pub type State {
   pub sweeps: store.Table<SweepKey, Moment, store.InMemory, SweepIndexes> = store.Table(),
   // Its one row has the last id that a version was given. It's a table, as `upgrades` is.
   pub last_ids: store.Table<Text, VersionId> = store.Table(),
+  // The paragraphs that have been taken back and have no job to announce that yet, by note and
+  // name. A row has to fit in the room that `current_versions` frees, so it has no value and no
+  // index.
+  pub unannounced: store.Table<(Text, Text), ()> = store.Table(),
 }
 
 pub State is store.Tables
@@ -218,6 +222,7 @@ pub State is saved_state.Stored {
       earlier_versions,
       sweeps: _,
       last_ids: _,
+      unannounced: _,
     } = after
 
     upgrades_stay = upgrades.all_old_rows(before.upgrades, _ => false)

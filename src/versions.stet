@@ -181,6 +181,12 @@ fn quoters_of(state: State, target: Address) -> Set<Address> {
 // paragraph shared. So this only puts them out of reach, and a job removes them.
 pub fn erase_all(edit state: State, now: Moment, author: Str, address: Address) {
   state.current_versions.remove(address)
+
+  // Two rows go now, since it takes more than one to make room for the job's.
+  for key in state.earlier_versions.all().under(address).limit(2).keys() {
+    state.earlier_versions.remove(key)
+  }
+
   if state.earlier_versions.count_under(address) > 0 { state.sweeps.put((author, address), now) }
 }
 

@@ -76,7 +76,8 @@ test "pruning frees the quota, and a spared version is still the first to go pas
 
 test "pruning doesn't count erased versions that haven't been swept yet" {
   var state = State {}
-  create(edit state, "ann", "A", [shared("p", "quoted")])
+  create(edit state, "ann", "A", [shared("p", "removed at once")])
+  for text in ["so is this", "quoted"] { write(edit state, "ann", "A", shared("p", text)) }
   create(edit state, "bo", "B", [shared("p", quote(state, "A", "p"))])
   for text in ["unquoted", "last"] { write(edit state, "ann", "A", shared("p", text)) }
   write(edit state, "ann", "A", private("p", "x"))

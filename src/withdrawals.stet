@@ -2,13 +2,14 @@
 //
 // Other members decide how much work that is, and a change that takes too much is refused. They
 // mustn't be able to keep a paragraph shared in that way, so past a limit the work is left to a
-// job.
+// job. A full store may have no room even for that, so it first waits in `State.unannounced`.
 import cores
 import error
 import json { Json }
 import tasks
 import server/http { Request, Response, SignedIn }
 import server/jobs
+import server/rules
 import server/saved_state { Tx }
 import ./embedders { Audience }
 import ./state { Address, database, live, quoted, State, whole_team }
@@ -84,10 +85,7 @@ pub fn announce(
   if audience_within(state, target, max_work) is some(audience) {
     embedders.tell(edit state, tx.now, target, :vanished, audience)
   } else {
-    Withdrawals {}.add(edit tx, target.note, Withdrawal {
-      note: target.note,
-      paragraph: target.paragraph,
-    })
+    state.unannounced.put((target.note, target.paragraph), ())
   }
 }
 
@@ -152,8 +150,8 @@ fn count_authors(state: State) -> Int {
 }
 
 // A job finds the embedders by the note's titles, so the note has to outlast it.
-pub fn check_finished(tx: Tx, id: Str) {
-  if Withdrawals {}.count_for(tx, id) > 0 {
+pub fn check_finished(state: State, tx: Tx, id: Str) {
+  if state.unannounced.count_under(id) > 0 or Withdrawals {}.count_for(tx, id) > 0 {
     fail error.conflict(
       "A change to this note is being announced. Try again soon.",
       code: "announcing",
@@ -170,6 +168,37 @@ pub fn add_job(edit router: http.Router<Text>) {
   }
 
   router.background(() => Withdrawals {}.run(database, :exact, find_audience, finish, options))
+  router.background(keep_queuing)
+}
+
+// Notes take turns, so that one's backlog can't hold up another's.
+fn keep_queuing() {
+  var last_note = ""
+  while not tasks.is_canceled() {
+    [(note, paragraph)] = database.state().unannounced.all().after(last_note).limit(1).keys() else {
+      last_note = ""
+      news = database.watch(state => state.unannounced.all().first() is not none)
+      _ = news.key.wait_until(forever, () => news.is_due())
+      continue
+    }
+
+    last_note = note
+    database.change(rules.no_caller(), (state, tx) => {
+      enqueue(edit state, edit tx, Withdrawal { note, paragraph })
+    }) catch e {
+      // These mean that the queue or the store is full for now.
+      if e.status is not 503 | 507 { fail e }
+      _ = tasks.sleep(1s)
+    }
+  }
+}
+
+fn enqueue(edit state: State, edit tx: Tx, withdrawal: Withdrawal) {
+  claim if is_valid(old state) { is_valid(state) }
+
+  tx.allow_when_full()
+  state.unannounced.remove((withdrawal.note, withdrawal.paragraph))
+  Withdrawals {}.add(edit tx, withdrawal.note, withdrawal)
 }
 
 // This runs outside any change, so no writer waits for it.

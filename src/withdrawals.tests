@@ -26,11 +26,16 @@ test "wherever the limit falls, everyone is told at once or everyone is told by 
   // There are three authors, and the walk reads three titles and two embeds.
   if max_work < 332 {
     expect state.notices.all().values().all(notice => notice.event is :mention(_))
-    expect check_finished(tx, "A") fails error.Error { status: 409, .. }
-    expect check_finished(tx, "B") succeeds
+    for is_queued in [false, true] {
+      if is_queued { enqueue(edit state, edit tx, withdrawal) }
+      expect check_finished(state, tx, "A") fails error.Error { status: 409, .. }
+      expect check_finished(state, tx, "B") succeeds
+    }
+
+    expect state.unannounced.size() == 0
     finish(edit state, edit tx, withdrawal, audience_in(state))
   } else {
-    expect check_finished(tx, "A") succeeds
+    expect check_finished(state, tx, "A") succeeds
   }
 
   expect changes_for(state, "bo") == ["A#p vanished in B#p: "]

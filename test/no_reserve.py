@@ -32,7 +32,10 @@ with running_server(STET_MEMORY="512M"):
         for _ in range(150):
             name = str(len(paragraphs)).rjust(rng.choice([1, 60]), "n")
             paragraphs[note, name] = add_paragraph(note, title, name)
-    spare = ann.create("Spare", ["x"])
+
+    # A large table packs its rows, so that removing one frees less.
+    for n in range(100):
+        spare = ann.create(f"Spare {n}", ["x"] * 200)
     fillers = fill(bo)
 
 # The same data is over 80% of this, and from there the store refuses any change that adds a byte.
