@@ -7,11 +7,22 @@ from driver import Member, fill, reconnect, running_server, wait_until
 rng = random.Random(29)
 
 
+def any_text():
+    """Words, links, embeds and quotes, which lead to Ann's note, to Bo's or to none."""
+    forms = rng.sample(["words ", "[[{}]]", "[[{}#{}]]", "![[{}#{}]]", "![[{}#{}@0123456789abcdef]]"], 2)
+    text = "x"
+    for n in range(rng.choices([0, 1, 10, 2_000], weights=[5, 5, 5, 1])[0]):
+        piece = rng.choice(forms).format(rng.choice(["Spare 0", "B", f"W{n}"]), n)
+        if len(text + piece) <= 8_000:
+            text += piece
+    return text
+
+
 def add_paragraph(note, title, name):
     """Gives it some versions and embedders, and returns its text and who has embedded it."""
     for draft in range(rng.choice([0, 0, 1, 2, 3, 120])):
         ann.write(note, name, str(draft))
-    text = "x" * rng.choice([1, 100, 8_000])
+    text = any_text()
     ann.write(note, name, text)
     version = ann.call("GET", f"{note}/paragraphs/{name}/versions")["versions"][0]["version"]
     ann.create(f"Hub {name}", [f"![[{title}#{name}]]"])
@@ -26,6 +37,7 @@ def add_paragraph(note, title, name):
 with running_server(STET_MEMORY="512M"):
     ann, bo = Member("ann"), Member("bo")
     crowd = [Member(f"embedder{n}") for n in range(8)]
+    bo.create("B", [])
     paragraphs = {}
     for title in ["Plan", "é" * 200]:
         note = ann.create(title, [])
