@@ -1,5 +1,6 @@
 // The stored data, and the rules that it follows. Rows are kept in memory, and each change is
 // synced to a log on disk before its response is sent.
+import fnv
 import server/saved_state { Tx }
 import server/store
 import ./access { Viewer }
@@ -44,17 +45,23 @@ pub Address is Ordered
 pub data ParagraphIndexes {
   author: store.Index<Text>,    // with its weight as the amount
   mentions: store.Index<Text>,  // the key of each title that it links to or embeds from
-  // For each embed: the title's key, the paragraph's name, who may read the embed, which is
-  // `whole_team` or its author's id, and whether it's `live` or `quoted`.
-  embeds: store.Index<(Text, Text, Text, Int)>,
+  // For each embed: the title's key, the paragraph's name, who may read the embed, and whether it's
+  // `live` or `quoted`.
+  embeds: store.Index<(Text, Text, Reader, u8)>,
 }
 
-// This sorts before every member's id.
-pub const whole_team = ""
+// `whole_team`, or a hash of a member's id. These all have one size, so that making a paragraph
+// private takes no room. Nobody chooses their id, so 63 bits are enough to tell members apart.
+pub type Reader = u64
+pub const whole_team: Reader = 0
+
+fn reader_of(paragraph: Paragraph) -> Reader {
+  if paragraph.is_private { fnv.hash_64(paragraph.author) | 1 } else { whole_team }
+}
 
 // A reader's live embeds sort before their quotes.
-pub const live = 0
-pub const quoted = 1
+pub const live: u8 = 0
+pub const quoted: u8 = 1
 
 pub ParagraphIndexes is store.Indexes<Address, Paragraph> {
   fn add_keys(edit self, _address: Address, paragraph: Paragraph) {
@@ -71,7 +78,7 @@ pub ParagraphIndexes is store.Indexes<Address, Paragraph> {
     }
 
     @author.add_amount(paragraph.author, paragraph.weight())
-    reader: Str = if paragraph.is_private { paragraph.author } else { whole_team }
+    reader = reader_of(paragraph)
     for reference in paragraph.references() {
       @mentions.add(reference.title_key)
       if reference.kind is :embed and reference.paragraph is some(name) {

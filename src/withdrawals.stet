@@ -98,7 +98,7 @@ fn audience_within(state: State, target: Address, max_work: Int) -> Audience? {
   var queue = Deque<Address>(), seen = Set.of([target])
   queue.push_back(target)
   while queue.pop_front() is some(embedded) {
-    forms: List<Int> = if embedded == target { [live, quoted] } else { [live] }
+    forms: List<u8> = if embedded == target { [live, quoted] } else { [live] }
     for key in state.title_keys(embedded.note) {
       shared = forms.map(form => (key, embedded.paragraph, whole_team, form))
       count = shared.sum(embed => state.paragraphs.count_by(it => it.embeds, embed))
@@ -125,16 +125,19 @@ fn add_private_embedders(
   state: State,
   title_key: Str,
   name: Str,
-  forms: [Int],
+  forms: [u8],
   edit audience: Audience,
 ) {
-  var reader: Text = whole_team
+  var reader = whole_team
   loop {
     embeds = state.paragraphs.all_by(it => it.embeds).under((title_key, name))
     row = embeds.after((title_key, name, reader)).first() else return
-    (_, _, author, form) = row.walk_key()
-    if forms.has(form) { _ = audience.get_or_insert(author, row.key()) }
-    reader = author
+    (_, _, next, form) = row.walk_key()
+    if forms.has(form) {
+      _ = audience.get_or_insert(row.read(it => it.author), row.key())
+    }
+
+    reader = next
   }
 }
 
