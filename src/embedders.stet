@@ -54,12 +54,6 @@ pub fn announce_connected(edit state: State, now: Moment, waited: Map<Address, S
   }
 }
 
-pub fn audience_of(state: State, target: Address) -> Audience {
-  var graph = Graph {}
-  direct = graph.embedders_by_name(state, state.title_keys(target.note))
-  graph.audience(state, direct.get(target.paragraph) else [])
-}
-
 // A new notice replaces a member's earlier one about the same paragraph. If there's none, and they
 // have no room for more of this author's changes, it replaces the oldest of those.
 pub fn tell(

@@ -12,6 +12,7 @@ import server/jobs
 import server/rules
 import server/saved_state { Tx }
 import ./embedders { Audience }
+import ./frontier { Frontier }
 import ./state { Address, database, live, quoted, State, whole_team }
 import ./validity { has_same_mentions, is_valid }
 
@@ -89,17 +90,17 @@ pub fn announce(
   }
 }
 
-// Finds the same members as `embedders.audience_of`, or returns none if that could take more than
+// Finds the same members as `embedders.announce`, or returns none if that could take more than
 // `max_work`. Members can see which, so it mustn't depend on private paragraphs. They're charged
 // for the most that they could take: one lookup of each title, and one notice, for every author.
 fn audience_within(state: State, target: Address, max_work: Int) -> Audience? {
   authors = count_authors(state)
   var audience = Map<Text, Address>(), work = authors * work_per_notice
-  var queue = Deque<Address>(), seen = Set.of([target])
-  queue.push_back(target)
-  while queue.pop_front() is some(embedded) {
+  var frontier = Frontier(), embedded = target
+  loop {
     forms: List<u8> = if embedded == target { [live, quoted] } else { [live] }
-    for key in state.title_keys(embedded.note) {
+    for naming in state.titles.all_with_key(it => it.note, embedded.note) {
+      key = naming.key()
       shared = forms.map(form => (key, embedded.paragraph, whole_team, form))
       count = shared.sum(embed => state.paragraphs.count_by(it => it.embeds, embed))
       work += (1 + key.size / 100) * (1 + authors + count * work_per_shared_embed)
@@ -108,15 +109,19 @@ fn audience_within(state: State, target: Address, max_work: Int) -> Audience? {
       for embed in shared {
         for row in state.paragraphs.all_with_key(it => it.embeds, embed) {
           _ = audience.get_or_insert(row.read(it => it.author), row.key())
-          if seen.add(row.key()) { queue.push_back(row.key()) }
+          frontier.add(state, row.key())
         }
       }
 
       add_private_embedders(state, key, embedded.paragraph, forms, edit audience)
     }
-  }
 
-  audience
+    embedded = frontier.pop(state) else return audience
+  }
+}
+
+fn audience_of(state: State, target: Address) -> Audience {
+  audience_within(state, target, Int.max_value()) else panic("there's no limit")
 }
 
 // Nothing shows through a private paragraph except to its author, so one of each author's will do.
@@ -164,6 +169,7 @@ pub fn check_finished(state: State, tx: Tx, id: Str) {
 
 pub fn add_job(edit router: http.Router<Text>) {
   options = jobs.Options {
+    waits: jobs.doubling(1s, 10s),  // so that it's soon tried again once there's room
     give_up: :not_ever,
     max_concurrent: 1,
     try_timeout: forever,
@@ -207,8 +213,7 @@ fn enqueue(edit state: State, edit tx: Tx, withdrawal: Withdrawal) {
 // This runs outside any change, so no writer waits for it.
 fn find_audience(job: jobs.Job<Withdrawal>) -> Audience {
   (state, target) = (database.state(), job.value.address())
-  cores.compute(() => embedders.audience_of(state, target))
-    else fail error.other("the job was canceled")
+  cores.compute(() => audience_of(state, target)) else fail error.other("the job was canceled")
 }
 
 fn finish(edit state: State, edit tx: Tx, withdrawal: Withdrawal, audience: Audience) {

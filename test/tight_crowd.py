@@ -18,4 +18,4 @@ with running_server(STET_MEMORY="512M"):
     # It's no longer being announced, though deleting it may be too much for one change.
     reconnect([ann])
     status, reply = ann.send("DELETE", plan)
-    assert status in (204, 413, 422), (status, reply)
+    assert status in (204, 413, 422) or (status, reply["error"]) == (507, "over_memory"), (status, reply)

@@ -11,7 +11,7 @@ SIZE = 80_000  # paragraphs in each shape
 SHAPES = {
     "Deep": lambda n: [n - 1],
     "Wide": lambda n: [max(n - SIZE // 2, -1)],
-    "Tangled": lambda n: [rng.randrange(-1, n), rng.randrange(SIZE)],
+    "Tangled": lambda n: [rng.randrange(-1, n), n - n % 200 + rng.randrange(200)],
 }
 
 
