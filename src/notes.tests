@@ -100,3 +100,46 @@ test "whatever fails, those who embed a paragraph that's taken back are told onc
     expect ann.delete(plan).status() == 204
   })
 }
+
+test "a rename that connects an embed or a quote replaces a notice of an edit only once it's read"
+    with scenarios {
+  (has_read, quotes) = (each(false, true), each(false, true))
+  scenarios.run(main.main, () => {
+    (ann, bo, cy) = (sign_up("ann"), sign_up("bo"), sign_up("cy"))
+    (plan, reply) = (team.create(ann, "Plan"), team.create(bo, "Reply"))
+    version = write_version(ann, plan, "p0", "Budget 40.")
+    waiting: Text = if quotes { "![[Roadmap#p0@{version}]]" } else { "![[Roadmap#p0]]" }
+    write(bo, reply, "a", "![[Plan#p0]]")
+    write(bo, reply, "b", waiting)
+    write(cy, team.create(cy, "Aside"), "a", waiting)
+    write(ann, plan, "p0", "Budget 90.")
+    if has_read {
+      expect bo.post("/inbox/read", `{"through":1}`).status() == 204
+    }
+
+    edited_at = bo.get("/inbox").text_at("notices.0.at")
+
+    wait(1m)
+    expect team.rename(ann, plan, "Roadmap") == 204
+    seen = bo.get("/inbox")
+    expect seen.int_at("notices.size") == 1 and seen.int_at("unread") == 1
+    expect seen.text_at("notices.0.event.source") == "Budget 90."
+    (how, via) =
+      (seen.text_at("notices.0.event.how"), seen.text_at("notices.0.event.via.paragraph"))
+    if has_read {
+      expect seen.int_at("notices.0.number") == 2 and how == "appeared" and via == "b"
+      expect not seen.body.contains(`"was"`)
+    } else {
+      expect seen.int_at("notices.0.number") == 1 and how == "edited" and via == "a"
+      expect seen.text_at("notices.0.at") == edited_at
+      expect seen.text_at("notices.0.event.was") == "Budget 40."
+    }
+
+    for i in 0..2 {
+      expect bo.get(reply).text_at("paragraphs.{i}.parts.0.status") == "connected"
+    }
+
+    expect cy.get("/inbox").text_at("notices.0.event.how") == "appeared"
+    expect ann.get("/inbox").int_at("notices.size") == 3
+  })
+}
