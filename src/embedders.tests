@@ -79,6 +79,16 @@ test "a waiting embed is announced when it connects to a shared paragraph" {
   expect changes_for(state, "bo").is_empty()
 }
 
+test "sharing a paragraph again replaces an unread edit, as only a rename spares one" {
+  var state = chain()
+  write(edit state, "ann", "A", shared("p", "two"))
+  erase(edit state, "bo", "B", "p")
+  write(edit state, "ann", "A", private("p", "two"))
+  write(edit state, "bo", "B", shared("p", "![[A#p]]"))
+  write(edit state, "ann", "A", shared("p", "three"))
+  expect changes_for(state, "bo") == ["A#p appeared in B#p: three"]
+}
+
 test "deleting a note tells those who embedded its shared paragraphs, and leaves nothing behind" {
   var state = chain()
   write(edit state, "ann", "A", private("hidden", "[[B]]"))

@@ -210,16 +210,18 @@ data Told { number: Int, at: Moment, about: About }
 // The model's inbox for one member, with the oldest notice first.
 data Expected { notices: List<Told> = [], latest: Int = 0, read_through: Int = 0 }
 
-// An edit that replaces an unread one keeps its `was`.
-fn Expected.with_unread(self, change: model.Change) -> model.Change {
+fn Expected.unread_edit(self, target: Spot) -> model.Change? {
   for told in @notices.filter(it => it.number > @read_through) {
-    :change(unread) = told.about else continue
-    if unread.target() == change.target() and (unread.how, change.how) is (:edited, :edited) {
-      return model.Change { ..change, was: unread.was }
-    }
+    if told.about is :change(it) and it.target() == target and it.how is :edited { return it }
   }
 
-  change
+  none
+}
+
+// An edit that replaces an unread one keeps its `was`.
+fn Expected.with_unread(self, change: model.Change) -> model.Change {
+  unread = @unread_edit(change.target()) else return change
+  if change.how is :edited { model.Change { ..change, was: unread.was } } else { change }
 }
 
 fn Expected.read_some(edit self, edit state: State, member: Member) {
@@ -229,10 +231,19 @@ fn Expected.read_some(edit self, edit state: State, member: Member) {
 
 // Compares the whole inbox after a step. The rules leave open the order of one step's notices, and
 // which of two equally near paragraphs is the `via`, so the model takes those from the real inbox.
-fn Expected.check(edit self, seen: InboxView, member: Member, before: Model, after: Model, tx: Tx) {
+fn Expected.check(
+  edit self,
+  seen: InboxView,
+  member: Member,
+  before: Model,
+  after: Model,
+  tx: Tx,
+  is_rename: Bool = false,
+) {
   (mentioned, earlier) = (after.mentions_of(member), before.mentions_of(member))
   changes = model.changes_for(member, before, after)
     .filter(it => it.note.author != member.name)
+    .filter(it => not is_rename or @unread_edit(it.target()) is none)
     .map(it => @with_unread(it))
   @notices.retain(told => match told.about {
     :mention(mention) => mentioned.has(mention)
@@ -271,17 +282,36 @@ fn whole_inbox(state: State, member: Member) -> InboxView {
   inbox.view(state, viewer(member.name), inbox.Wanted { limit: 200 })
 }
 
+// A random rename seldom connects an embed for someone who has a notice of its paragraph. So this
+// gives each note each free title, in a copy.
+fn try_each_rename(state: State, plain: Model, inboxes: [Expected], number: Int) {
+  for note in plain.notes {
+    for title in [Word.blue, :gold, :green, :red].filter(it => plain.find(it) is none) {
+      var renamed = copy state, after = copy plain
+      step = Step.rename(note.titles[0], title)
+      tx = take_step(edit renamed, edit after, step, number) else panic("the title is free")
+      for member in Member.all {
+        var expected = copy inboxes[Int(member)]
+        expected.check(whole_inbox(renamed, member), member, plain, after, tx, is_rename: true)
+      }
+    }
+  }
+}
+
 test "every note and inbox agrees with a plain model" (_seed: Int) {
   set_time_limit(120s)
   var state = State {}, plain = Model {}, inboxes = Member.all.map(_ => Expected {})
   for number in 0..48 {
-    before = copy plain
-    tx = take_step(edit state, edit plain, any_step(plain), number) else continue
+    (before, step) = (copy plain, any_step(plain))
+    tx = take_step(edit state, edit plain, step, number) else continue
+    is_rename = step is :rename(_, _)
     for member in Member.all {
       expect_same_notes(state, plain, member)
-      inboxes[Int(member)].check(whole_inbox(state, member), member, before, plain, tx)
+      inboxes[Int(member)].check(whole_inbox(state, member), member, before, plain, tx, is_rename)
       if Sim.below(8) == 0 { inboxes[Int(member)].read_some(edit state, member) }
     }
+
+    try_each_rename(state, plain, inboxes, number + 1)
 
     // The job may run at any time, and then an erased version isn't just hidden.
     if Sim.below(8) == 0 {
