@@ -154,7 +154,8 @@ has the `note` that it leads to now, and a `status`:
 `embedded`, it says where `from`, and has the `sentence`. If it's `changed`, it says `how`
 (`appeared`, `edited` or `vanished`) and `via` which paragraph of yours, and has the new `source`.
 An `edited` one also has `was`, the source before the edit, until that version is erased. If it replaces an
-unread `edited` notice, it keeps that one's `was`.
+unread `edited` notice, it keeps that one's `was`. When a rename connects a waiting embed or quote, the paragraph
+has `appeared`. But if you have an unread `edited` notice about it, that stays as it is, and you get no other.
 
 ### Repeating a write
 If a reply is lost, you can't tell whether the write was saved. So send each write with an
@@ -243,8 +244,8 @@ Nothing checks those two as the server runs, so a release that changed what coun
 have to mend the saved notices. These rest on them:
 - Reading an inbox finds the link, the paragraph and the notes that each notice needs.
 - A rename leaves each link's notice as it was, and only announces links that didn't lead to their
-  note before. If it connects a waiting embed, that can replace an unread notice of a change. Going back
-  to an old title changes no inbox at all.
+  note before. Going back to an old title changes no inbox at all. That a rename spares an unread `edited`
+  notice is only tested.
 - Adding, editing or deleting a private paragraph on its own changes no inbox.
 
 **Versions,** for every route and job, starting from data that has none (src/version_rules.stet):

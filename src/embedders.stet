@@ -1,7 +1,7 @@
 // Tells members when a paragraph that they've embedded changes, even if they only embedded it by
 // way of other paragraphs. A quote counts as an embed of its own paragraph, but not of anything
 // that one embeds.
-import ./notices { Change, How, Notice }
+import ./notices { Change, How, Notice, NoticeKey }
 import ./quotas
 import ./state { Address, quoted, State }
 import ./validity { has_same_mentions }
@@ -11,7 +11,8 @@ import ./version_ids { VersionId }
 pub type Audience = Map<Text, Address>
 
 // Announces a change to these shared paragraphs of a note, to whoever embeds them under one of
-// these titles. An edit is of one paragraph, and `was` is the version that it replaced.
+// these titles. An edit is of one paragraph, and `was` is the version that it replaced. With
+// `spares_edits`, nobody is told of a paragraph whose edit they have yet to read.
 pub fn announce(
   edit state: State,
   now: Moment,
@@ -20,6 +21,7 @@ pub fn announce(
   names: [Text],
   how: How,
   was: VersionId? = none,
+  spares_edits: Bool = false,
 ) {
   claim has_same_mentions((old state).notices, state.notices)
 
@@ -28,8 +30,13 @@ pub fn announce(
   for name in names {
     invariant has_same_mentions((old state).notices, state.notices)
 
-    audience = graph.audience(state, direct.get(name) else continue)
-    tell(edit state, now, Address { note: id, paragraph: name }, how, audience, was)
+    target = Address { note: id, paragraph: name }
+    var audience = graph.audience(state, direct.get(name) else continue)
+    if spares_edits {
+      audience.retain((member, _) => not has_unread_edit(state, member, target))
+    }
+
+    tell(edit state, now, target, how, audience, was)
   }
 }
 
@@ -76,11 +83,7 @@ pub fn tell(
     about = (member, target.note, target.paragraph)
     if state.notices.find(it => it.changed, about) is some((earlier, notice)) {
       // Unread edits add up, so the member sees all that has changed since they last read.
-      is_unread = earlier.1 > state.inbox(member).read_through
-      if how is :edited and is_unread and notice.event is :change(it) and it.how is :edited {
-        change.was = it.was
-      }
-
+      if how is :edited and unread_edit(state, earlier, notice) is some(it) { change.was = it.was }
       state.notices.remove(earlier)
     } else if state.count_changes(member, note.author_name) >= quotas.max_changes_per_author {
       from_author = state.notices.all_with_key(it => it.changer, (member, note.author_name))
@@ -90,6 +93,18 @@ pub fn tell(
 
     state.deliver(member, Notice { at: now, event: :change(change) })
   }
+}
+
+// Returns none unless the notice is of an edit, and hasn't been read.
+fn unread_edit(state: State, key: NoticeKey, notice: Notice) -> Change? {
+  :change(change) = notice.event else return none
+  if change.how is :edited and key.1 > state.inbox(key.0).read_through { change } else { none }
+}
+
+fn has_unread_edit(state: State, member: Str, target: Address) -> Bool {
+  about = (member, target.note, target.paragraph)
+  (key, notice) = state.notices.find(it => it.changed, about) else return false
+  unread_edit(state, key, notice) is not none
 }
 
 // As much of who embeds what as has been needed so far. Making or deleting a note takes a walk for

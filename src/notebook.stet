@@ -368,5 +368,8 @@ fn add_title(edit state: State, tx: Tx, id: Str, title: Title) {
   state.titles.insert(key, Naming { note: id, author: tx.user_id, title })
   quotas.check_member(state, tx.user_id)
   mentions.update_titles(edit state, tx.now, [key])
-  embedders.announce(edit state, tx.now, id, [key], shared_names(state, id), :appeared)
+
+  // The words haven't changed, so an unread notice of their last edit says more than this would.
+  names = shared_names(state, id)
+  embedders.announce(edit state, tx.now, id, [key], names, :appeared, spares_edits: true)
 }
