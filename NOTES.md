@@ -1,9 +1,11 @@
 # Notes
 
 ## Open questions
-- Should a quote in a private paragraph spare a version from pruning? Pruning spares what's "quoted in
-  the team's notes", but everyone can list the versions that are left, so one with no quote in sight would
-  give that paragraph away, against rule 1. So for now it spares nothing, even if it's the pruning author's own.
+- Should a notice that had to wait go to those who embedded the paragraph when it was taken back? There may
+  be no room to record them, so it goes by the embeds when it's sent. If a paragraph in between has been taken
+  back too by then, those who embedded that one are told only of it.
+- Should upgrading the earliest releases' data spare an unread `edited` notice, as a rename does? It was asked
+  to send what creating the note would, so for now an embed that it connects replaces that with `appeared`.
 
 ## Rules that must always hold
 1. Nobody but me sees my private paragraph, or can tell it from one that doesn't exist: not in my
@@ -58,6 +60,7 @@
 - A former member's shared quotes still spare versions from pruning, and so does a paragraph's quote of
   its own earlier version, or one that a reply shows as `too_long`.
 - Renaming a note to a title that links are waiting for connects them, as creating it would.
+- The unread `edited` notice that a rename spares can still be dropped as the oldest of 20,000, below.
 - Deleting a note frees all its titles. Links to it wait again, and connect to whichever note takes
   the title next.
 - Nobody is told of their own links or changes, or of a link in a private paragraph until it's shared.

@@ -165,7 +165,7 @@ write that succeeded gets the first reply and changes nothing, even after a rest
 - Each member has their own keys. Another method, path or body under a used one gets 409 `key_reused`.
 - A member may use 100,000 keys in a day, and then a new one gets 429. When memory is nearly full, it may get
   507 once they have 1,000. Neither limit holds back a write with no key.
-- Joining, logging in and logging out ignore the header.
+- This doesn't cover joining, logging in or logging out. A repeat of those gets 409, a new token and 401.
 
 ## Where a sentence ends
 A notice's `sentence` is one unbroken piece of the linking paragraph as it was written, and holds
@@ -181,20 +181,27 @@ before a space, even with `)` or an English quotation mark in between. There are
 - Nothing inside a link or an embed ends one.
 
 The rule has limits. Any other abbreviation before a capital still ends a sentence, as in
-`the U.S. Navy`, and sentences that begin in lower case or with a digit run together.
+`the U.S. Navy`, and sentences that begin in lower case or with a digit run together. An abbreviation
+straight after a link or an embed, as in `[[Plan]]vs.`, isn't recognized.
 
 ## Limits
-- Anyone who knows `JOIN_CODE` may make several accounts, and each has its own quotas.
+- Anyone who knows `JOIN_CODE` may make several accounts, and each has its own quotas. An empty
+  `JOIN_CODE` lets anyone join.
+- A password can't be changed, and logging out ends only that token.
 - A write visits others' private links and embeds. So its timing, or its refusal at the server's
   limits, may give away that a private paragraph refers to a title. A refusal takes about 27 accounts.
 - A crowd's links may get a write refused as too large, unless it makes a paragraph private or deletes
-  one. One member's slowest links hold up all writers for over a second, and four members' get the
-  write refused.
+  one. As few as two members' slowest links can do that, depending on the machine. One member's hold up
+  all writers for over a second, and they can keep doing so.
 - A crowd's shared quotes of a paragraph may get pruning it refused as too large, after holding up all
   writers for up to 10 seconds. That takes three or four members' slowest quotes. Nothing is erased then.
-- A full store's reserve is about 2% of `STET_MEMORY`. It's enough to take a paragraph back however many
-  versions, quotes and embeds it has, though a crowd's notices may wait until there's room. It isn't for
-  deleting a whole note, or for pruning.
+- With memory full, you can still delete a paragraph or make it private with the same text, whatever it holds
+  and however many versions and embedders it has. Its notices may wait until there's room, and until then
+  deleting its note gets 409 `announcing`. Pruning, or deleting a whole note, may be refused.
+- With memory full, a long note may have to be read a paragraph at a time. With the disk full, nobody can log
+  in or out.
+- Don't lower `STET_MEMORY` on a full store. If the data takes seven eighths of it, only the smallest
+  requests can run, even to take a paragraph back.
 - An inbox keeps 20,000 notices of any one author's changes, and then drops the oldest, even if unread.
 
 ## What's proved
@@ -224,10 +231,8 @@ it may still be in `DATA`.
   the privacy that it was given.
 - A note or a paragraph that's deleted is gone. Writing or deleting one paragraph changes no other.
 - After a rename, every title that led to a note still leads to it.
-- With memory full, you should still be able to erase a version, delete a paragraph, or make it private
-  without lengthening its text. It's only proved that these ask to use the reserve. **The store can still
-  refuse, and then the paragraph stays shared.** REVIEWS.md has two such cases. test/full_memory.py and
-  test/most_versions.py try some that work.
+- Erasing a version, deleting a paragraph, and making it private without lengthening its text all ask to use
+  a full store's reserve. That the store then accepts them is only tested.
 
 **For every route and job,** and also checked on every write:
 - Nobody changes someone else's note or its paragraphs, or gives it a title.
@@ -306,5 +311,10 @@ and gives each shared paragraph a version, are only tested.
   author can make private or delete a paragraph that 600,000 others embed, whose members are all told,
   even after a crash (test/crowd.py). test/private_crowd.py makes one private that 240,000 private
   embeds lead to.
+- That a repeat under an `idempotency-key` changes nothing, with or without room (src/notes.tests and
+  test/full_repeats.py).
+- That full memory doesn't stop a paragraph from being taken back, even once the reserve is used up, and that
+  its embedders are told when there's room (test/full_*.py and test/no_reserve.py).
+- That finding a crowd to tell takes little memory (test/tight_crowd.py and test/tight_shapes.py).
 
 Nothing checks what's given away by timing, or by a refusal at the server's limits.
