@@ -1,4 +1,5 @@
 import runtime
+import tasks
 import server/scenarios { TestClient, power_loss, start, wait }
 import ./main
 import ./team { sign_up, write, write_version }
@@ -98,6 +99,34 @@ test "whatever fails, those who embed a paragraph that's taken back are told onc
     }
 
     expect ann.delete(plan).status() == 204
+  })
+}
+
+test "with memory full, a write, its repeat and another author's can all come at once"
+    with scenarios {
+  set_time_limit(120s)
+  scenarios.run(main.main, () => {
+    authors = ["ann", "bo"].map(name => sign_up(name))
+    plans = [0, 1].map(n => team.create(authors[n], "Plan {n}"))
+    for n in 0..2 { write(authors[n], plans[n], "p", "Budget 40.") }
+    embedders = ["cy", "di", "eve", "flo"].map(name => sign_up(name))
+    for n, member in embedders {
+      write(member, team.create(member, "Reply {n}"), "a", "![[Plan 0#p]] ![[Plan 1#p]]")
+    }
+
+    runtime.simulate_memory_shortage(true)
+    statuses = simulate(only: [], () => tasks.map_index(3, i => {
+      keyed = authors[i % 2].with_header("idempotency-key", "once")
+      keyed.delete("{plans[i % 2]}/paragraphs/p").status()
+    }))
+
+    expect statuses == [204, 204, 204]
+    runtime.simulate_memory_shortage(false)
+    wait(2m)
+    for member in embedders {
+      seen = member.get("/inbox")
+      expect seen.int_at("notices.size") == 2 and seen.int_at("notices.0.number") == 2
+    }
   })
 }
 

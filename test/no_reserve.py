@@ -51,7 +51,7 @@ with running_server(STET_MEMORY="512M"):
     fillers = fill(bo)
 
 # The same data is over 80% of this, and from there the store refuses any change that adds a byte.
-with running_server(STET_MEMORY="465M"):
+with running_server(STET_MEMORY="455M"):
     reconnect([ann, bo])
     kept = {}
     for (note, name), (text, _) in paragraphs.items():
