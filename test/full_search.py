@@ -11,14 +11,13 @@ with running_server(STET_MEMORY="512M"):
 
 # The same data is over seven eighths of this, so all but the smallest requests are stopped.
 with running_server(STET_MEMORY="415M"):
-    reconnect([ann, bo])
+    reconnect([ann])
     paragraph = f"{plan}/paragraphs/p0"
     ann.call("DELETE", paragraph, status=507, key="delete")
-    assert bo.call("GET", paragraph)["source"] == "secret"
-    ann.call("DELETE", paragraph, status=204)
-    bo.call("GET", paragraph, status=404)
+    ann.call("DELETE", paragraph, status=204)  # This would get 404 if that had been saved.
 
 with running_server(STET_MEMORY="512M"):
     reconnect([bo, cy])
+    bo.call("GET", paragraph, status=404)
     bo.call("DELETE", fillers[0])
     wait_until(lambda: cy.changes() == [(plan, "p0", "vanished")])
