@@ -115,6 +115,22 @@ test "a former member is shut out while they're listed, and their notes go on wo
   })
 }
 
+test "logging out ends one token for good, and the others work again once a member is off the list"
+    with scenarios {
+  scenarios.run(main.main, settings: ["JOIN_CODE="], () => {
+    (first, second) = (sign_up("ann"), team.log_in("ann"))
+    expect first.post("/logout", "").status() == 204
+    expect first.get("/notes").status() == 401 and first.post("/logout", "").status() == 401
+    expect second.get("/notes").status() == 200
+
+    start([`FORMER_MEMBERS=["ann"]`])
+    expect first.get("/notes").status() == 401 and second.get("/notes").status() == 401
+
+    start(["FORMER_MEMBERS=[]"])
+    expect first.get("/notes").status() == 401 and second.get("/notes").status() == 200
+  })
+}
+
 test "the server doesn't start if the list is malformed, or names a stranger" with scenarios {
   scenarios.run(main.main, () => {
     _ = sign_up("bo")

@@ -8,11 +8,10 @@ import server/two_worlds
 import ./desk { private, shared }
 import ./notebook { Draft, NewNote }
 import ./team {
-  create, log_in, rename, sign_up, try_create, try_prune, version_of, write, write_version,
+  create, log_in, rename, sign_up, try_create, try_prune, version_of, with_server, write,
+  write_version,
 }
 import ./titles { Title }
-
-fn with_server(scenario: fn()) { scenarios.run(main, scenario) }
 
 test "a member creates a note, and a guest can't" with scenarios {
   with_server(() => {

@@ -94,3 +94,7 @@ test "a known abbreviation doesn't cut a notice's sentence when it follows punct
   )
   expect sentence_shown("Hello. {sentence} Thanks.") == sentence
 }
+
+test "an abbreviation straight after a link isn't recognized, and ends a notice's sentence" {
+  expect sentence_shown("Compare [[Other]]vs. [[Plan]] today.") == "[[Plan]] today."
+}
