@@ -1,14 +1,11 @@
 // Tells members when a paragraph that they've embedded changes, even if they only embedded it by
-// way of other paragraphs. A quote counts as an embed of its own paragraph, but not of anything
-// that one embeds.
+// way of other paragraphs.
+import ./audiences { Audience, Graph }
 import ./notices { Change, How, Notice, NoticeKey }
 import ./quotas
-import ./state { Address, quoted, State }
+import ./state { Address, State }
 import ./validity { has_same_mentions }
 import ./version_ids { VersionId }
-
-// Each member who sees a paragraph, with the nearest paragraph of theirs that shows it.
-pub type Audience = Map<Text, Address>
 
 // Announces a change to these shared paragraphs of a note, to whoever embeds them under one of
 // these titles. An edit is of one paragraph, and `was` is the version that it replaced. With
@@ -25,7 +22,7 @@ pub fn announce(
 ) {
   claim has_same_mentions((old state).notices, state.notices)
 
-  var graph = Graph {}
+  var graph = Graph()
   direct = graph.embedders_by_name(state, title_keys)
   for name in names {
     invariant has_same_mentions((old state).notices, state.notices)
@@ -46,7 +43,7 @@ pub fn announce(
 pub fn announce_connected(edit state: State, now: Moment, waited: Map<Address, Set<Address>>) {
   claim has_same_mentions((old state).notices, state.notices)
 
-  var graph = Graph {}
+  var graph = Graph()
   for (id, note) in state.notes.all().to_list() {
     targets = note.order
       .map(name => Address { note: id, paragraph: name })
@@ -55,7 +52,7 @@ pub fn announce_connected(edit state: State, now: Moment, waited: Map<Address, S
 
     direct = graph.embedders_by_name(state, state.title_keys(id))
     for target in targets {
-      connected = direct[target.paragraph].filter(at => waited[target].has(graph.nodes[at].address))
+      connected = direct[target.paragraph].filter(at => waited[target].has(graph.address(at)))
       tell(edit state, now, target, :appeared, graph.audience(state, connected))
     }
   }
@@ -105,74 +102,4 @@ fn has_unread_edit(state: State, member: Str, target: Address) -> Bool {
   about = (member, target.note, target.paragraph)
   (key, notice) = state.notices.find(it => it.changed, about) else return false
   unread_edit(state, key, notice) is not none
-}
-
-// As much of who embeds what as has been needed so far. Making or deleting a note takes a walk for
-// each of its paragraphs while other writers wait, so those share what they read from the tables.
-type Graph {
-  nodes: List<Node> = [],
-  positions: Map<Address, Position> = Map(),
-  notes: Map<Text, EmbeddersByName> = Map(),
-}
-
-type Position = Int  // in `nodes`
-type EmbeddersByName = Map<Text, List<Position>>
-type Node { address: Address, author: Text, is_private: Bool, embedders: List<Position>? = none }
-
-fn Graph.audience(edit self, state: State, direct: [Position]) -> Audience {
-  var audience = Map<Text, Address>(), queue = copy direct, seen = List<Bool>(), done = 0
-  while done < queue.size {
-    at = queue[done]
-    done += 1
-    seen.grow_to(@nodes.size, false)
-    if seen[at] { continue }
-
-    seen[at] = true
-    if not audience.has(@nodes[at].author) { audience[@nodes[at].author] = @nodes[at].address }
-
-    // Nothing shows through a private paragraph except to its author, who is already counted.
-    if not @nodes[at].is_private { queue.extend(@embedders_of(state, at)) }
-  }
-
-  audience
-}
-
-fn Graph.embedders_of(edit self, state: State, at: Position) -> List<Position> {
-  if @nodes[at].embedders is some(known) { return known }
-
-  Address { note, paragraph } = copy @nodes[at].address
-  if not @notes.has(note) {
-    by_name = @embedders_by_name(state, state.title_keys(note), with_quotes: false)
-    @notes[note] = by_name
-  }
-
-  found: List<Position> = @notes.get(note)?.get(paragraph) else []
-  @nodes[at].embedders = found
-  found
-}
-
-// Finds the paragraphs that embed from these titles, by the name of the paragraph that they embed.
-fn Graph.embedders_by_name(
-  edit self,
-  state: State,
-  title_keys: [Text],
-  with_quotes: Bool = true,
-) -> EmbeddersByName {
-  var found = Map<Text, List<Position>>()
-  for key in title_keys {
-    for row in state.paragraphs.all_by(it => it.embeds).under(key) {
-      (_, name, _, form) = row.walk_key()
-      if form == quoted and not with_quotes { continue }
-
-      address = row.key()
-      position = @positions.get_or_insert(address, @nodes.size)
-      if position == @nodes.size {
-        @nodes.push(row.read(it => Node { address, author: it.author, is_private: it.is_private }))
-      }
-
-      found.get_or_insert(name, []).push(position)
-    }
-  }
-
-  found
 }

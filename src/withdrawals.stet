@@ -11,16 +11,13 @@ import server/http { Request, Response, SignedIn }
 import server/jobs
 import server/rules
 import server/saved_state { Tx }
-import ./embedders { Audience }
-import ./frontier { Frontier }
-import ./state { Address, database, live, quoted, State, whole_team }
+import ./audiences { Audience, Work }
+import ./embedders
+import ./state { Address, database, State }
 import ./validity { has_same_mentions, is_valid }
 
-// Work is counted in lookups of an index. The limit is about a tenth of what a change has the time
-// and memory for. test/crowd.py goes past both.
-pub const max_work_in_change = 500_000
-const work_per_shared_embed = 10
-const work_per_notice = 100
+// This is about a tenth of what a change has the time and memory for. test/crowd.py goes past both.
+pub const max_work_in_change: Work = 500_000
 
 data Withdrawal { note: Text, paragraph: Text }
 Withdrawal is Json { is_saved = true }
@@ -83,78 +80,11 @@ pub fn announce(
 ) {
   claim has_same_mentions((old state).notices, state.notices)
 
-  if audience_within(state, target, max_work) is some(audience) {
+  if audiences.find_within(state, target, max_work) is some(audience) {
     embedders.tell(edit state, tx.now, target, :vanished, audience)
   } else {
     state.unannounced.put((target.note, target.paragraph), ())
   }
-}
-
-// Finds the same members as `embedders.announce`, or returns none if that could take more than
-// `max_work`. Members can see which, so it mustn't depend on private paragraphs. They're charged
-// for the most that they could take: one lookup of each title, and one notice, for every author.
-fn audience_within(state: State, target: Address, max_work: Int) -> Audience? {
-  authors = count_authors(state)
-  var audience = Map<Text, Address>(), work = authors * work_per_notice
-  var frontier = Frontier(), embedded = target
-  loop {
-    forms: List<u8> = if embedded == target { [live, quoted] } else { [live] }
-    for naming in state.titles.all_with_key(it => it.note, embedded.note) {
-      key = naming.key()
-      shared = forms.map(form => (key, embedded.paragraph, whole_team, form))
-      count = shared.sum(embed => state.paragraphs.count_by(it => it.embeds, embed))
-      work += (1 + key.size / 100) * (1 + authors + count * work_per_shared_embed)
-      if work > max_work { return none }
-
-      for embed in shared {
-        for row in state.paragraphs.all_with_key(it => it.embeds, embed) {
-          _ = audience.get_or_insert(row.read(it => it.author), row.key())
-          frontier.add(state, row.key())
-        }
-      }
-
-      add_private_embedders(state, key, embedded.paragraph, forms, edit audience)
-    }
-
-    embedded = frontier.pop(state) else return audience
-  }
-}
-
-fn audience_of(state: State, target: Address) -> Audience {
-  audience_within(state, target, Int.max_value()) else panic("there's no limit")
-}
-
-// Nothing shows through a private paragraph except to its author, so one of each author's will do.
-// Their first is a live embed, if they have any.
-fn add_private_embedders(
-  state: State,
-  title_key: Str,
-  name: Str,
-  forms: [u8],
-  edit audience: Audience,
-) {
-  var reader = whole_team
-  loop {
-    embeds = state.paragraphs.all_by(it => it.embeds).under((title_key, name))
-    row = embeds.after((title_key, name, reader)).first() else return
-    (_, _, next, form) = row.walk_key()
-    if forms.has(form) {
-      _ = audience.get_or_insert(row.read(it => it.author), row.key())
-    }
-
-    reader = next
-  }
-}
-
-// How many members have a note, which the whole team can see.
-fn count_authors(state: State) -> Int {
-  var count = 0, author = ""
-  while state.titles.all_by(it => it.author).after(author).first() is some(row) {
-    count += 1
-    author = row.walk_key()
-  }
-
-  count
 }
 
 // A job finds the embedders by the note's titles, so the note has to outlast it.
@@ -213,7 +143,8 @@ fn enqueue(edit state: State, edit tx: Tx, withdrawal: Withdrawal) {
 // This runs outside any change, so no writer waits for it.
 fn find_audience(job: jobs.Job<Withdrawal>) -> Audience {
   (state, target) = (database.state(), job.value.address())
-  cores.compute(() => audience_of(state, target)) else fail error.other("the job was canceled")
+  cores.compute(() => audiences.find_without_limit(state, target))
+    else fail error.other("the job was canceled")
 }
 
 fn finish(edit state: State, edit tx: Tx, withdrawal: Withdrawal, audience: Audience) {

@@ -16,7 +16,9 @@ fn just_hidden() -> State {
   state
 }
 
-fn audience_in(state: State) -> Audience { audience_of(state, withdrawal.address()) }
+fn audience_in(state: State) -> Audience {
+  audiences.find_without_limit(state, withdrawal.address())
+}
 
 test "wherever the limit falls, everyone is told at once or everyone is told by the job" {
   var state = just_hidden(), tx = as_member("ann")
