@@ -17,7 +17,7 @@ import ./validity {
 import ./version_ids { VersionId }
 import ./version_rules { is_quoted, keeps_words, words_of }
 import ./versions { Pruned }
-import ./withdrawals { max_work_in_change }
+import ./withdrawals { Timing }
 
 // `private` has no default, so that nothing is shared by leaving it out.
 pub data Draft { name: ParagraphName, text: ParagraphText, private: Bool }
@@ -163,14 +163,14 @@ pub fn remove_note(edit state: State, tx: Tx, id: Str) {
 }
 
 // Adds or replaces a paragraph. It goes in front of the one named `before`. Without that, a new one
-// goes last, and an old one stays where it is. `max_work` is for `withdrawals.announce`.
+// goes last, and an old one stays where it is. `timing` only matters if it stops being shared.
 pub fn put_paragraph(
   edit state: State,
   edit tx: Tx,
   id: Str,
   draft: Draft,
   before: Text?,
-  max_work: Int = max_work_in_change,
+  timing: Timing = :now_if_cheap,
 ) {
   claim if succeeds and is_valid(old state) { is_valid(state) }
   claim if succeeds { keeps_words(old state, state) }
@@ -220,20 +220,14 @@ pub fn put_paragraph(
     tx.allow_when_full()
   }
 
-  set_paragraph(
-    edit state,
-    edit tx,
-    address,
-    Paragraph(tx.user_id, draft.private, draft.text),
-    max_work,
-  )
+  set_paragraph(edit state, tx, address, Paragraph(tx.user_id, draft.private, draft.text), timing)
 }
 
 pub fn remove_paragraph(
   edit state: State,
   edit tx: Tx,
   address: Address,
-  max_work: Int = max_work_in_change,
+  timing: Timing = :now_if_cheap,
 ) {
   claim if succeeds and is_valid(old state) { is_valid(state) }
   claim if succeeds { keeps_words(old state, state) }
@@ -253,7 +247,7 @@ pub fn remove_paragraph(
   _ = note.order.remove(error.found(note.order.find(address.paragraph)))
   state.notes.put(address.note, note)
   tx.allow_when_full()  // Its notices may take more room than it frees.
-  set_paragraph(edit state, edit tx, address, none, max_work)
+  set_paragraph(edit state, tx, address, none, timing)
 }
 
 // Only the author gets past the first check, so the others learn nothing about the paragraph.
@@ -306,7 +300,7 @@ pub fn prune_versions(edit state: State, tx: Tx, address: Address) -> Pruned {
 }
 
 // Saves or removes a paragraph, and tells whoever that concerns.
-fn set_paragraph(edit state: State, edit tx: Tx, address: Address, new: Paragraph?, max_work: Int) {
+fn set_paragraph(edit state: State, tx: Tx, address: Address, new: Paragraph?, timing: Timing) {
   claim if succeeds { keeps_words(old state, state) }
   claim if succeeds and is_told_once((old state).notices) { is_told_once(state.notices) }
   claim if succeeds and is_told_to_authors(old state) { is_told_to_authors(state) }
@@ -333,7 +327,7 @@ fn set_paragraph(edit state: State, edit tx: Tx, address: Address, new: Paragrap
   mentions.update(edit state, tx.now, address)
   how = notices.how_changed(before, state.shared_text(address)) else return
   if how is :vanished {
-    return withdrawals.announce(edit state, edit tx, address, max_work)
+    return withdrawals.announce(edit state, tx.now, address, timing)
   }
 
   keys = state.title_keys(address.note)

@@ -476,9 +476,9 @@ test "whatever happens, the others see what they would if Ann kept nothing priva
 fn limit_needed(state: State, target: Address) -> Int {
   var low = 0, high = 4_096
   while low < high {
-    var scratch = copy state, tx = in_step(0, :ann)
-    limit = (low + high) / 2
-    withdrawals.announce(edit scratch, edit tx, target, limit)
+    var scratch = copy state
+    (tx, limit) = (in_step(0, :ann), (low + high) / 2)
+    withdrawals.announce_within(edit scratch, tx.now, target, limit)
     withdrawals.check_finished(scratch, tx, target.note) catch _ {
       low = limit + 1
       continue

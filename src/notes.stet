@@ -11,9 +11,9 @@ import ./notebook { Draft, NewNote }
 import ./pages { Wanted }
 import ./paragraphs { ParagraphText }
 import ./state { Address, database, State }
+import ./take_back
 import ./titles { NewTitle, ParagraphName, Title }
 import ./views { NoteView, ParagraphView, Summary }
-import ./withdrawals
 
 pub fn add_routes(edit router: http.Router<Text>) {
   router.read("GET /notes", list)
@@ -103,8 +103,8 @@ fn put_paragraph(
     error.check_field("name", ParagraphName.of(name), "must be 1 to 60 of a to z, 0 to 9, - and _")
   draft = Draft { name: valid_name, text: new.text, private: new.private }
   if draft.private {
-    return withdrawals.take_back(caller, request, (state, tx, max_work) => {
-      notebook.put_paragraph(edit state, edit tx, id, draft, new.before, max_work)
+    return take_back.save(caller, request, (state, tx, timing) => {
+      notebook.put_paragraph(edit state, edit tx, id, draft, new.before, timing)
     })
   }
 
@@ -115,7 +115,7 @@ fn put_paragraph(
 }
 
 fn remove_paragraph(caller: SignedIn<Text>, request: Request, id: Str, name: Str) -> Response {
-  withdrawals.take_back(caller, request, (state, tx, max_work) => {
-    notebook.remove_paragraph(edit state, edit tx, Address { note: id, paragraph: name }, max_work)
+  take_back.save(caller, request, (state, tx, timing) => {
+    notebook.remove_paragraph(edit state, edit tx, Address { note: id, paragraph: name }, timing)
   })
 }

@@ -7,7 +7,7 @@ import cores
 import error
 import json { Json }
 import tasks
-import server/http { Request, Response, SignedIn }
+import server/http
 import server/jobs
 import server/rules
 import server/saved_state { Tx }
@@ -17,7 +17,7 @@ import ./state { Address, database, State }
 import ./validity { has_same_mentions, is_valid }
 
 // This is about a tenth of what a change has the time and memory for. test/crowd.py goes past both.
-pub const max_work_in_change: Work = 500_000
+const max_work_in_change: Work = 500_000
 
 data Withdrawal { note: Text, paragraph: Text }
 Withdrawal is Json { is_saved = true }
@@ -32,59 +32,27 @@ Withdrawals is jobs.Queue {
   Value = Withdrawal
 }
 
-// Makes a route's change that may take a paragraph back, and passes it the `max_work` for
-// `announce`. A full store may have no room for the notices, or for the search for whom to tell.
-// That mustn't keep a paragraph shared, so then this tries again, and leaves both to the job.
-pub inline fn take_back(
-  caller: SignedIn<Text>,
-  request: Request,
-  change: concurrent fn(edit State, edit Tx, Int) fails error.Error,
-) -> Response {
-  claim before saved_state.Database.change(_, _, _) { has_key(request) returned false }
+// When a paragraph's embedders are told that it has been taken back.
+pub type Timing = now_if_cheap | later
 
-  first_try = tasks.isolated(count_frozen: false, f: () => {
-    some(database.write(request, caller, (state, tx) => {
-      change(edit state, edit tx, max_work_in_change)
-      http.empty(204)
-    })) catch e {
-      if e.status == 507 and e.had_no_effect() { none } else { fail e }
-    }
-  }) catch tasks.StopReport(stop) {
-    if stop.reason is not :memory or not stop.in_change { fail error.other("{stop}") }
-
-    // A write that's stopped, unlike one that's refused, counts as the request's only one. All
-    // that's left is `change`, which can't remember a key.
-    if has_key(request) {
-      fail error.new(507, "memory ran out under a key", code: "memory")
-    }
-
-    database.change(caller, (state, tx) => change(edit state, edit tx, 0))
-    some(http.empty(204))
-  }
-
-  if first_try is some(response) { return response }
-
-  database.write(request, caller, (state, tx) => {
-    change(edit state, edit tx, 0)
-    http.empty(204)
-  })
-}
-
-fn has_key(request: Request) -> Bool { request.header("idempotency-key") is not none }
-
-pub fn announce(
-  edit state: State,
-  edit tx: Tx,
-  target: Address,
-  max_work: Int = max_work_in_change,
-) {
+pub fn announce(edit state: State, now: Moment, target: Address, timing: Timing) {
   claim has_same_mentions((old state).notices, state.notices)
 
-  if audiences.find_within(state, target, max_work) is some(audience) {
-    embedders.tell(edit state, tx.now, target, :vanished, audience)
-  } else {
-    state.unannounced.put((target.note, target.paragraph), ())
+  match timing {
+    :now_if_cheap => announce_within(edit state, now, target, max_work_in_change)
+    :later => postpone(edit state, target)
   }
+}
+
+pub fn announce_within(edit state: State, now: Moment, target: Address, max_work: Work) {
+  claim has_same_mentions((old state).notices, state.notices)
+
+  audience = audiences.find_within(state, target, max_work) else return postpone(edit state, target)
+  embedders.tell(edit state, now, target, :vanished, audience)
+}
+
+fn postpone(edit state: State, target: Address) {
+  state.unannounced.put((target.note, target.paragraph), ())
 }
 
 // A job finds the embedders by the note's titles, so the note has to outlast it.

@@ -23,7 +23,7 @@ fn audience_in(state: State) -> Audience {
 test "wherever the limit falls, everyone is told at once or everyone is told by the job" {
   var state = just_hidden(), tx = as_member("ann")
   max_work = each(0..340)
-  announce(edit state, edit tx, withdrawal.address(), max_work)
+  announce_within(edit state, tx.now, withdrawal.address(), max_work)
 
   // There are three authors, and the walk reads three titles and two embeds.
   if max_work < 332 {
