@@ -12,4 +12,4 @@ limits src/main.stet
   only src/state may use src/paragraphs.Paragraph.weight
   only src/main may use src/upgrade.stet
   // It ignores a request's idempotency-key, so a route has to use `write`.
-  only src/take_back, src/upgrade, src/withdrawals may use saved_state.Database.change
+  only src/backlog, src/take_back, src/upgrade may use saved_state.Database.change

@@ -9,6 +9,7 @@ import server/config
 import server/http
 import server/saved_state
 import ./accounts
+import ./backlog
 import ./history
 import ./inbox
 import ./notes
@@ -16,7 +17,6 @@ import ./state { database }
 import ./upgrade
 import ./versions
 import ./waiting
-import ./withdrawals
 
 fn add_routes(edit router: http.Router<Text>) {
   accounts.add_routes(edit router)
@@ -25,7 +25,7 @@ fn add_routes(edit router: http.Router<Text>) {
   inbox.add_routes(edit router)
   waiting.add_routes(edit router)
   versions.add_job(edit router)
-  withdrawals.add_job(edit router)
+  backlog.add_job(edit router)
   router.health("/healthz", () => true)
 }
 

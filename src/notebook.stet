@@ -3,6 +3,7 @@
 import error
 import json
 import server/saved_state { Tx }
+import ./backlog
 import ./embedders
 import ./mentions
 import ./notices { Mention, NoticeKey }
@@ -119,7 +120,7 @@ pub fn remove_note(edit state: State, tx: Tx, id: Str) {
   claim if succeeds { state.notes.row(id) is none }
 
   note = own_note(state, tx, id)
-  withdrawals.check_finished(state, tx, id)
+  backlog.check_finished(state, tx, id)
   keys = state.title_keys(id)
   embedders.announce(edit state, tx.now, id, keys, shared_names(state, id), :vanished)
   for done, name in note.order {

@@ -479,7 +479,7 @@ fn limit_needed(state: State, target: Address) -> Int {
     var scratch = copy state
     (tx, limit) = (in_step(0, :ann), (low + high) / 2)
     withdrawals.announce_within(edit scratch, tx.now, target, limit)
-    withdrawals.check_finished(scratch, tx, target.note) catch _ {
+    backlog.check_finished(scratch, tx, target.note) catch _ {
       low = limit + 1
       continue
     }

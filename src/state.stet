@@ -1,6 +1,7 @@
 // The stored data, and the rules that it follows. Rows are kept in memory, and each change is
 // synced to a log on disk before its response is sent.
 import fnv
+import json
 import server/saved_state { Tx }
 import server/store
 import ./access { Viewer }
@@ -40,6 +41,7 @@ pub NamingIndexes is store.Indexes<Text, Naming> {
 // A note's id, and the name of a paragraph in it.
 pub data Address { note: Text, paragraph: Text }
 pub Address is Ordered
+pub Address is json.Json { is_saved = true }  // as a job in src/backlog.stet
 
 // References are found by title and not by note, so one that's waiting is kept like any other.
 pub data ParagraphIndexes {
@@ -108,9 +110,9 @@ pub type State {
   pub sweeps: store.Table<SweepKey, Moment, store.InMemory, SweepIndexes> = store.Table(),
   // Its one row has the last id that a version was given. It's a table, as `upgrades` is.
   pub last_ids: store.Table<Text, VersionId> = store.Table(),
-  // The paragraphs that have been taken back and have no job to announce that yet, by note and
-  // name. A row has to fit in the room that `current_versions` frees, so it has no value and no
-  // index.
+  // The paragraphs that have been taken back and have no job to announce that yet. A key is an
+  // Address as a pair, since only a tuple can be searched by its first part, the note. A row has to
+  // fit in the room that `current_versions` frees, so it has no value and no index.
   pub unannounced: store.Table<(Text, Text), ()> = store.Table(),
 }
 
