@@ -7,67 +7,65 @@ import ./state { Address, State }
 import ./validity { has_same_mentions }
 import ./version_ids { VersionId }
 
-// Announces a change to these shared paragraphs of a note, to whoever embeds them under one of
-// these titles. An edit is of one paragraph, and `was` is the version that it replaced. With
-// `spares_edits`, nobody is told of a paragraph whose edit they have yet to read.
-pub fn announce(
-  edit state: State,
-  now: Moment,
-  id: Str,
-  title_keys: [Text],
-  names: [Text],
-  how: How,
-  was: VersionId? = none,
-  spares_edits: Bool = false,
-) {
+// What has happened to a paragraph.
+pub type News =
+  | appeared
+  | got_title           // Its note has a new title, which connects the embeds that waited for it.
+  | edited(VersionId?)  // This is the version that the edit replaced.
+  | vanished
+
+// What a notice says of it: `how`, and `was`.
+fn News.as_told(self) -> (How, VersionId?) {
+  match self {
+    :appeared | :got_title => (:appeared, none)
+    :edited(was) => (:edited, was)
+    :vanished => (:vanished, none)
+  }
+}
+
+pub fn announce_paragraph(edit state: State, now: Moment, target: Address, news: News) {
+  claim has_same_mentions((old state).notices, state.notices)
+
+  announce(edit state, now, state.title_keys(target.note), [target], news)
+}
+
+pub fn announce_new_title(edit state: State, now: Moment, id: Str, title_key: Str) {
+  claim has_same_mentions((old state).notices, state.notices)
+
+  announce(edit state, now, [title_key], shared_paragraphs(state, id), :got_title)
+}
+
+// Call this while the note still has its titles and paragraphs.
+pub fn announce_deleted_note(edit state: State, now: Moment, id: Str, title_keys: [Text]) {
+  claim has_same_mentions((old state).notices, state.notices)
+
+  announce(edit state, now, title_keys, shared_paragraphs(state, id), :vanished)
+}
+
+fn shared_paragraphs(state: State, id: Str) -> List<Address> {
+  note = state.notes.get(id) else panic("the note exists")
+  note.order
+    .map(name => Address { note: id, paragraph: name })
+    .filter(address => state.shared_text(address) is not none)
+}
+
+// Tells whoever embeds these paragraphs of one note under one of these titles.
+fn announce(edit state: State, now: Moment, title_keys: [Text], targets: [Address], news: News) {
   claim has_same_mentions((old state).notices, state.notices)
 
   var graph = Graph()
   direct = graph.embedders_by_name(state, title_keys)
-  for name in names {
+  for target in targets {
     invariant has_same_mentions((old state).notices, state.notices)
 
-    target = Address { note: id, paragraph: name }
-    var audience = graph.audience(state, direct.get(name) else continue)
-    if spares_edits {
-      audience.retain((member, _) => not has_unread_edit(state, member, target))
-    }
-
-    tell(edit state, now, target, how, audience, was)
-  }
-}
-
-// Announces that paragraphs have appeared, but only by way of the embeds that were waiting for
-// them. `waited` has the paragraphs with those embeds. Some may be private, so its order mustn't
-// show.
-pub fn announce_connected(edit state: State, now: Moment, waited: Map<Address, Set<Address>>) {
-  claim has_same_mentions((old state).notices, state.notices)
-
-  var graph = Graph()
-  for (id, note) in state.notes.all().to_list() {
-    targets = note.order
-      .map(name => Address { note: id, paragraph: name })
-      .filter(it => waited.has(it) and state.shared_text(it) is not none)
-    if targets.is_empty() { continue }
-
-    direct = graph.embedders_by_name(state, state.title_keys(id))
-    for target in targets {
-      connected = direct[target.paragraph].filter(at => waited[target].has(graph.address(at)))
-      tell(edit state, now, target, :appeared, graph.audience(state, connected))
-    }
+    audience = graph.audience(state, direct.get(target.paragraph) else continue)
+    tell(edit state, now, target, news, audience)
   }
 }
 
 // A new notice replaces a member's earlier one about the same paragraph. If there's none, and they
 // have no room for more of this author's changes, it replaces the oldest of those.
-pub fn tell(
-  edit state: State,
-  now: Moment,
-  target: Address,
-  how: How,
-  audience: Audience,
-  was: VersionId? = none,
-) {
+pub fn tell(edit state: State, now: Moment, target: Address, news: News, audience: Audience) {
   claim has_same_mentions((old state).notices, state.notices)
 
   note = state.notes.get(target.note) else panic("a change is announced while its note exists")
@@ -76,11 +74,10 @@ pub fn tell(
 
     if member == note.author { continue }
 
-    var change = Change { target, title: note.title, author_name: note.author_name, how, via, was }
+    var to_tell = news
     about = (member, target.note, target.paragraph)
     if state.notices.find(it => it.changed, about) is some((earlier, notice)) {
-      // Unread edits add up, so the member sees all that has changed since they last read.
-      if how is :edited and unread_edit(state, earlier, notice) is some(it) { change.was = it.was }
+      to_tell = replacement(state, earlier, notice, news) else continue
       state.notices.remove(earlier)
     } else if state.count_changes(member, note.author_name) >= quotas.max_changes_per_author {
       from_author = state.notices.all_with_key(it => it.changer, (member, note.author_name))
@@ -88,7 +85,21 @@ pub fn tell(
       state.notices.remove(oldest)
     }
 
+    (how, was) = to_tell.as_told()
+    change = Change { target, title: note.title, author_name: note.author_name, how, via, was }
     state.deliver(member, Notice { at: now, event: :change(change) })
+  }
+}
+
+// Returns what a member is told in place of their earlier notice, or none if that's to stay. It's
+// just the news, unless the notice is of an edit that they haven't read.
+fn replacement(state: State, key: NoticeKey, earlier: Notice, news: News) -> News? {
+  match news {
+    :appeared | :vanished => news
+    // The words haven't changed, so the notice of their last edit says more than this would.
+    :got_title => if unread_edit(state, key, earlier) is none { news } else { none }
+    // Unread edits add up, so the member sees all that has changed since they last read.
+    :edited(_) => if unread_edit(state, key, earlier) is some(it) { :edited(it.was) } else { news }
   }
 }
 
@@ -96,10 +107,4 @@ pub fn tell(
 fn unread_edit(state: State, key: NoticeKey, notice: Notice) -> Change? {
   :change(change) = notice.event else return none
   if change.how is :edited and key.1 > state.inbox(key.0).read_through { change } else { none }
-}
-
-fn has_unread_edit(state: State, member: Str, target: Address) -> Bool {
-  about = (member, target.note, target.paragraph)
-  (key, notice) = state.notices.find(it => it.changed, about) else return false
-  unread_edit(state, key, notice) is not none
 }

@@ -122,7 +122,7 @@ pub fn remove_note(edit state: State, tx: Tx, id: Str) {
   note = own_note(state, tx, id)
   backlog.check_finished(state, tx, id)
   keys = state.title_keys(id)
-  embedders.announce(edit state, tx.now, id, keys, shared_names(state, id), :vanished)
+  embedders.announce_deleted_note(edit state, tx.now, id, keys)
   for done, name in note.order {
     invariant if is_valid(old state) { is_valid(state) }
     invariant keeps_words(old state, state)
@@ -163,14 +163,14 @@ pub fn remove_note(edit state: State, tx: Tx, id: Str) {
   mentions.update_titles(edit state, tx.now, keys)
 }
 
-// Adds or replaces a paragraph. It goes in front of the one named `before`. Without that, a new one
+// Adds or replaces a paragraph. `in_front_of` names the one to follow it. Without that, a new one
 // goes last, and an old one stays where it is. `timing` only matters if it stops being shared.
 pub fn put_paragraph(
   edit state: State,
   edit tx: Tx,
   id: Str,
   draft: Draft,
-  before: Text?,
+  in_front_of: Text?,
   timing: Timing = :now_if_cheap,
 ) {
   claim if succeeds and is_valid(old state) { is_valid(state) }
@@ -199,7 +199,7 @@ pub fn put_paragraph(
   }
 
   var note = own_note(state, tx, id)
-  if before is some(next) {
+  if in_front_of is some(next) {
     note.order.retain(name => name != draft.name)
     at = error.check_field("before", note.order.find(next), "must name another of its paragraphs")
     note.order.insert(at, draft.name)
@@ -316,28 +316,23 @@ fn set_paragraph(edit state: State, tx: Tx, address: Address, new: Paragraph?, t
     tells_nobody(old state, state)
   }
 
-  before = state.shared_text(address)
-  (replaced, was) = (state.paragraphs.get(address), state.current_id(address))
+  old_row = state.paragraphs.get(address)
+  old_shared_text = state.shared_text(address)
+  old_version = state.current_id(address)
   match new {
     some(paragraph) => state.paragraphs.put(address, paragraph)
     none => state.paragraphs.remove(address)
   }
 
   quotas.check_member(state, tx.user_id)
-  versions.update(edit state, tx.now, address, replaced)
+  versions.update(edit state, tx.now, address, old_row)
   mentions.update(edit state, tx.now, address)
-  how = notices.how_changed(before, state.shared_text(address)) else return
-  if how is :vanished {
-    return withdrawals.announce(edit state, tx.now, address, timing)
+  how = notices.how_changed(old_shared_text, state.shared_text(address)) else return
+  match how {
+    :appeared => embedders.announce_paragraph(edit state, tx.now, address, :appeared)
+    :edited => embedders.announce_paragraph(edit state, tx.now, address, :edited(old_version))
+    :vanished => withdrawals.announce(edit state, tx.now, address, timing)
   }
-
-  keys = state.title_keys(address.note)
-  embedders.announce(edit state, tx.now, address.note, keys, [address.paragraph], how, was)
-}
-
-fn shared_names(state: State, id: Str) -> List<Text> {
-  note = state.notes.get(id) else panic("the note exists")
-  note.order.filter(name => state.shared_text(Address { note: id, paragraph: name }) is not none)
 }
 
 fn own_note(state: State, tx: Tx, id: Str) -> Note {
@@ -363,8 +358,5 @@ fn add_title(edit state: State, tx: Tx, id: Str, title: Title) {
   state.titles.insert(key, Naming { note: id, author: tx.user_id, title })
   quotas.check_member(state, tx.user_id)
   mentions.update_titles(edit state, tx.now, [key])
-
-  // The words haven't changed, so an unread notice of their last edit says more than this would.
-  names = shared_names(state, id)
-  embedders.announce(edit state, tx.now, id, [key], names, :appeared, spares_edits: true)
+  embedders.announce_new_title(edit state, tx.now, id, key)
 }

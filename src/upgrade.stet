@@ -6,12 +6,14 @@ import system
 import unicode
 import server/rules
 import server/saved_state
+import ./audiences { Graph }
 import ./embedders
 import ./mentions
 import ./state { Address, database, Naming, State, title_upgrade, version_upgrade }
 import ./titles
 import ./validity {
-  is_in_step, is_told_once, is_told_to_authors, is_valid, repeats_nothing, rows_have_notes, Titles,
+  has_same_mentions, is_in_step, is_told_once, is_told_to_authors, is_valid, repeats_nothing,
+  rows_have_notes, Titles,
 }
 import ./version_rules { keeps_words }
 import ./versions
@@ -89,7 +91,7 @@ pub fn apply(edit state: State, now: Moment) {
   old_titles = copy state.titles
   rekey_titles(edit state)
   mentions.update_each(edit state, now, addresses)
-  embedders.announce_connected(edit state, now, newly_connected(state, old_titles))
+  announce_connected(edit state, now, newly_connected(state, old_titles))
 }
 
 fn rekey_titles(edit state: State) {
@@ -154,4 +156,25 @@ fn newly_connected(state: State, old_titles: Titles) -> Map<Address, Set<Address
   }
 
   found
+}
+
+// Announces that paragraphs have appeared, but only by way of the embeds that were waiting for
+// them. `waited` has the paragraphs with those embeds. Some may be private, so its order mustn't
+// show.
+fn announce_connected(edit state: State, now: Moment, waited: Map<Address, Set<Address>>) {
+  claim has_same_mentions((old state).notices, state.notices)
+
+  var graph = Graph()
+  for (id, note) in state.notes.all().to_list() {
+    targets = note.order
+      .map(name => Address { note: id, paragraph: name })
+      .filter(it => waited.has(it) and state.shared_text(it) is not none)
+    if targets.is_empty() { continue }
+
+    direct = graph.embedders_by_name(state, state.title_keys(id))
+    for target in targets {
+      connected = direct[target.paragraph].filter(at => waited[target].has(graph.address(at)))
+      embedders.tell(edit state, now, target, :appeared, graph.audience(state, connected))
+    }
+  }
 }
