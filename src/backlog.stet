@@ -46,6 +46,7 @@ pub fn add_job(edit router: http.Router<Text>) {
     limits: tasks.Limits {},
   }
 
+  // allow(mass-assignment): a job's Address is written by `enqueue`, and never by a client.
   router.background(() => Withdrawals {}.run(database, :exact, find_audience, finish, options))
   router.background(keep_queuing)
 }
