@@ -221,104 +221,151 @@ pub State is saved_state.Stored {
   fn rules(before: State, after: State, edit tx: Tx) {
     // A new table won't compile until it's listed here.
     State {
-      notes,
-      titles: namings,
-      paragraphs: texts,
-      notices: told,
-      inboxes,
-      upgrades,
-      current_versions,
-      earlier_versions,
+      notes: _,
+      titles: _,
+      paragraphs: _,
+      notices: _,
+      inboxes: _,
+      upgrades: _,
+      current_versions: _,
+      earlier_versions: _,
       sweeps: _,
       last_ids: _,
       unannounced: _,
     } = after
 
-    upgrades_stay = upgrades.all_old_rows(before.upgrades, _ => false)
-    kept_upgrades_stay = tx.keeps_rule("the data is upgraded only once", upgrades_stay)
-    proved require kept_upgrades_stay
+    // These are proved, as well as checked.
+    upgraded_once = tx.keeps_rule("the data is upgraded only once", upgrades_stay(before, after))
+    proved require upgraded_once
 
-    // The upgrade moves everyone's titles to new keys, so it has this rule in place of the two on
-    // titles.
-    is_upgrade = after.is_upgraded() and not before.is_upgraded()
-    titles_only_move = not is_upgrade or namings.all_changes(before.titles, (key, was, _) => {
-      was is none or namings.get(titles.key(key))?.note == was?.note
-    })
+    own_notes =
+      tx.keeps_rule("only its author changes a note", only_own_notes(before, after, tx.user_id))
+    proved require own_notes
 
-    tx.guard_rule("a title leads to the same note after the upgrade", titles_only_move)
-
-    only_own_notes = notes.all_old_rows(before.notes, note => note.author == tx.user_id)
-      and notes.all_new_values(before.notes, note => note.author, id => id == tx.user_id)
-    kept_only_own_notes = tx.keeps_rule("only its author changes a note", only_own_notes)
-    proved require kept_only_own_notes
-
-    only_own_paragraphs = texts.all_changes(before.paragraphs, (address, _, paragraph) => {
-      note = notes.get(address.note) else before.notes.get(address.note)
-      note?.author == tx.user_id and (paragraph is none or paragraph?.author == tx.user_id)
-    })
-
-    kept_only_own_paragraphs =
-      tx.keeps_rule("only a note's author changes its paragraphs", only_own_paragraphs)
-    proved require kept_only_own_paragraphs
-
-    titles_stay =
-      is_upgrade or namings.all_old_rows(before.titles, naming => not notes.has(naming.note))
-    kept_titles_stay =
-      tx.keeps_rule("a title leads to its note for as long as the note exists", titles_stay)
-    proved require kept_titles_stay
-
-    only_own_titles = is_upgrade
-      or namings.all_new_values(
-        before.titles,
-        naming => naming.note,
-        id => notes.get(id)?.author == tx.user_id,
-      )
-    kept_only_own_titles = tx.keeps_rule("only its author gives a note a title", only_own_titles)
-    proved require kept_only_own_titles
-
-    reading_stays = inboxes.all_changes(before.inboxes, (member, old_inbox, new_inbox) => {
-      (was, now) = (old_inbox else Inbox {}, new_inbox else Inbox {})
-      now.latest >= was.latest
-        and (now.read_through == was.read_through
-          or (member == tx.user_id and was.read_through < now.read_through <= now.latest))
-    })
-
-    kept_reading_stays =
-      tx.keeps_rule("an inbox's numbers only go up, and only its owner reads it", reading_stays)
-    proved require kept_reading_stays
-
-    // An inbox that an older release filled may stay over the limit.
-    changes_fit = told.all_changes(before.notices, ((member, _), _, notice) => {
-      some(:change(change)) = notice?.event else return true
-      count = after.count_changes(member, change.author_name)
-      count <= quotas.max_changes_per_author
-        or count <= before.count_changes(member, change.author_name)
-    })
-
-    tx.guard_rule("an author's changes take a bounded part of each inbox", changes_fit)
-
-    only_own_current = current_versions.all_changes(before.current_versions, (address, was, _) => {
-      was is none or before.notes.read(address.note, note => note.author) == tx.user_id
-    })
-
-    only_own_earlier = earlier_versions.all_changes(before.earlier_versions, (key, was, _) => {
-      was is none or was?.paragraph.author == tx.user_id or not before.is_since_shared(key.0, key.1)
-    })
-
-    only_own_versions = only_own_current and only_own_earlier
-    tx.guard_rule("only its author replaces or erases a version", only_own_versions)
-
-    versions_fit = earlier_versions.all_new_values(
-      before.earlier_versions,
-      it => it.paragraph.author,
-      author => after.count_earlier_versions(author) <= quotas.max_earlier_versions,
+    own_paragraphs = tx.keeps_rule(
+      "only a note's author changes its paragraphs",
+      only_own_paragraphs(before, after, tx.user_id),
     )
-    tx.guard_rule("a member keeps a bounded number of versions", versions_fit)
+    proved require own_paragraphs
 
-    // These are only proved. Testing the first would parse a paragraph again for each notice.
+    lasting_titles = tx.keeps_rule(
+      "a title leads to its note for as long as the note exists",
+      titles_stay(before, after),
+    )
+    proved require lasting_titles
+
+    own_titles = tx.keeps_rule(
+      "only its author gives a note a title",
+      only_own_titles(before, after, tx.user_id),
+    )
+    proved require own_titles
+
+    own_inbox = tx.keeps_rule(
+      "an inbox's numbers only go up, and only its owner reads it",
+      inboxes_only_advance(before, after, tx.user_id),
+    )
+    proved require own_inbox
+
+    // These are only checked.
+    tx.guard_rule(
+      "a title leads to the same note after the upgrade",
+      title_upgrade_only_moves(before, after),
+    )
+    tx.guard_rule(
+      "an author's changes take a bounded part of each inbox",
+      changes_fit(before, after),
+    )
+    tx.guard_rule(
+      "only its author replaces or erases a version",
+      only_own_versions(before, after, tx.user_id),
+    )
+    tx.guard_rule("a member keeps a bounded number of versions", versions_fit(before, after))
+
+    // These are only proved. Checking the first would parse a paragraph again for each notice.
     if not tx.skips_proof {
       proved require if is_valid(before) { is_valid(after) }
       proved require keeps_words(before, after)
     }
   }
+}
+
+fn upgrades_stay(before: State, after: State) -> Bool {
+  after.upgrades.all_old_rows(before.upgrades, _ => false)
+}
+
+fn only_own_notes(before: State, after: State, user_id: Str) -> Bool {
+  after.notes.all_old_rows(before.notes, note => note.author == user_id)
+    and after.notes.all_new_values(before.notes, note => note.author, id => id == user_id)
+}
+
+fn only_own_paragraphs(before: State, after: State, user_id: Str) -> Bool {
+  after.paragraphs.all_changes(before.paragraphs, (address, _, paragraph) => {
+    note = after.notes.get(address.note) else before.notes.get(address.note)
+    note?.author == user_id and (paragraph is none or paragraph?.author == user_id)
+  })
+}
+
+// This change moves everyone's titles to new keys, so it has its own rule in place of the two
+// others on titles.
+fn is_title_upgrade(before: State, after: State) -> Bool {
+  after.is_upgraded() and not before.is_upgraded()
+}
+
+fn title_upgrade_only_moves(before: State, after: State) -> Bool {
+  not is_title_upgrade(before, after) or after.titles.all_changes(before.titles, (key, was, _) => {
+    was is none or after.titles.get(titles.key(key))?.note == was?.note
+  })
+}
+
+fn titles_stay(before: State, after: State) -> Bool {
+  is_title_upgrade(before, after)
+    or after.titles.all_old_rows(before.titles, naming => not after.notes.has(naming.note))
+}
+
+fn only_own_titles(before: State, after: State, user_id: Str) -> Bool {
+  is_title_upgrade(before, after)
+    or after.titles.all_new_values(
+      before.titles,
+      naming => naming.note,
+      id => after.notes.get(id)?.author == user_id,
+    )
+}
+
+fn inboxes_only_advance(before: State, after: State, user_id: Str) -> Bool {
+  after.inboxes.all_changes(before.inboxes, (member, old_inbox, new_inbox) => {
+    (was, now) = (old_inbox else Inbox {}, new_inbox else Inbox {})
+    now.latest >= was.latest
+      and (now.read_through == was.read_through
+        or (member == user_id and was.read_through < now.read_through <= now.latest))
+  })
+}
+
+// An inbox that an older release filled may stay over the limit.
+fn changes_fit(before: State, after: State) -> Bool {
+  after.notices.all_changes(before.notices, ((member, _), _, notice) => {
+    some(:change(change)) = notice?.event else return true
+    count = after.count_changes(member, change.author_name)
+    count <= quotas.max_changes_per_author
+      or count <= before.count_changes(member, change.author_name)
+  })
+}
+
+fn only_own_versions(before: State, after: State, user_id: Str) -> Bool {
+  own_current = after.current_versions.all_changes(before.current_versions, (address, was, _) => {
+    was is none or before.notes.read(address.note, note => note.author) == user_id
+  })
+
+  own_earlier = after.earlier_versions.all_changes(before.earlier_versions, (key, was, _) => {
+    was is none or was?.paragraph.author == user_id or not before.is_since_shared(key.0, key.1)
+  })
+
+  own_current and own_earlier
+}
+
+fn versions_fit(before: State, after: State) -> Bool {
+  after.earlier_versions.all_new_values(
+    before.earlier_versions,
+    it => it.paragraph.author,
+    author => after.count_earlier_versions(author) <= quotas.max_earlier_versions,
+  )
 }
