@@ -37,7 +37,7 @@ pub data Note { id: Text, author: Member, titles: List<Word>, bodies: Map<Slot, 
 // Before the upgrade, each Word only matched itself.
 pub data Model {
   notes: List<Note> = [],
-  is_upgraded: Bool = true,
+  has_title_upgrade: Bool = true,
   tells_of_quotes: Bool = true,  // Earlier releases took them for plain text.
   versions: List<Version> = [],  // all that were ever made, with the oldest first
 }
@@ -83,7 +83,7 @@ fn Body.sentence(self, at: Int) -> Text {
 pub fn Note.has_title(self, word: Word) -> Bool { @titles.any(it => it.rank == word.rank) }
 
 pub fn Model.find(self, word: Word) -> Note? {
-  try @notes.first_where(note => if @is_upgraded {
+  try @notes.first_where(note => if @has_title_upgrade {
     note.has_title(word)
   } else {
     note.titles.has(word)

@@ -352,7 +352,7 @@ test "pruning any paragraph agrees with the model" (_seed: Int) {
 // match, though two of one note's may.
 fn any_old_data(has_new_keys: Bool) -> (State, Model, List<Expected>) {
   var state = State {}
-  var plain = Model { is_upgraded: has_new_keys, tells_of_quotes: false }
+  var plain = Model { has_title_upgrade: has_new_keys, tells_of_quotes: false }
   var inboxes = Member.all.map(_ => Expected {})
   if has_new_keys { state.upgrades.insert(title_upgrade, Moment.epoch()) }
   for rank in 0..4 {

@@ -124,7 +124,9 @@ pub const database = saved_state.Database<State>.new()
 pub const title_upgrade = "look-alike titles"
 pub const version_upgrade = "versions"
 
-pub fn State.is_upgraded(self) -> Bool { @upgrades.has(title_upgrade) }
+pub fn State.has_title_upgrade(self) -> Bool { @upgrades.has(title_upgrade) }
+
+pub fn State.has_version_upgrade(self) -> Bool { @upgrades.has(version_upgrade) }
 
 // Returns the id of the note that has, or once had, the title with this key.
 pub fn State.resolve(self, title_key: Str) -> Text? { @titles.get(title_key)?.note }
@@ -308,7 +310,7 @@ fn only_own_paragraphs(before: State, after: State, user_id: Str) -> Bool {
 // This change moves everyone's titles to new keys, so it has its own rule in place of the two
 // others on titles.
 fn is_title_upgrade(before: State, after: State) -> Bool {
-  after.is_upgraded() and not before.is_upgraded()
+  after.has_title_upgrade() and not before.has_title_upgrade()
 }
 
 fn title_upgrade_only_moves(before: State, after: State) -> Bool {

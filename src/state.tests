@@ -3,7 +3,7 @@
 
 fn note_by(author: Str, title: Title) -> Note { Note { author, author_name: author, title } }
 
-fn mark_upgraded(edit state: State) { state.upgrades.insert(title_upgrade, Moment.epoch()) }
+fn mark_title_upgrade(edit state: State) { state.upgrades.insert(title_upgrade, Moment.epoch()) }
 
 const intro = Address { note: "n1", paragraph: "intro" }
 
@@ -15,9 +15,9 @@ fn add_earlier(edit state: State, id: VersionId) {
 
 // Returns whether the rules let `user_id` make this edit, starting from a State in which Ann has
 // one note with two versions of a paragraph, and has read two of her three notices.
-fn is_allowed(user_id: Str, is_upgraded: Bool = true, make_edit: fn(edit State)) -> Bool {
+fn is_allowed(user_id: Str, has_title_upgrade: Bool = true, make_edit: fn(edit State)) -> Bool {
   var before = State {}
-  if is_upgraded { mark_upgraded(edit before) }
+  if has_title_upgrade { mark_title_upgrade(edit before) }
   before.notes.insert("n1", note_by("ann", "Plan"))
   before.titles.insert("plan", Naming { note: "n1", author: "ann", title: "Plan" })
   before.inboxes.put("ann", Inbox { latest: 3, read_through: 2 })
@@ -49,11 +49,11 @@ test "a title leads to its note for as long as the note exists" {
 }
 
 test "the data is upgraded only once, and a title leads to the same note afterwards" {
-  expect is_allowed("", is_upgraded: false, state => mark_upgraded(edit state))
+  expect is_allowed("", has_title_upgrade: false, state => mark_title_upgrade(edit state))
   expect not is_allowed("", state => state.upgrades.remove(title_upgrade))
   naming = each(none, some(Naming { note: "n2", author: "bo", title: "Plan" }))
-  expect not is_allowed("", is_upgraded: false, state => {
-    mark_upgraded(edit state)
+  expect not is_allowed("", has_title_upgrade: false, state => {
+    mark_title_upgrade(edit state)
     state.titles.remove("plan")
     if naming is some(other) { state.titles.put("plan", other) }
   })

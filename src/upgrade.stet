@@ -1,6 +1,9 @@
-// Upgrades the data of the releases that had no versions. In the earliest of those, quotation marks
-// and invisible characters also told titles apart. It's one change, made before the server listens,
-// so it's saved whole or not at all.
+// Upgrades earlier releases' data. There are two upgrades:
+// - The version upgrade is for every release that had no versions.
+// - The title upgrade is for the earliest of those, in which quotation marks and invisible
+//   characters also told titles apart.
+//
+// They're made in one change, before the server listens, so they're saved whole or not at all.
 import error
 import system
 import unicode
@@ -23,7 +26,8 @@ import ./views
 pub data TooLarge {}
 
 pub fn run() {
-  if database.state().upgrades.has(version_upgrade) { return }
+  // Data that has the later upgrade has the other too.
+  if database.state().has_version_upgrade() { return }
 
   database.change(rules.no_caller(), (state, tx) => {
     tx.allow_when_full()
@@ -66,32 +70,46 @@ spec fn lead_to_same_notes(before: Titles, after: Titles) -> Bool {
 }
 
 pub fn apply(edit state: State, now: Moment) {
-  claim if succeeds { state.is_upgraded() }
+  claim if succeeds { state.has_title_upgrade() and state.has_version_upgrade() }
   claim if succeeds and is_upgradable(old state) { is_valid(state) }
-  claim if (old state).is_upgraded() { identical(state.titles, (old state).titles) }
-  claim if succeeds and not (old state).is_upgraded() {
+  claim if (old state).has_title_upgrade() { identical(state.titles, (old state).titles) }
+  claim if succeeds and not (old state).has_title_upgrade() {
     lead_to_same_notes((old state).titles, state.titles)
   }
 
   claim if succeeds { repeats_nothing((old state).notices, state) }
   claim if succeeds { keeps_words(old state, state) }
 
-  state.upgrades.insert(version_upgrade, now)
   addresses = Set.of(state.paragraphs.all().keys())
+  upgrade_versions(edit state, now, addresses)
+  connected = if state.has_title_upgrade() { Connected() } else { upgrade_titles(edit state, now) }
+
+  // The notices come last, since they go by the new titles. The new mentions are the text that now
+  // reads as a quote, and the links and embeds that now match a title.
+  mentions.update_each(edit state, now, addresses)
+  announce_connected(edit state, now, connected)
+}
+
+// Gives each shared paragraph its first version.
+fn upgrade_versions(edit state: State, now: Moment, addresses: Set<Address>) {
+  claim keeps_words(old state, state)
+
+  state.upgrades.insert(version_upgrade, now)
   for address in addresses {
     invariant keeps_words(old state, state)
 
     versions.update(edit state, now, address, none)
   }
+}
 
-  // This announces the text that now reads as a quote.
-  if state.is_upgraded() { return mentions.update_each(edit state, now, addresses) }
+// For each paragraph, those with a live embed of it that was waiting under the old titles.
+type Connected = Map<Address, Set<Address>>
 
+fn upgrade_titles(edit state: State, now: Moment) -> Connected {
   state.upgrades.insert(title_upgrade, now)
   old_titles = copy state.titles
   rekey_titles(edit state)
-  mentions.update_each(edit state, now, addresses)
-  announce_connected(edit state, now, newly_connected(state, old_titles))
+  newly_connected(state, old_titles)
 }
 
 fn rekey_titles(edit state: State) {
@@ -139,10 +157,9 @@ fn clash(state: State, a: Naming, b: Naming) -> error.Error {
   )
 }
 
-// For each paragraph, those with an embed of it that was waiting under the old titles. A quote
-// wasn't, since it was plain text.
-fn newly_connected(state: State, old_titles: Titles) -> Map<Address, Set<Address>> {
-  var found = Map<Address, Set<Address>>()
+// A quote wasn't waiting, since it was plain text.
+fn newly_connected(state: State, old_titles: Titles) -> Connected {
+  var found = Connected()
   for row in state.paragraphs.all() {
     for reference in row.read(it => it.references()) {
       if reference.kind is :embed
@@ -161,8 +178,10 @@ fn newly_connected(state: State, old_titles: Titles) -> Map<Address, Set<Address
 // Announces that paragraphs have appeared, but only by way of the embeds that were waiting for
 // them. `waited` has the paragraphs with those embeds. Some may be private, so its order mustn't
 // show.
-fn announce_connected(edit state: State, now: Moment, waited: Map<Address, Set<Address>>) {
+fn announce_connected(edit state: State, now: Moment, waited: Connected) {
   claim has_same_mentions((old state).notices, state.notices)
+
+  if waited.is_empty() { return }
 
   var graph = Graph()
   for (id, note) in state.notes.all().to_list() {
