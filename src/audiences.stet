@@ -7,8 +7,9 @@
 //   limit without giving away the private paragraphs that it has read.
 // - `find_within` is for taking a paragraph back, which no crowd may prevent. It keeps a few bytes
 //   for each paragraph, and can give up. But it reads the tables anew for each paragraph.
+import ./embed_index { Embed, embed_of, Form, live, quoted, whole_team }
 import ./frontier { Frontier }
-import ./state { Address, live, quoted, State, whole_team }
+import ./state { Address, State }
 
 // Each member who sees a paragraph, with the nearest paragraph of theirs that shows it.
 pub type Audience = Map<Text, Address>
@@ -71,8 +72,8 @@ pub fn Graph.embedders_by_name(
 ) -> EmbeddersByName {
   var found = Map<Text, List<Position>>()
   for key in title_keys {
-    for row in state.paragraphs.all_by(it => it.embeds).under(key) {
-      (_, name, _, form) = row.walk_key()
+    for row in embed_index.under_title(state, key) {
+      Embed { paragraph: name, form, .. } = embed_of(row.walk_key())
       if form == quoted and not with_quotes { continue }
 
       address = row.key()
@@ -101,10 +102,17 @@ pub fn find_within(state: State, target: Address, max_work: Work) -> Audience? {
   var audience = Map<Text, Address>(), work = authors * work_per_notice
   var frontier = Frontier(), embedded = target
   loop {
-    forms: List<u8> = if embedded == target { [live, quoted] } else { [live] }
+    forms: List<Form> = if embedded == target { [live, quoted] } else { [live] }
     for naming in state.titles.all_with_key(it => it.note, embedded.note) {
       key = naming.key()
-      shared = forms.map(form => (key, embedded.paragraph, whole_team, form))
+      shared = forms.map(
+        form => Embed {
+          title_key: key,
+          paragraph: embedded.paragraph,
+          reader: whole_team,
+          form,
+        }.key()
+      )
       count = shared.sum(embed => state.paragraphs.count_by(it => it.embeds, embed))
       work += (1 + key.size / 100) * (1 + authors + count * work_per_shared_embed)
       if work > max_work { return none }
@@ -133,19 +141,18 @@ fn add_private_embedders(
   state: State,
   title_key: Str,
   name: Str,
-  forms: [u8],
+  forms: [Form],
   edit audience: Audience,
 ) {
   var reader = whole_team
   loop {
-    embeds = state.paragraphs.all_by(it => it.embeds).under((title_key, name))
-    row = embeds.after((title_key, name, reader)).first() else return
-    (_, _, next, form) = row.walk_key()
-    if forms.has(form) {
+    row = embed_index.after_reader(state, title_key, name, reader).first() else return
+    found = embed_of(row.walk_key())
+    if forms.has(found.form) {
       _ = audience.get_or_insert(row.read(it => it.author), row.key())
     }
 
-    reader = next
+    reader = found.reader
   }
 }
 

@@ -1,10 +1,10 @@
 // The stored data, and the rules that it follows. Rows are kept in memory, and each change is
 // synced to a log on disk before its response is sent.
-import fnv
 import json
 import server/saved_state { Tx }
 import server/store
 import ./access { Viewer }
+import ./embed_index { Embed, live, quoted, whole_team }
 import ./notices { Inbox, Notice, NoticeIndexes, NoticeKey }
 import ./paragraphs { Paragraph }
 import ./quotas
@@ -45,25 +45,10 @@ pub Address is json.Json { is_saved = true }  // as a job in src/backlog.stet
 
 // References are found by title and not by note, so one that's waiting is kept like any other.
 pub data ParagraphIndexes {
-  author: store.Index<Text>,    // with its weight as the amount
-  mentions: store.Index<Text>,  // the key of each title that it links to or embeds from
-  // For each embed: the title's key, the paragraph's name, who may read the embed, and whether it's
-  // `live` or `quoted`.
-  embeds: store.Index<(Text, Text, Reader, u8)>,
+  author: store.Index<Text>,             // with its weight as the amount
+  mentions: store.Index<Text>,           // the key of each title that it links to or embeds from
+  embeds: store.Index<embed_index.Key>,  // each of its live embeds and quotes
 }
-
-// `whole_team`, or a hash of a member's id. These all have one size, so that making a paragraph
-// private takes no room. Nobody chooses their id, so 63 bits are enough to tell members apart.
-pub type Reader = u64
-pub const whole_team: Reader = 0
-
-fn reader_of(paragraph: Paragraph) -> Reader {
-  if paragraph.is_private { fnv.hash_64(paragraph.author) | 1 } else { whole_team }
-}
-
-// A reader's live embeds sort before their quotes.
-pub const live: u8 = 0
-pub const quoted: u8 = 1
 
 pub ParagraphIndexes is store.Indexes<Address, Paragraph> {
   fn add_keys(edit self, _address: Address, paragraph: Paragraph) {
@@ -74,18 +59,25 @@ pub ParagraphIndexes is store.Indexes<Address, Paragraph> {
     claim if paragraph.shared_references() is some(references) {
       every it in references {
         if it.kind is :embed and it.paragraph is some(name) and it.version is not none {
-          @embeds.has((it.title_key, name, whole_team, quoted))
+          @embeds.has(
+            Embed {
+              title_key: it.title_key,
+              paragraph: name,
+              reader: whole_team,
+              form: quoted,
+            }.key()
+          )
         }
       }
     }
 
     @author.add_amount(paragraph.author, paragraph.weight())
-    reader = reader_of(paragraph)
+    reader = embed_index.reader_of(paragraph)
     for reference in paragraph.references() {
       @mentions.add(reference.title_key)
       if reference.kind is :embed and reference.paragraph is some(name) {
         form = if reference.version is none { live } else { quoted }
-        @embeds.add((reference.title_key, name, reader, form))
+        @embeds.add(Embed { title_key: reference.title_key, paragraph: name, reader, form }.key())
       }
     }
   }

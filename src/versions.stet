@@ -7,9 +7,10 @@ import server/http
 import server/jobs
 import server/saved_state { Tx }
 import server/store
+import ./embed_index { Embed, quoted, whole_team }
 import ./paragraphs { Paragraph }
 import ./quotas
-import ./state { Address, database, quoted, State, whole_team }
+import ./state { Address, database, State }
 import ./validity { is_valid, shared_references }
 import ./version_ids { VersionId }
 import ./version_rules { is_quote_of, is_quoted, keeps_words, quotes, quotes_name }
@@ -163,8 +164,8 @@ fn quoters_of(state: State, target: Address) -> Set<Address> {
       }
     }
 
-    quote = (key, target.paragraph, whole_team, quoted)
-    found = state.paragraphs.all_with_key(it => it.embeds, quote).keys()
+    quote = Embed { title_key: key, paragraph: target.paragraph, reader: whole_team, form: quoted }
+    found = state.paragraphs.all_with_key(it => it.embeds, quote.key()).keys()
     prove every source: Address {
       every it in shared_references(state.paragraphs, source) {
         if quotes_name(it, target.paragraph) and it.title_key == key { found.has(source) }
