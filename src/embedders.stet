@@ -4,7 +4,7 @@ import ./audiences { Audience, Graph }
 import ./notices { Change, How, Notice, NoticeKey }
 import ./quotas
 import ./state { Address, State }
-import ./validity { has_same_mentions }
+import ./validity { has_same_mentions, only_delivers }
 import ./version_ids { VersionId }
 
 // What has happened to a paragraph.
@@ -25,12 +25,14 @@ fn News.as_told(self) -> (How, VersionId?) {
 
 pub fn announce_paragraph(edit state: State, now: Moment, target: Address, news: News) {
   claim has_same_mentions((old state).notices, state.notices)
+  claim only_delivers((old state).inboxes, state.inboxes)
 
   announce(edit state, now, state.title_keys(target.note), [target], news)
 }
 
 pub fn announce_new_title(edit state: State, now: Moment, id: Str, title_key: Str) {
   claim has_same_mentions((old state).notices, state.notices)
+  claim only_delivers((old state).inboxes, state.inboxes)
 
   announce(edit state, now, [title_key], shared_paragraphs(state, id), :got_title)
 }
@@ -38,6 +40,7 @@ pub fn announce_new_title(edit state: State, now: Moment, id: Str, title_key: St
 // Call this while the note still has its titles and paragraphs.
 pub fn announce_deleted_note(edit state: State, now: Moment, id: Str, title_keys: [Text]) {
   claim has_same_mentions((old state).notices, state.notices)
+  claim only_delivers((old state).inboxes, state.inboxes)
 
   announce(edit state, now, title_keys, shared_paragraphs(state, id), :vanished)
 }
@@ -52,6 +55,7 @@ fn shared_paragraphs(state: State, id: Str) -> List<Address> {
 // Tells whoever embeds these paragraphs of one note under one of these titles.
 fn announce(edit state: State, now: Moment, title_keys: [Text], targets: [Address], news: News) {
   claim has_same_mentions((old state).notices, state.notices)
+  claim only_delivers((old state).inboxes, state.inboxes)
 
   var graph = Graph()
   direct = graph.embedders_by_name(state, title_keys)
@@ -67,6 +71,7 @@ fn announce(edit state: State, now: Moment, title_keys: [Text], targets: [Addres
 // have no room for more of this author's changes, it replaces the oldest of those.
 pub fn tell(edit state: State, now: Moment, target: Address, news: News, audience: Audience) {
   claim has_same_mentions((old state).notices, state.notices)
+  claim only_delivers((old state).inboxes, state.inboxes)
 
   note = state.notes.get(target.note) else panic("a change is announced while its note exists")
   for member, via in audience {

@@ -5,14 +5,15 @@
 import ./notices { Mention, Notice, NoticeKey }
 import ./state { Address, State }
 import ./validity {
-  is_announced, is_in_step, is_told_once, leads_to, mention_in, recipient, repeats_nothing,
-  shared_references, tells_nobody, uses_titles,
+  is_announced, is_in_step, is_told_once, leads_to, mention_in, only_delivers, recipient,
+  repeats_nothing, shared_references, tells_nobody, uses_titles,
 }
 
 // Announces the paragraph's new mentions, and withdraws those that it no longer makes.
 pub fn update(edit state: State, now: Moment, source: Address) {
   claim is_in_step(state, source)
   claim if is_in_step(old state, source) { tells_nobody(old state, state) }
+  claim only_delivers((old state).inboxes, state.inboxes)
   claim repeats_nothing((old state).notices, state)
   claim if is_told_once((old state).notices) { is_told_once(state.notices) }
   claim every other: Address {

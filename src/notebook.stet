@@ -4,7 +4,7 @@ import error
 import json
 import server/saved_state { Tx }
 import ./backlog
-import ./embedders
+import ./embedders { News }
 import ./mentions
 import ./notices { Mention, NoticeKey }
 import ./paragraphs { Paragraph, ParagraphText }
@@ -13,7 +13,7 @@ import ./state { Address, Naming, Note, State }
 import ./titles { NewTitle, ParagraphName, Title }
 import ./validity {
   is_in_step, is_told_once, is_told_to_authors, is_made, Paragraphs, is_shared, is_valid,
-  mention_in, tells_nobody, recipient, repeats_nothing, rows_have_notes, uses_titles,
+  mention_in, only_delivers, tells_nobody, recipient, repeats_nothing, rows_have_notes, uses_titles,
 }
 import ./version_ids { VersionId }
 import ./version_rules { is_quoted, keeps_words, words_of }
@@ -175,6 +175,7 @@ pub fn put_paragraph(
 ) {
   claim if succeeds and is_valid(old state) { is_valid(state) }
   claim if succeeds { keeps_words(old state, state) }
+  claim if succeeds { only_delivers((old state).inboxes, state.inboxes) }
   claim if succeeds { is_saved(state.paragraphs, id, draft) }
 
   spec target = Address { note: id, paragraph: draft.name }
@@ -303,6 +304,7 @@ pub fn prune_versions(edit state: State, tx: Tx, address: Address) -> Pruned {
 // Saves or removes a paragraph, and tells whoever that concerns.
 fn set_paragraph(edit state: State, tx: Tx, address: Address, new: Paragraph?, timing: Timing) {
   claim if succeeds { keeps_words(old state, state) }
+  claim if succeeds { only_delivers((old state).inboxes, state.inboxes) }
   claim if succeeds and is_told_once((old state).notices) { is_told_once(state.notices) }
   claim if succeeds and is_told_to_authors(old state) { is_told_to_authors(state) }
   claim every source: Address {
@@ -316,9 +318,25 @@ fn set_paragraph(edit state: State, tx: Tx, address: Address, new: Paragraph?, t
     tells_nobody(old state, state)
   }
 
-  old_row = state.paragraphs.get(address)
   old_shared_text = state.shared_text(address)
   old_version = state.current_id(address)
+  replace_row(edit state, tx, address, new)
+  mentions.update(edit state, tx.now, address)
+  how = notices.how_changed(old_shared_text, state.shared_text(address)) else return
+  news = match how {
+    :appeared => News.appeared
+    :edited => :edited(old_version)
+    :vanished => return withdrawals.announce(edit state, tx.now, address, timing)
+  }
+
+  embedders.announce_paragraph(edit state, tx.now, address, news)
+}
+
+// Saves or removes a paragraph's row, and keeps its versions in step.
+fn replace_row(edit state: State, tx: Tx, address: Address, new: Paragraph?) {
+  claim if succeeds { keeps_words(old state, state) }
+
+  old_row = state.paragraphs.get(address)
   match new {
     some(paragraph) => state.paragraphs.put(address, paragraph)
     none => state.paragraphs.remove(address)
@@ -326,13 +344,6 @@ fn set_paragraph(edit state: State, tx: Tx, address: Address, new: Paragraph?, t
 
   quotas.check_member(state, tx.user_id)
   versions.update(edit state, tx.now, address, old_row)
-  mentions.update(edit state, tx.now, address)
-  how = notices.how_changed(old_shared_text, state.shared_text(address)) else return
-  match how {
-    :appeared => embedders.announce_paragraph(edit state, tx.now, address, :appeared)
-    :edited => embedders.announce_paragraph(edit state, tx.now, address, :edited(old_version))
-    :vanished => withdrawals.announce(edit state, tx.now, address, timing)
-  }
 }
 
 fn own_note(state: State, tx: Tx, id: Str) -> Note {

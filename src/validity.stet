@@ -2,13 +2,14 @@
 // and none of it runs.
 import server/store
 import ./markup { Reference }
-import ./notices { Mention, Notice, NoticeIndexes, NoticeKey }
+import ./notices { Inbox, Mention, Notice, NoticeIndexes, NoticeKey }
 import ./paragraphs { Paragraph }
 import ./state { Address, Naming, NamingIndexes, ParagraphIndexes, State }
 
 pub type Titles = store.Table<Text, Naming, store.InMemory, NamingIndexes>
 pub type Paragraphs = store.Table<Address, Paragraph, store.InMemory, ParagraphIndexes>
 pub type Notices = store.Table<NoticeKey, Notice, store.InMemory, NoticeIndexes>
+pub type Inboxes = store.Table<Text, Inbox>
 
 pub spec fn is_valid(state: State) -> Bool {
   rows_have_notes(state)
@@ -123,6 +124,14 @@ pub spec fn repeats_nothing(before: Notices, after: State) -> Bool {
 pub spec fn tells_nobody(before: State, after: State) -> Bool {
   identical(after.inboxes, before.inboxes)
     and every key: NoticeKey { after.notices.row(key) == before.notices.row(key) }
+}
+
+// No inbox's latest number goes down, and no read mark moves.
+pub spec fn only_delivers(before: Inboxes, after: Inboxes) -> Bool {
+  every member: Text {
+    (was, now) = (before.row(member) else Inbox {}, after.row(member) else Inbox {})
+    now.latest >= was.latest and now.read_through == was.read_through
+  }
 }
 
 // Only notices of changes differ.
