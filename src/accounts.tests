@@ -6,7 +6,18 @@ import server/scenarios {
   Reply, anonymous, fill_in_path, run_command, send_sigterm, served_routes, start,
 }
 import ./main
-import ./team { create, sign_up, try_create, write }
+import ./team { create, sign_up, try_create, with_server, write }
+
+test "if the team has a code, only those who know it can join" with scenarios {
+  scenarios.run(main.main, settings: ["JOIN_CODE=open sesame"], () => {
+    for (code, status) in [("", 400), (`,"code":"open"`, 403), (`,"code":"open sesame"`, 200)] {
+      body = `{"name":"ann","password":"ann password"` + code + "}"
+      expect anonymous().post("/join", body).status() == status
+    }
+
+    expect team.log_in("ann").get("/notes").status() == 200
+  })
+}
 
 fn try_join(name: Str) -> Reply {
   anonymous()
@@ -14,7 +25,7 @@ fn try_join(name: Str) -> Reply {
 }
 
 test "nobody can join with a name that mixes a look-alike letter into a word" with scenarios {
-  scenarios.run(main.main, () => {
+  with_server(() => {
     expect try_join("ann").status() == 200
     for name in ["\u{430}nn", "\u{391}nn"] {
       refused = try_join(name)
@@ -26,7 +37,7 @@ test "nobody can join with a name that mixes a look-alike letter into a word" wi
 }
 
 test "joining without a name gets bad_name" with scenarios {
-  scenarios.run(main.main, () => {
+  with_server(() => {
     expect anonymous().post("/join", `{"password":"a long password"}`).text_at("error")
       == "bad_name"
   })
@@ -51,7 +62,7 @@ table Letter    | text: Str   | is_a_to_z: Bool | is_greek_or_cyrillic: Bool {
 
 test "a name is refused exactly if one of its words mixes the alphabets" with scenarios {
   (lead, gap) = each(("", ""), ("Dr ", "-é"), ("", " "))
-  scenarios.run(main.main, () => {
+  with_server(() => {
     for first in Letter.all {
       for last in Letter.all {
         both = [first, last]
@@ -93,7 +104,7 @@ fn try_log_in(name: Str, password: Str) -> Reply {
 
 test "a former member is shut out while they're listed, and their notes go on working"
     with scenarios {
-  scenarios.run(main.main, () => {
+  with_server(() => {
     (ann, bo) = (sign_up("ann"), sign_up("bo"))
     (plan, log) = (create(ann, "Plan"), create(bo, "Log"))
     write(bo, log, "a", "Shipped.")
@@ -132,7 +143,7 @@ test "logging out ends one token for good, and the others work again once a memb
 }
 
 test "the server doesn't start if the list is malformed, or names a stranger" with scenarios {
-  scenarios.run(main.main, () => {
+  with_server(() => {
     _ = sign_up("bo")
     send_sigterm()
     for (list, reason) in [
@@ -156,7 +167,7 @@ const public_routes: List<Text> = ["POST /join", "POST /login", "GET /healthz"]
 
 // This finds the routes by itself, so it covers any that's added.
 test "no token of a former member reads or changes anything, by any route" with scenarios {
-  scenarios.run(main.main, () => {
+  with_server(() => {
     (ann, bo, cy) = (sign_up("ann"), sign_up("bo"), sign_up("cy"))
     repeater = team.log_in("bo").with_header("idempotency-key", "log")
     id = try_create(repeater, "Log").text_at("id")
@@ -184,7 +195,7 @@ test "any spelling that logs a member in can list them, and none logs them in th
     ["Анна Smith", "анна smith", "АННА SMITH"],
     ["bo@example.com", "Bo@Example.com", " bo@example.com"],
   )
-  scenarios.run(main.main, () => {
+  with_server(() => {
     member = anonymous().with_login(try_join(spellings[0]))
     for name in spellings { expect try_log_in(name, "a long password").status() == 200 }
     for listed in spellings {

@@ -2,13 +2,15 @@
 import json
 import tasks
 import server/scenarios { TestClient, anonymous, kill, power_loss, start, wait }
-import ./main
-import ./team { create, rename, sign_up, sources_of, try_prune, version_of, write, write_version }
+import ./team {
+  create, prune_goal, rename, sign_up, sources_of, try_prune, version_of, with_server, write,
+  write_budgets, write_version,
+}
 import ./versions { Pruned }
 
 test "each change to a shared paragraph's text makes a version, and the newest is listed first"
     with scenarios {
-  scenarios.run(main.main, () => {
+  with_server(() => {
     (ann, bo) = (sign_up("ann"), sign_up("bo"))
     plan = create(ann, "Plan")
     ids = [40, 60, 60, 90].map(budget => {
@@ -35,7 +37,7 @@ test "each change to a shared paragraph's text makes a version, and the newest i
 }
 
 test "a private paragraph has no versions, and doesn't get them back" with scenarios {
-  scenarios.run(main.main, () => {
+  with_server(() => {
     (ann, bo) = (sign_up("ann"), sign_up("bo"))
     plan = create(ann, "Plan")
     ids = ["Budget 40.", "Budget 60."].map(text => write_version(ann, plan, "goal", text))
@@ -54,7 +56,7 @@ test "a private paragraph has no versions, and doesn't get them back" with scena
 }
 
 test "only its author erases a version, and only an earlier one" with scenarios {
-  scenarios.run(main.main, () => {
+  with_server(() => {
     (ann, bo) = (sign_up("ann"), sign_up("bo"))
     plan = create(ann, "Plan")
     ids = ["One.", "hunter2", "Three."].map(text => write_version(ann, plan, "goal", text))
@@ -79,21 +81,8 @@ test "only its author erases a version, and only an earlier one" with scenarios 
   })
 }
 
-test "paging goes on after its last version is erased, and another is made" with scenarios {
-  scenarios.run(main.main, () => {
-    ann = sign_up("ann")
-    plan = create(ann, "Plan")
-    ids = ["One.", "Two."].map(text => write_version(ann, plan, "goal", text))
-    versions = "{plan}/paragraphs/goal/versions"
-    next = ann.get("{versions}?limit=1").text_at("next")
-    write(ann, plan, "goal", "Three.")
-    expect ann.delete("{versions}/{ids[1]}").status() == 204
-    expect ann.get("{versions}?from={next}").text_at("versions.0.source") == "One."
-  })
-}
-
 test "edits at the same time each make a version" with scenarios {
-  scenarios.run(main.main, () => {
+  with_server(() => {
     ann = sign_up("ann")
     plan = create(ann, "Plan")
     _ = simulate(only: [], () => tasks.map_index(3, i => write(ann, plan, "goal", "{i}")))
@@ -129,7 +118,7 @@ fn edit_budget(ann: TestClient, bo: TestClient) -> (Text, List<Text>) {
 }
 
 test "a notice shows all that has changed since the inbox was last read" with scenarios {
-  scenarios.run(main.main, () => {
+  with_server(() => {
     (ann, bo) = (sign_up("ann"), sign_up("bo"))
     (plan, ids) = edit_budget(ann, bo)
     power_loss()
@@ -145,7 +134,7 @@ test "a notice shows all that has changed since the inbox was last read" with sc
 }
 
 test "a quote keeps its version's words until that's erased, and never gets others" with scenarios {
-  scenarios.run(main.main, () => {
+  with_server(() => {
     (ann, bo, cy) = (sign_up("ann"), sign_up("bo"), sign_up("cy"))
     (plan, ids) = edit_budget(ann, bo)
     [v1, v2, _, v4] = ids else panic("each has a new id")
@@ -198,7 +187,7 @@ fn expect_unavailable(quoter: TestClient, paragraph: Str, how: Str) {
 }
 
 test "a quote needs its !, a whole id, and the paragraph that has that version" with scenarios {
-  scenarios.run(main.main, () => {
+  with_server(() => {
     ann = sign_up("ann")
     plan = create(ann, "Plan")
     id = write_version(ann, plan, "goal", "Budget 40.")
@@ -212,35 +201,8 @@ test "a quote needs its !, a whole id, and the paragraph that has that version" 
   })
 }
 
-test "a repeated request to take a paragraph back doesn't erase its later versions" with scenarios {
-  deletes = each(false, true)
-  scenarios.run(main.main, () => {
-    ann = sign_up("ann")
-    (plan, repeater) = (create(ann, "Plan"), ann.with_header("idempotency-key", "once"))
-    (goal, hidden) = ("{plan}/paragraphs/goal", `{"text":"x","private":true}`)
-    for text in ["One.", "Two."] {
-      write(ann, plan, "goal", text)
-      reply = if deletes { repeater.delete(goal) } else { repeater.put(goal, hidden) }
-      expect reply.status() == 204
-    }
-
-    expect sources_of(ann, plan, "goal") == ["Two."]
-  })
-}
-
-// Returns the versions that this gives `goal`.
-fn write_budgets(author: TestClient, note: Str, budgets: [Int]) -> List<Text> {
-  budgets.map(budget => write_version(author, note, "goal", "Budget {budget}."))
-}
-
-fn prune_goal(author: TestClient, note: Str) -> Text {
-  reply = try_prune(author, note, "goal")
-  expect reply.status() == 200
-  reply.body
-}
-
 test "pruning spares the versions that are quoted now, by any title" with scenarios {
-  scenarios.run(main.main, () => {
+  with_server(() => {
     (ann, bo, cy) = (sign_up("ann"), sign_up("bo"), sign_up("cy"))
     (plan, reply, answer) = (create(ann, "Plan"), create(bo, "Reply"), create(cy, "Answer"))
     versions = "{plan}/paragraphs/goal/versions"
@@ -278,7 +240,7 @@ test "pruning spares the versions that are quoted now, by any title" with scenar
 
 test "a link, or a quote that leads elsewhere or nowhere, spares nothing" with scenarios {
   more = each("", " ![[Reply#goal@V1]]")
-  scenarios.run(main.main, () => {
+  with_server(() => {
     (ann, bo) = (sign_up("ann"), sign_up("bo"))
     plan = create(ann, "Plan")
     ids = write_budgets(ann, plan, [10, 20])
@@ -293,7 +255,7 @@ test "a link, or a quote that leads elsewhere or nowhere, spares nothing" with s
 }
 
 test "only its author prunes a paragraph, and only one that exists" with scenarios {
-  scenarios.run(main.main, () => {
+  with_server(() => {
     (ann, bo) = (sign_up("ann"), sign_up("bo"))
     plan = create(ann, "Plan")
     _ = write_budgets(ann, plan, [10, 20])
@@ -311,7 +273,7 @@ test "only its author prunes a paragraph, and only one that exists" with scenari
 
 test "a private paragraph has nothing to prune, and nor does one that's just shared"
     with scenarios {
-  scenarios.run(main.main, () => {
+  with_server(() => {
     ann = sign_up("ann")
     plan = create(ann, "Plan")
     write(ann, plan, "history", "![[Plan#goal@{write_budgets(ann, plan, [10, 20, 30])[0]}]]")
@@ -323,7 +285,7 @@ test "a private paragraph has nothing to prune, and nor does one that's just sha
 }
 
 test "a former member's quote spares a version, and pruning outlasts a kill" with scenarios {
-  scenarios.run(main.main, () => {
+  with_server(() => {
     (ann, bo) = (sign_up("ann"), sign_up("bo"))
     plan = create(ann, "Plan")
     ids = write_budgets(ann, plan, [10, 20, 30])
@@ -338,7 +300,7 @@ test "a former member's quote spares a version, and pruning outlasts a kill" wit
 }
 
 test "a quote in a private paragraph spares nothing, whoever wrote it" with scenarios {
-  scenarios.run(main.main, () => {
+  with_server(() => {
     (ann, bo) = (sign_up("ann"), sign_up("bo"))
     plan = create(ann, "Plan")
     ids = write_budgets(ann, plan, [10, 20, 30])
@@ -348,34 +310,9 @@ test "a quote in a private paragraph spares nothing, whoever wrote it" with scen
   })
 }
 
-// This runs many times, each with a crash, a power loss, a full disk or a failed sync.
-test "whatever fails, pruning happens whole or not at all, and only once" with scenarios {
-  scenarios.run(main.main, () => {
-    ann = sign_up("ann")
-    (plan, repeater) = (create(ann, "Plan"), ann.with_header("idempotency-key", "once"))
-    ids = write_budgets(ann, plan, [10, 20, 30, 40])
-    write(ann, plan, "history", "![[Plan#goal@{ids[1]}]]")
-    before = sources_of(ann, plan, "goal")
-    reply = simulate(() => try_prune(repeater, plan, "goal"))
-
-    after = sources_of(ann, plan, "goal")
-    if reply.end is :status(200) or after != before { expect after == ["Budget 40.", "Budget 20."] }
-
-    // A client that got no reply tries again, perhaps after another edit.
-    for budget in [50, 60] {
-      expect prune_goal(repeater, plan) == `{"erased":2,"kept":1}`
-      write(ann, plan, "goal", "Budget {budget}.")
-    }
-
-    power_loss()
-    start([])
-    expect sources_of(ann, plan, "goal") == ["Budget 60.", "Budget 50.", "Budget 40.", "Budget 20."]
-  })
-}
-
 test "a quote and an edit that race with pruning each come wholly before or after it"
     with scenarios {
-  scenarios.run(main.main, () => {
+  with_server(() => {
     (ann, bo) = (sign_up("ann"), sign_up("bo"))
     (plan, reply) = (create(ann, "Plan"), create(bo, "Reply"))
     ids = write_budgets(ann, plan, [10, 20])

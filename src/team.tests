@@ -52,3 +52,14 @@ pub fn sources_of(reader: TestClient, note: Str, name: Str) -> List<Text> {
 pub fn try_prune(author: TestClient, note: Str, name: Str) -> Reply {
   author.post("{note}/paragraphs/{name}/prune", "")
 }
+
+// Returns the versions that this gives `goal`.
+pub fn write_budgets(author: TestClient, note: Str, budgets: [Int]) -> List<Text> {
+  budgets.map(budget => write_version(author, note, "goal", "Budget {budget}."))
+}
+
+pub fn prune_goal(author: TestClient, note: Str) -> Text {
+  reply = try_prune(author, note, "goal")
+  expect reply.status() == 200
+  reply.body
+}
