@@ -29,7 +29,7 @@ pub fn write(edit state: State, author: Str, id: Str, draft: Draft) {
   notebook.put_paragraph(edit state, edit tx, id, draft, none)
 }
 
-pub fn erase(edit state: State, author: Str, id: Str, name: Str) {
+pub fn delete_paragraph(edit state: State, author: Str, id: Str, name: Str) {
   var tx = as_member(author)
   notebook.remove_paragraph(edit state, edit tx, Address { note: id, paragraph: name })
 }

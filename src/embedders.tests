@@ -1,4 +1,6 @@
-import ./desk { as_member, changes_for, create, erase, private, quote, read, rename, shared, write }
+import ./desk {
+  as_member, changes_for, create, delete_paragraph, private, quote, read, rename, shared, write,
+}
 import ./notebook
 
 // Cy embeds Bo, who embeds Ann.
@@ -29,7 +31,7 @@ test "a rename, the same text again, or an edit to what's only linked, tells nob
 test "a paragraph that's made private looks deleted, and its later edits are silent" {
   var hidden = chain(), deleted = chain()
   for text in ["one", "secret"] { write(edit hidden, "ann", "A", private("p", text)) }
-  erase(edit deleted, "ann", "A", "p")
+  delete_paragraph(edit deleted, "ann", "A", "p")
   expect changes_for(hidden, "cy") == ["A#p vanished in C#p: "]
   expect hidden.notices.all().to_list() == deleted.notices.all().to_list()
 
@@ -82,7 +84,7 @@ test "a waiting embed is announced when it connects to a shared paragraph" {
 test "sharing a paragraph again replaces an unread edit, as only a rename spares one" {
   var state = chain()
   write(edit state, "ann", "A", shared("p", "two"))
-  erase(edit state, "bo", "B", "p")
+  delete_paragraph(edit state, "bo", "B", "p")
   write(edit state, "ann", "A", private("p", "two"))
   write(edit state, "bo", "B", shared("p", "![[A#p]]"))
   write(edit state, "ann", "A", shared("p", "three"))

@@ -111,7 +111,7 @@ test "a saved note with a blank title keeps its links, which wait once it's dele
 }
 
 // Bo links to two of Ann's notes, and she has read the notice of the one link that's connected.
-fn save_old_data(bos_titles: List<Text>) {
+fn save_data_with_old_titles(bos_titles: [Text]) {
   store = database.open()
   operator = store.operator()
   with saved_state.Store = take store {
@@ -133,53 +133,6 @@ fn save_old_data(bos_titles: List<Text>) {
 
     database.close()
   }
-}
-
-fn add_member(name: Str) -> Text {
-  hash = members.hash_password("{name} password", database)
-  database.change(
-    rules.no_caller(),
-    (_, tx) => copy members.add_account(edit tx, name, hash, database).id,
-  )
-}
-
-// With arguments, this saves the old data, and they're the titles of Bo's note.
-fn either_release() -> u8 {
-  bos_titles: List<Text> = Env.args().map(it => "{it}")
-  if bos_titles.is_empty() { return main.main() }
-
-  save_old_data(bos_titles) catch _ { return 1 }
-  0
-}
-
-test "whatever fails, the upgrade announces a link that was waiting once, and no other"
-    with scenarios {
-  set_time_limit(120s)
-  scenarios.run(either_release, autostart: false, () => {
-    expect run_command("Reply").exit_code == 0
-    simulate(() => start([]))
-    for _ in 0..2 {
-      expect becomes_true(1m, () => anonymous().get("/healthz").end is :status(200))
-      seen = log_in("ann").get("/inbox")
-      expect seen.int_at("notices.size") == 2 and seen.int_at("unread") == 1
-      expect seen.int_at("notices.0.number") == 2 and seen.json_at("notices.0.read") == "false"
-      expect seen.text_at("notices.0.event.sentence") == "And [[Ann’s budget]]."
-      expect seen.int_at("notices.1.number") == 1 and seen.json_at("notices.1.read") == "true"
-      power_loss()
-      start([])
-    }
-  })
-}
-
-test "the server doesn't start if two notes' titles now match, even an old one" with scenarios {
-  scenarios.run(either_release, autostart: false, () => {
-    expect run_command(each("'Ann’s budget'", "'Ann’s budget' Reply")).exit_code == 0
-    for _ in 0..2 {
-      ended = run_command("")
-      expect ended.exit_code == 1
-      expect ended.stderr.contains("Ann's budget") and ended.stderr.contains("Ann’s budget")
-    }
-  })
 }
 
 // Ann has edited a paragraph that Bo and Cy embed, and only Bo has read his notice. Cy also has
@@ -215,18 +168,66 @@ fn save_data_without_versions() {
   }
 }
 
-// With an argument, this saves that data.
-fn release_with_or_without_versions() -> u8 {
-  if Env.args().is_empty() { return main.main() }
+fn add_member(name: Str) -> Text {
+  hash = members.hash_password("{name} password", database)
+  database.change(
+    rules.no_caller(),
+    (_, tx) => copy members.add_account(edit tx, name, hash, database).id,
+  )
+}
 
-  save_data_without_versions() catch _ { return 1 }
+// This is the server, with two commands that save an earlier release's data. The arguments of
+// `save-with-old-titles` are the titles of Bo's note.
+fn main_with_old_data() -> u8 {
+  args: List<Text> = Env.args().map(it => "{it}")
+  {
+    match args {
+      ["save-with-old-titles", ..] => save_data_with_old_titles(args[1..])
+      ["save-without-versions"] => save_data_without_versions()
+      else => return main.main()
+    }
+  } catch _ {
+    return 1
+  }
+
   0
+}
+
+test "whatever fails, the upgrade announces a link that was waiting once, and no other"
+    with scenarios {
+  set_time_limit(120s)
+  scenarios.run(main_with_old_data, autostart: false, () => {
+    expect run_command("save-with-old-titles Reply").exit_code == 0
+    simulate(() => start([]))
+    for _ in 0..2 {
+      expect becomes_true(1m, () => anonymous().get("/healthz").end is :status(200))
+      seen = log_in("ann").get("/inbox")
+      expect seen.int_at("notices.size") == 2 and seen.int_at("unread") == 1
+      expect seen.int_at("notices.0.number") == 2 and seen.json_at("notices.0.read") == "false"
+      expect seen.text_at("notices.0.event.sentence") == "And [[Ann’s budget]]."
+      expect seen.int_at("notices.1.number") == 1 and seen.json_at("notices.1.read") == "true"
+      power_loss()
+      start([])
+    }
+  })
+}
+
+test "the server doesn't start if two notes' titles now match, even an old one" with scenarios {
+  scenarios.run(main_with_old_data, autostart: false, () => {
+    bos_titles = each("'Ann’s budget'", "'Ann’s budget' Reply")
+    expect run_command("save-with-old-titles {bos_titles}").exit_code == 0
+    for _ in 0..2 {
+      ended = run_command("")
+      expect ended.exit_code == 1
+      expect ended.stderr.contains("Ann's budget") and ended.stderr.contains("Ann’s budget")
+    }
+  })
 }
 
 test "whatever fails, saved text gets one version, and a saved quote one notice" with scenarios {
   set_time_limit(120s)
-  scenarios.run(release_with_or_without_versions, autostart: false, () => {
-    expect run_command("without").exit_code == 0
+  scenarios.run(main_with_old_data, autostart: false, () => {
+    expect run_command("save-without-versions").exit_code == 0
     simulate(() => start([]))
     expect becomes_true(1m, () => anonymous().get("/healthz").end is :status(200))
     (ann, bo, cy, plan) = (log_in("ann"), log_in("bo"), log_in("cy"), "/notes/Plan")
