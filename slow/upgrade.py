@@ -10,7 +10,7 @@ import sys
 import tempfile
 
 sys.path.insert(0, os.path.abspath("test"))
-from driver import MAX_REFERENCES, Member, running_server, timed
+from driver import MAX_REFERENCES, Member, make_crowd, reconnect, running_server, timed
 
 OLD_COMMIT = "25ab8ea"  # the last with the old title keys
 UNVERSIONED_COMMIT = "f8788da"  # the last without versions
@@ -31,7 +31,7 @@ def refusal(program, **settings):
 
 
 def get(member, path):
-    member.connection.close()  # It was to the last server.
+    reconnect([member])
     return member.call("GET", path)
 
 
@@ -87,12 +87,9 @@ def deepest_embeds(old):
 def waiting_crowd(old):
     """Their notices are more than a request's change may write."""
     with running_server(PROGRAM=old):
-        ann, crowd = Member("ann"), []
+        ann = Member("ann")
         ann.create("Ann's budget", ["x"])
-        for n in range(30):
-            crowd.append(Member(f"embedder{n}"))
-            for i in range(MAX_REFERENCES // 200):
-                crowd[n].create(f"Quotes {n} {i}", ["![[Ann’s budget#p0]]"] * 200)
+        crowd = make_crowd(range(30), "![[Ann’s budget#p0]]")
     for _ in range(2):
         with running_server(PROGRAM=NEW):
             assert get(ann, "/inbox")["unread"] == len(crowd) * MAX_REFERENCES
@@ -126,14 +123,11 @@ def quoting_crowd(old):
     with running_server(PROGRAM=old):
         ann = Member("ann")
         ann.create("Plan", ["x"])
-        for n in range(30):
-            quoter = Member(f"quoter{n}")
-            for i in range(MAX_REFERENCES // 200):
-                note = quoter.create(f"Quotes {n} {i}", ["![[Plan#p0@0123456789abcdef]]"] * 200)
+        crowd = make_crowd(range(30), "![[Plan#p0@0123456789abcdef]]")
     for _ in range(2):
         with running_server(PROGRAM=NEW):
-            assert get(ann, "/inbox")["unread"] == 30 * MAX_REFERENCES and inbox(quoter) == []
-            assert len({it["version"] for it in get(ann, note)["paragraphs"]}) == 200
+            assert get(ann, "/inbox")["unread"] == len(crowd) * MAX_REFERENCES and inbox(crowd[-1]) == []
+            assert len({it["version"] for it in get(ann, "/lookup?title=Reply+29+99")["paragraphs"]}) == 200
 
 
 os.environ.setdefault("PORT", "8091")

@@ -1,8 +1,6 @@
 #!/usr/bin/env python3
 """Has more members embed one paragraph than a single change can announce it to."""
-import time
-
-from driver import MAX_REFERENCES, Member, reconnect, running_server, timed
+from driver import Member, make_crowd, reconnect, running_server, timed, wait_until
 
 # With full quotas, about 27 members use up a request's memory. But that cap is loose, and a request
 # may finish with up to three times as much. So the crowd grows until the writes are refused.
@@ -15,19 +13,9 @@ def vanished(member):
 
 
 def wait_until_told(members, expected):
-    deadline = time.monotonic() + 120
-    while not vanished(members[0]) == expected:
-        assert time.monotonic() < deadline, vanished(members[0])
-        time.sleep(0.1)
+    wait_until(lambda: vanished(members[0]) == expected)
     reconnect(members)
     assert all(vanished(member) == expected for member in members)
-
-
-def add_embedder(crowd):
-    n = len(crowd)
-    crowd.append(Member(f"embedder{n}"))
-    for i in range(MAX_REFERENCES // 200):
-        crowd[n].create(f"Quotes {n} {i}", ["![[Hub#p0]]"] * 200)
 
 
 def is_refused(author, others, note, method, path, body=None):
@@ -59,10 +47,9 @@ with running_server():
     hub = ann.create("Hub", ["".join(f"![[Root {size}#p0]]" for size in CROWD_SIZES)])
 
     # The link's notice is delivered before the work that's too large, so it has to be taken back.
-    edit = {"text": "See [[Quotes 0 0]].", "private": False}
+    edit = {"text": "See [[Reply 0 0]].", "private": False}
     for size, root in zip(CROWD_SIZES, roots):
-        while len(crowd) < size:
-            add_embedder(crowd)
+        crowd += make_crowd(range(len(crowd), size), "![[Hub#p0]]")
         writes = [("PUT", f"{root}/paragraphs/p0", edit), ("DELETE", root)]
         if all(is_refused(ann, crowd, root, *write) for write in writes):
             break

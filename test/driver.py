@@ -4,11 +4,13 @@ import http.client
 import itertools
 import json
 import os
+import shutil
 import subprocess
 import time
 
 MAX_REFERENCES = 20_000
-numbers = itertools.count()
+MAX_EARLIER = 20_000  # versions
+filler_numbers = itertools.count()
 
 
 class Member:
@@ -39,20 +41,41 @@ class Member:
         body = {"text": text, "private": private}
         return self.call("PUT", f"{note}/paragraphs/{name}", body, status)
 
+    def use_up_references(self, title, text):
+        """Writes a text with one link or embed as often as the quota allows. Returns the notes."""
+        return [self.create(f"{title} {i}", [text] * 200) for i in range(MAX_REFERENCES // 200)]
+
+    def listed(self, path, field):
+        """Yields each item of a list, from all its pages."""
+        cursor = ""
+        while cursor is not None:
+            page = self.call("GET", f"{path}?limit=200&from={cursor}")
+            yield from page[field]
+            cursor = page["next"]
+
     def changes(self):
         """The note, the paragraph and the `how` of each change in the inbox, newest first."""
-        events, cursor = [], ""
-        while cursor is not None:
-            page = self.call("GET", f"/inbox?limit=200&from={cursor}")
-            events += [it["event"] for it in page["notices"] if it["event"]["type"] == "changed"]
-            cursor = page["next"]
+        events = [it["event"] for it in self.listed("/inbox", "notices") if it["event"]["type"] == "changed"]
         return [(f"/notes/{it['note']['id']}", it["paragraph"], it["how"]) for it in events]
 
 
 def reconnect(members):
-    """The server may have dropped their connections as idle."""
+    """The server may have dropped their connections as idle, or been restarted."""
     for member in members:
         member.connection.close()
+
+
+def make_crowd(numbers, text):
+    """A member for each number, whose whole quota goes on this embed or quote, in "Reply 0 0" and so on."""
+    crowd = []
+    for n in numbers:
+        crowd.append(Member(f"embedder{n}"))
+        crowd[-1].use_up_references(f"Reply {n}", text)
+    return crowd
+
+
+def longest_text(number):
+    return f"{number:05} " + "x" * 7_994
 
 
 def fill(member):
@@ -62,7 +85,7 @@ def fill(member):
         paragraphs = [{"name": f"p{i}", "text": "x" * 8_000, "private": True} for i in range(count)]
         status = 201
         while status == 201:
-            note = {"title": f"Filler {next(numbers)}", "paragraphs": paragraphs}
+            note = {"title": f"Filler {next(filler_numbers)}", "paragraphs": paragraphs}
             status, reply = member.send("POST", "/notes", note)
             if status == 201:
                 notes.append(f"/notes/{reply['id']}")
@@ -95,3 +118,12 @@ def running_server(**settings):
     finally:
         server.kill()
         server.wait()
+
+
+@contextlib.contextmanager
+def server_on_copy(**settings):
+    """Runs on a copy of the data, which is then thrown away."""
+    copy = shutil.copytree(os.environ.get("DATA", "data"), os.path.abspath("copy"))
+    with running_server(DATA=copy, **settings):
+        yield
+    shutil.rmtree(copy)

@@ -1,6 +1,6 @@
 #!/usr/bin/env python3
 """Fills the store's memory, and then has an author take her paragraphs back."""
-from driver import Member, fill, running_server, wait_until
+from driver import Member, fill, reconnect, running_server, wait_until
 
 with running_server(STET_MEMORY="512M"):
     ann, bo = Member("ann"), Member("bo")
@@ -18,8 +18,7 @@ with running_server(STET_MEMORY="512M"):
     # The server sometimes frees a little memory, so a round only counts if it's full at the end.
     for plan, budget in zip(plans, budgets):
         fill(bo)
-        for member in [ann, bo] + crowd:
-            member.connection.close()  # The server may have dropped it as idle.
+        reconnect([ann, bo] + crowd)
 
         told = bo.call("GET", "/inbox")["unread"]
         ann.write(plan, "p0", "Ship.", private=True, status=204)

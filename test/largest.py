@@ -16,8 +16,7 @@ def longest_note():
 
 def most_waiting_links():
     ann, bo = Member("linked"), Member("linker")
-    for n in range(MAX_REFERENCES // 200):
-        note = bo.create(f"Links {n}", ["See [[Popular]]."] * 200)
+    note = bo.use_up_references("Links", "See [[Popular]].")[-1]
     assert bo.write(note, "p0", "[[Popular]] [[Popular]]", status=409)["error"] == "quota"
 
     waiting = timed("list the waiting links", lambda: ann.call("GET", "/waiting"))["waiting"]
@@ -49,11 +48,7 @@ def longest_sentences():
     texts = [fillers[i % 3] + "[[Long]]." for i in range(200)]
     ann.create("Long", ["x"])
     bo.create("Long sentences", texts)
-    inbox = timed("read the longest sentences", lambda: ann.call("GET", "/inbox?limit=200"))
-    notices = inbox["notices"]
-    while inbox["next"]:  # A page of large notices ends before its limit.
-        inbox = ann.call("GET", f"/inbox?limit=200&from={inbox['next']}")
-        notices += inbox["notices"]
+    notices = timed("read the longest sentences", lambda: list(ann.listed("/inbox", "notices")))
     assert sorted(notice["event"]["sentence"] for notice in notices) == sorted(texts)
 
 
@@ -69,7 +64,7 @@ def densest_links():
 
 
 def deepest_embeds():
-    ann, bo, cy = Member("quoted"), Member("quoter"), Member("reader")
+    ann, bo, cy = Member("embedded"), Member("embedder"), Member("reader")
     previous = "".join(f"![[Root#p{i}]]" for i in range(200))
     for n in range(MAX_REFERENCES // 200 - 1):
         texts = [previous] + [f"![[Chain {n}#p{i}]]" for i in range(199)]

@@ -1,38 +1,25 @@
 #!/usr/bin/env python3
 """Gives a paragraph the most versions and quotes, and takes it back when the store's memory is full."""
-import os
-import shutil
+from driver import (
+    MAX_EARLIER, MAX_REFERENCES, Member, fill, longest_text, reconnect, running_server, server_on_copy, timed,
+    wait_until,
+)
 
-from driver import MAX_REFERENCES, Member, fill, running_server, timed, wait_until
-
-MAX_EARLIER = 20_000
 NAME = "n" * 60
-
-
-def text(number):
-    return f"{number:05} " + "x" * 7_994
 
 
 def all_ids(member, paragraph):
     """Checks each version's words too. They count down to 1, since the first is erased."""
-    ids, cursor = [], ""
-    while cursor is not None:
-        page = member.call("GET", f"{paragraph}/versions?limit=200&from={cursor}")
-        for version in page["versions"]:
-            assert version["source"] == text(MAX_EARLIER + 1 - len(ids))
-            ids.append(version["version"])
-        cursor = page["next"]
+    ids = []
+    for version in member.listed(f"{paragraph}/versions", "versions"):
+        assert version["source"] == longest_text(MAX_EARLIER + 1 - len(ids))
+        ids.append(version["version"])
     return ids
-
-
-def reconnect():
-    for member in (ann, bo, cy):
-        member.connection.close()
 
 
 def edit_past_quota():
     for number in range(MAX_EARLIER + 2):
-        ann.write(plan, NAME, text(number), status=204)
+        ann.write(plan, NAME, longest_text(number), status=204)
 
 
 def told(member):
@@ -41,7 +28,7 @@ def told(member):
 
 def wait_for_room():
     """Saves half as much text as was erased, which only fits once those rows are gone."""
-    paragraphs = [{"name": f"p{i}", "text": text(i), "private": True} for i in range(200)]
+    paragraphs = [{"name": f"p{i}", "text": longest_text(i), "private": True} for i in range(200)]
     for n in range(MAX_EARLIER // 400):
         note = {"title": f"Room {n}", "paragraphs": paragraphs}
         wait_until(lambda: cy.send("POST", "/notes", note)[0] == 201)
@@ -52,7 +39,7 @@ with running_server():
     plan = ann.create("Plan", [])
     paragraph = f"{plan}/paragraphs/{NAME}"
     timed("edit it past the quota", edit_past_quota)
-    reconnect()
+    reconnect([ann, bo, cy])
     ids = timed("list its versions", lambda: all_ids(bo, paragraph))
     assert len(set(ids)) == MAX_EARLIER + 1
 
@@ -66,25 +53,23 @@ with running_server():
     assert statuses == ["connected"] * 250 + ["too_long"] * 15_750
 
 for label, take_back in [
-    ("make it private", lambda: ann.write(plan, NAME, text(0), private=True, status=204)),
+    ("make it private", lambda: ann.write(plan, NAME, longest_text(0), private=True, status=204)),
     ("delete it", lambda: ann.call("DELETE", paragraph, status=204)),
 ]:
-    copy = shutil.copytree(os.environ.get("DATA", "data"), os.path.abspath("copy"))
-    with running_server(DATA=copy, STET_MEMORY="512M"):
-        reconnect()
+    with server_on_copy(STET_MEMORY="512M"):
+        reconnect([ann, bo, cy])
         fill(cy)
         ann.call("DELETE", f"{paragraph}/versions/{ids[1]}", status=204)
         fill(cy)
-        reconnect()
+        reconnect([ann, bo, cy])
         timed(label, take_back)
         bo.call("GET", f"{paragraph}/versions", status=404)
         assert "xxx" not in str(bo.call("GET", reply))
         wait_until(lambda: told(bo) == told(cy) == ["vanished"])  # So many quotes take a job.
         timed("get the room back", wait_for_room)
-    shutil.rmtree(copy)
 
 # This withdraws each quote's notice too, which is more than a full store's reserve is for.
 with running_server():
-    reconnect()
+    reconnect([ann, bo, cy])
     timed("delete its note", lambda: ann.call("DELETE", plan, status=204))
     assert "xxx" not in str(bo.call("GET", reply))

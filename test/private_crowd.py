@@ -1,6 +1,6 @@
 #!/usr/bin/env python3
 """Hides as much work in private paragraphs as making one private can take without a job."""
-from driver import Member, running_server, timed
+from driver import Member, reconnect, running_server, timed
 
 CROWD = 12  # With one more, a job would send the notices.
 NOTES = 100  # Each has 200 paragraphs with one embed, which fills a member's quota.
@@ -9,14 +9,13 @@ with running_server():
     ann, crowd = Member("author"), []
     root = ann.create("Root", ["secret"])
     for i in range(NOTES):
-        ann.create(f"Quotes {i}", ["![[Root#p0]]"] * 200)
+        ann.create(f"Embeds {i}", ["![[Root#p0]]"] * 200)
     for n in range(CROWD):
         crowd.append(Member(f"embedder{n}"))
         for i in range(NOTES):
-            texts = [f"![[Quotes {i}#p{j}]]" for j in range(200)]
+            texts = [f"![[Embeds {i}#p{j}]]" for j in range(200)]
             crowd[-1].create(f"Hidden {n} {i}", texts, private=True)
-    for member in [ann] + crowd:
-        member.connection.close()  # The server may have dropped it as idle.
+    reconnect([ann] + crowd)
 
     timed("make it private", lambda: ann.write(root, "p0", "secret", private=True))
     for member in crowd:

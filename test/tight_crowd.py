@@ -1,14 +1,11 @@
 #!/usr/bin/env python3
 """Has a job tell a crowd whose embeds take up most of the server's memory."""
-from driver import MAX_REFERENCES, Member, reconnect, running_server, timed, wait_until
+from driver import Member, make_crowd, reconnect, running_server, timed, wait_until
 
 with running_server(STET_MEMORY="512M"):
-    ann, crowd = Member("ann"), []
+    ann = Member("ann")
     plan = ann.create("Plan", ["secret"])
-    for n in range(30):
-        crowd.append(Member(f"embedder{n}"))
-        for i in range(MAX_REFERENCES // 200):
-            crowd[n].create(f"Reply {n} {i}", ["![[Plan#p0]]"] * 200)
+    crowd = make_crowd(range(30), "![[Plan#p0]]")
 
     reconnect([ann] + crowd)
     ann.write(plan, "p0", "secret", private=True, status=204)
