@@ -9,7 +9,7 @@
 3. An embed loop is cut at the first repeat, and marked.
 4. A link to a note that doesn't exist yet connects when that note is created.
 5. I'm told once of each link to my note or embed of my paragraph. I'm told when anything that I've
-   embedded changes or is taken back, once there's room for the notice.
+   embedded changes. If it's taken back with memory full, I'm told once there's room for the notice.
 6. The sentence in a notice is one unbroken piece of the linking paragraph as it was written, and
    holds the whole link or embed. If the sentence changes, even by a change to how sentences are found,
    the notice keeps its number, and stays read if I've read it.

@@ -1,6 +1,6 @@
-// A slow, plain model of the notebook. It's written from SPEC.md and NOTES.md, and calls none of
-// the notebook's code, though it builds the same replies. It looks forward from each reader, where
-// the notebook looks back from a change.
+// A slow, plain model of the notebook. It's written from SPEC.md, README.md and NOTES.md, and calls
+// none of the notebook's code, though it builds the same replies. It looks forward from each
+// reader, where the notebook looks back from a change.
 import ./expansion { Part, Resolved, Status, Words }
 import ./history { VersionView }
 import ./inbox { ChangeView, EventView, MentionView }
