@@ -105,14 +105,7 @@ pub fn find_within(state: State, target: Address, max_work: Work) -> Audience? {
     forms: List<Form> = if embedded == target { [live, quoted] } else { [live] }
     for naming in state.titles.all_with_key(it => it.note, embedded.note) {
       key = naming.key()
-      shared = forms.map(
-        form => Embed {
-          title_key: key,
-          paragraph: embedded.paragraph,
-          reader: whole_team,
-          form,
-        }.key()
-      )
+      shared = forms.map(form => embed_index.shared_key(key, embedded.paragraph, form))
       count = shared.sum(embed => state.paragraphs.count_by(it => it.embeds, embed))
       work += (1 + key.size / 100) * (1 + authors + count * work_per_shared_embed)
       if work > max_work { return none }

@@ -27,6 +27,11 @@ pub type Key = (Text, Text, Reader, Form)
 
 pub fn Embed.key(take self) -> Key { (@title_key, @paragraph, @reader, @form) }
 
+// The key of an embed that's in a shared paragraph.
+pub fn shared_key(title_key: Str, paragraph: Str, form: Form) -> Key {
+  Embed { title_key, paragraph, reader: whole_team, form }.key()
+}
+
 pub fn embed_of(take key: Key) -> Embed {
   (title_key, paragraph, reader, form) = take key
   Embed { title_key, paragraph, reader, form }

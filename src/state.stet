@@ -4,7 +4,7 @@ import json
 import server/saved_state { Tx }
 import server/store
 import ./access { Viewer }
-import ./embed_index { Embed, live, quoted, whole_team }
+import ./embed_index { Embed, live, quoted }
 import ./notices { Inbox, Notice, NoticeIndexes, NoticeKey }
 import ./paragraphs { Paragraph }
 import ./quotas
@@ -59,14 +59,7 @@ pub ParagraphIndexes is store.Indexes<Address, Paragraph> {
     claim if paragraph.shared_references() is some(references) {
       every it in references {
         if it.kind is :embed and it.paragraph is some(name) and it.version is not none {
-          @embeds.has(
-            Embed {
-              title_key: it.title_key,
-              paragraph: name,
-              reader: whole_team,
-              form: quoted,
-            }.key()
-          )
+          @embeds.has(embed_index.shared_key(it.title_key, name, quoted))
         }
       }
     }

@@ -7,7 +7,7 @@ import server/http
 import server/jobs
 import server/saved_state { Tx }
 import server/store
-import ./embed_index { Embed, quoted, whole_team }
+import ./embed_index { quoted }
 import ./paragraphs { Paragraph }
 import ./quotas
 import ./state { Address, database, State }
@@ -164,8 +164,8 @@ fn quoters_of(state: State, target: Address) -> Set<Address> {
       }
     }
 
-    quote = Embed { title_key: key, paragraph: target.paragraph, reader: whole_team, form: quoted }
-    found = state.paragraphs.all_with_key(it => it.embeds, quote.key()).keys()
+    quote = embed_index.shared_key(key, target.paragraph, quoted)
+    found = state.paragraphs.all_with_key(it => it.embeds, quote).keys()
     prove every source: Address {
       every it in shared_references(state.paragraphs, source) {
         if quotes_name(it, target.paragraph) and it.title_key == key { found.has(source) }
